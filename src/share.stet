@@ -1,0 +1,63 @@
+// One worker's part of the work. A Share can't be made to exceed its limits.
+import ./telescope { Antenna, Interval, Pair }
+
+// The most feeds that a worker can receive, and the most pairs that it can multiply.
+pub data Limits { feeds: Size, pairs: Size }
+
+pub type Share {
+  pub readonly limits: Limits,
+  pub readonly pairs: Map<Pair, Interval>,  // Each pair, and when this worker took it on.
+  pub readonly feeds: Set<Antenna>,         // The feeds that those pairs need.
+}
+  claim @feeds.size <= @limits.feeds
+  claim @pairs.size <= @limits.pairs
+  claim every pair, _ in @pairs { @feeds.has(pair.low) and @feeds.has(pair.high) }
+
+pub fn Share.new(limits: Limits) -> Share { Share { limits, pairs: Map(), feeds: Set() } }
+
+pub fn Share.has_room(self, pair: Pair) -> Bool {
+  claim result == (@pairs.size < @limits.pairs and @feeds.size + @missing(pair) <= @limits.feeds)
+
+  if @pairs.size >= @limits.pairs { return false }
+  extra = [pair.low, pair.high].count(antenna => not @feeds.has(antenna))
+  @feeds.size + extra <= @limits.feeds
+}
+
+pub spec fn Share.missing(self, pair: Pair) -> Int {
+  (if @feeds.has(pair.low) { 0 } else { 1 }) + (if @feeds.has(pair.high) { 0 } else { 1 })
+}
+
+pub fn Share.add(edit self, pair: Pair, since: Interval) {
+  proved require @has_room(pair)
+  claim @limits == old @limits
+  claim every other: Pair {
+    @pairs.has(other) == (other == pair or (old @pairs).has(other))
+  }
+
+  // Taking a pair never makes room for another.
+  claim every other: Pair {
+    if @has_room(other) { (old self).has_room(other) }
+  }
+
+  @pairs[pair] = since
+  @feeds.add(pair.low)
+  @feeds.add(pair.high)
+}
+
+// Gives up these pairs, and the feeds that only they needed.
+pub fn Share.release(edit self, released: Set<Pair>) {
+  claim @limits == old @limits
+  claim every pair: Pair {
+    @pairs.has(pair) == ((old @pairs).has(pair) and not released.has(pair))
+  }
+
+  if released.is_empty() { return }
+  @pairs.retain((pair, _) => not released.has(pair))
+  var needed = Set<Antenna>()
+  for pair, _ in @pairs {
+    needed.add(pair.low)
+    needed.add(pair.high)
+  }
+
+  @feeds.retain(antenna => needed.has(antenna))
+}
