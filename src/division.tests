@@ -1,0 +1,88 @@
+import ./share { Limits }
+
+type Ends = (Antenna, Antenna)
+
+// A worker that has held these pairs since an interval, and receives their feeds.
+fn holder(feeds: Size, pairs: Size, held: [Ends], since: Interval = 1) -> Member {
+  var share = Share(Limits { feeds, pairs })
+  for (low, high) in held { share.add(Pair { low, high }, since) }
+  Member { id: 0, receiving: share.feeds, share }
+}
+
+fn seated(members: [Member]) -> List<Frozen<Member>> {
+  List.filled_by(members.size, id => Frozen.of(Member { ..members[id], id }))
+}
+
+// Divides the pairs in interval 9, and lists each worker's.
+fn outcome(antennas: AntennaCount, members: [Member]) -> List<Text> {
+  division = divide(seated(members), antennas, 9)
+  division.shares.map(share => share.pairs.keys().sorted().map(pair => pair.name()).join(" "))
+}
+
+test "an orphan goes to the worker that receives both feeds, though another is idle" {
+  expect outcome(3, [holder(3, 3, []), holder(3, 3, [(0, 1), (1, 2)])]) == ["", "0-1 0-2 1-2"]
+}
+
+test "an orphan passes over a receiver that's full" {
+  expect outcome(3, [holder(3, 2, [(0, 1), (1, 2)]), holder(2, 1, [])]) == ["0-1 1-2", "0-2"]
+}
+
+test "a worker whose subscription was lost doesn't count as receiving the feed" {
+  waiting = Member { ..holder(4, 6, [(0, 1), (2, 3)]), receiving: Set.of([0, 1, 2]) }
+  expect outcome(4, [waiting, holder(4, 6, [(0, 2), (1, 2), (1, 3)])])
+    == ["0-1 2-3", "0-2 0-3 1-2 1-3"]
+}
+
+test "a receiver's last place is kept for the orphan that has no other receiver" {
+  wide = holder(4, 3, [(0, 3), (1, 3)])
+  both = Member { ..wide, receiving: Set.of([0, 1, 2, 3]) }
+  expect outcome(4, [both, holder(3, 3, [(0, 2), (1, 2)])]) == ["0-3 1-3 2-3", "0-1 0-2 1-2"]
+}
+
+test "a pair that nobody has room for stays an orphan" {
+  division = divide(seated([holder(2, 9, [(0, 1)])]), 3, 9)
+  expect division.orphans(3).map(pair => pair.name()) == ["0-2", "1-2"]
+  expect divide([], 2, 9).orphans(2).size == 1
+}
+
+test "of two holders, the earlier keeps a pair, and then the lower-numbered" {
+  expect outcome(2, [holder(2, 1, [(0, 1)], 5), holder(2, 1, [(0, 1)], 4)]) == ["", "0-1"]
+  expect outcome(2, [holder(2, 1, [(0, 1)], 4), holder(2, 1, [(0, 1)], 4)]) == ["0-1", ""]
+}
+
+type Few = Int where 0 <= it <= 5
+
+// Any state that lost messages could leave a worker in, on six antennas.
+data Drawn { feeds: Few, pairs: Few, held: List<(Few, Few, Few)>, receiving: List<Few> }
+
+fn Drawn.member(self) -> Member {
+  var share = Share(Limits { feeds: @feeds + 1, pairs: @pairs * 2 })
+  for (a, b, since) in @held {
+    if a == b { continue }
+    pair = Pair { low: min(a, b), high: max(a, b) }
+    if share.has_room(pair) { share.add(pair, since + 1) }
+  }
+
+  Member { id: 0, share, receiving: Set.of(@receiving.map(antenna => Antenna(antenna))) }
+}
+
+test "any roll call is divided by the rules" (drawn: List<Drawn>) {
+  members = seated(drawn.map(each => each.member()))
+  shares = divide(members, 6, 9).shares
+  for pair in all_pairs(6) {
+    owner = shares.find_where(share => share.pairs.has(pair))
+    expect shares.count(share => share.pairs.has(pair)) <= 1
+
+    holders = members.filter(member => member.share.pairs.has(pair))
+    if holders.min_by(member => member.share.pairs[pair]) is some(senior) {
+      expect owner == senior.id
+      expect shares[senior.id].pairs[pair] == senior.share.pairs[pair]
+      continue
+    }
+
+    if owner is some(seat) and members[seat].receives_both(pair) { continue }
+    for seat, share in shares {
+      if owner is none or members[seat].receives_both(pair) { expect not share.has_room(pair) }
+    }
+  }
+}
