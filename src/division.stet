@@ -1,5 +1,6 @@
 // How the pairs are divided among the workers that answered a roll call. There is no leader: each
 // worker calls `divide` on what it heard, and those that heard the same get the same answer.
+import ./planner
 import ./share { Share }
 import ./telescope { Antenna, AntennaCount, Interval, Pair, WorkerId, all_pairs }
 
@@ -34,6 +35,7 @@ pub fn Division.orphans(self, antennas: AntennaCount) -> List<Pair> {
 pub fn divide(members: [Frozen<Member>], antennas: AntennaCount, now: Interval) -> Division {
   var division = settle(members)
   division.give_to_receivers(members, division.orphans(antennas), now)
+  division.follow_plan(division.orphans(antennas), now)
   division.give_to_anyone(division.orphans(antennas), now)
   division
 }
@@ -98,7 +100,13 @@ fn Division.give_to_receivers(
   }
 }
 
-// Places each orphan with the first worker that has room for it.
+// Places the orphans that need new feeds, where the planner says.
+fn Division.follow_plan(edit self, orphans: [Pair], now: Interval) {
+  for move in planner.propose(@shares, orphans) { @offer(move.pair, move.seat, now) }
+}
+
+// Places each orphan with the first worker that has room for it. The planner shouldn't leave any
+// such, but with this last pass the rules don't depend on it.
 fn Division.give_to_anyone(edit self, orphans: [Pair], now: Interval) {
   for pair in orphans {
     if @shares.find_where(share => share.has_room(pair)) is some(seat) { @offer(pair, seat, now) }

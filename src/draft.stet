@@ -1,0 +1,158 @@
+// A trial placement of orphans, which the planner builds several of and compares.
+import ./share { Share }
+import ./telescope { Antenna, Pair }
+
+pub data Move { pair: Pair, seat: Size }
+
+// Lower is better, and an earlier field outweighs the later ones.
+pub data Score { left_out: Int, most_feeds: Int, total_feeds: Int }
+
+Score is Ordered
+
+// An antenna's position in a Draft's `antennas`. A repair involves few of them, so this keeps its
+// tables small.
+type End = Int
+
+data Load {
+  feeds: Int,
+  feed_limit: Int,
+  room: Int,         // How many more pairs the worker can take.
+  has: List<Bool>,   // By End, whether the worker has that feed.
+  gains: List<Int>,  // By End, the open pairs between that antenna and the worker's feeds.
+}
+
+pub type Draft {
+  pub readonly antennas: List<Antenna>,  // Those that the orphans need, in order.
+  pub readonly moves: List<Move> = [],
+  orphan_count: Int,
+  is_open: List<List<Bool>>,  // By both Ends, whether that pair is still to be placed.
+  open_counts: List<Int>,     // By End.
+  loads: List<Load>,          // By seat.
+}
+
+pub fn Draft.new(shares: [Share], orphans: [Pair]) -> Draft {
+  var involved = Set<Antenna>()
+  for pair in orphans { involved.extend([pair.low, pair.high]) }
+  antennas = involved.keys().sorted()
+  var draft = Draft {
+    antennas,
+    orphan_count: orphans.size,
+    is_open: List.filled(antennas.size, List.filled(antennas.size, false)),
+    open_counts: List.filled(antennas.size, 0),
+    loads: shares.map(share => Load {
+      feeds: share.feeds.size,
+      feed_limit: share.limits.feeds,
+      room: share.limits.pairs - share.pairs.size,
+      has: antennas.map(antenna => share.feeds.has(antenna)),
+      gains: List.filled(antennas.size, 0),
+    }),
+  }
+
+  for pair in orphans {
+    low = antennas.partition_point(antenna => antenna < pair.low)
+    high = antennas.partition_point(antenna => antenna < pair.high)
+    draft.set_open(low, high, true)
+  }
+
+  draft.place_covered()
+  draft
+}
+
+pub fn Draft.score(self) -> Score {
+  Score {
+    left_out: @orphan_count - @moves.size,
+    most_feeds: @loads.map(load => load.feeds).max() else 0,
+    total_feeds: @loads.sum(load => load.feeds),
+  }
+}
+
+// Adds feeds one at a time, always the one that places the most pairs, and takes no worker above
+// `cap` feeds.
+pub fn Draft.grow(edit self, cap: Int) {
+  while @moves.size < @orphan_count {
+    (seat, end) = @best_feed(cap) else @fresh_start(cap) else return
+    @add_feed(seat, end)
+    for other in 0..@antennas.size {
+      if @loads[seat].room > 0 and @loads[seat].has[other] and @is_open[end][other] {
+        @place(seat, end, other)
+      }
+    }
+  }
+}
+
+fn Load.can_add(self, extra_feeds: Int, cap: Int) -> Bool {
+  @room > 0 and @feeds + extra_feeds <= min(@feed_limit, cap)
+}
+
+// Finds the one feed that would place the most pairs. A tie goes to the worker with fewer feeds.
+fn Draft.best_feed(self, cap: Int) -> (Int, End)? {
+  var best: (Int, End)? = none, best_gain = 0, best_feeds = 0
+  for seat, load in @loads {
+    if load.feeds == 0 or not load.can_add(1, cap) { continue }
+    for end, open in load.gains {
+      gain = min(open, load.room)
+      if gain > best_gain or gain == best_gain and load.feeds < best_feeds {
+        best = (seat, end)
+        best_gain = gain
+        best_feeds = load.feeds
+      }
+    }
+  }
+
+  best
+}
+
+// When no single feed places a pair, a worker with space for two starts on the busiest antenna.
+fn Draft.fresh_start(self, cap: Int) -> (Int, End)? {
+  seat = try @loads.find_max_by(load => {
+    (load.can_add(2, cap), min(load.feed_limit, cap) - load.feeds, load.room)
+  })
+
+  if not @loads[seat].can_add(2, cap) { return none }
+  (seat, try @open_counts.find_max_by(count => count))
+}
+
+// Places the open pairs whose feeds some worker has already. First come those that only one worker
+// could take, and then each of the others goes to whichever has the most room.
+fn Draft.place_covered(edit self) {
+  for most_takers in [1, @loads.size] {
+    for low in 0..@antennas.size {
+      seats = List.filled_by(@loads.size, seat => seat).filter(seat => @loads[seat].has[low])
+      for high in low + 1..@antennas.size {
+        if not @is_open[low][high] { continue }
+        takers = seats.filter(seat => @loads[seat].has[high] and @loads[seat].room > 0)
+        if takers.size > most_takers { continue }
+        if takers.max_by(seat => @loads[seat].room) is some(seat) { @place(seat, low, high) }
+      }
+    }
+  }
+}
+
+fn Draft.add_feed(edit self, seat: Int, end: End) {
+  edit load = @loads[seat]
+  load.has[end] = true
+  load.feeds += 1
+  for other, is_open in @is_open[end] {
+    if is_open { load.gains[other] += 1 }
+  }
+}
+
+fn Draft.place(edit self, seat: Int, one: End, other: End) {
+  @set_open(one, other, false)
+  @loads[seat].room -= 1
+  pair = Pair { low: @antennas[min(one, other)], high: @antennas[max(one, other)] }
+  @moves.push(Move { pair, seat })
+}
+
+// Opens or closes a pair, and keeps the counts in step.
+fn Draft.set_open(edit self, one: End, other: End, is_open: Bool) {
+  change = if is_open { 1 } else { -1 }
+  @is_open[one][other] = is_open
+  @is_open[other][one] = is_open
+  @open_counts[one] += change
+  @open_counts[other] += change
+  for edit load in @loads {
+    if load.has[one] { load.gains[other] += change }
+    if load.has[other] { load.gains[one] += change }
+  }
+}

@@ -1,0 +1,31 @@
+// Looks for a placement of orphans that needs few feeds. Finding the best one is NP-hard, so this
+// is a heuristic. It only proposes, and the division checks each move against the limits.
+import ./draft { Draft, Move }
+import ./share { Share }
+import ./telescope { Pair }
+
+pub fn propose(shares: [Share], orphans: [Pair]) -> List<Move> {
+  widest = shares.map(share => share.limits.feeds).max() else return []
+  if orphans.is_empty() { return [] }
+  grow_evenly(Draft(shares, orphans), widest).moves
+}
+
+// Left alone, growth piles feeds on one worker, since each makes its next more useful. So this
+// bisects for the lowest cap on feeds that places as many pairs.
+fn grow_evenly(start: Draft, widest: Int) -> Draft {
+  var best = grown(start, widest)
+  var low = max(start.score().most_feeds, 2), high = best.score().most_feeds
+  while low < high {
+    cap = (low + high) / 2
+    trial = grown(start, cap)
+    if trial.score().left_out <= best.score().left_out { high = cap } else { low = cap + 1 }
+    if trial.score() < best.score() { best = trial }
+  }
+
+  best
+}
+
+fn grown(take draft: Draft, cap: Int) -> Draft {
+  draft.grow(cap)
+  draft
+}

@@ -1,0 +1,48 @@
+import ./share { Limits }
+import ./telescope { AntennaCount, all_pairs }
+
+// Makes the proposed moves, all of which have to fit, and returns how many pairs are left out.
+fn follow(edit shares: List<Share>, orphans: [Pair]) -> Int {
+  var left = Set.of(orphans)
+  for move in propose(shares, orphans) {
+    expect left.swap_remove(move.pair)
+    if not shares[move.seat].has_room(move.pair) { panic("{move} doesn't fit") }
+    shares[move.seat].add(move.pair, 1)
+  }
+
+  expect left.all(pair => not shares.any(share => share.has_room(pair)))
+  left.size
+}
+
+// The most feeds that any worker needs, when none has a limit that matters.
+fn most_feeds(antennas: AntennaCount, workers: Size) -> Int? {
+  var shares = List.filled(workers, Share(Limits { feeds: antennas, pairs: 1 << 40 }))
+  expect follow(edit shares, all_pairs(antennas)) == 0
+  shares.map(share => share.feeds.size).max()
+}
+
+test "small arrays get the fewest feeds possible, however generous the limits" {
+  expect most_feeds(5, 1) == 5
+  expect most_feeds(4, 6) == 2
+  expect most_feeds(6, 3) == 4
+  expect most_feeds(7, 7) == 3
+}
+
+test "an orphan goes where it costs one feed, and not two" {
+  var shares = List.filled(2, Share(Limits { feeds: 4, pairs: 9 }))
+  shares[0].add(Pair { low: 3, high: 4 }, 1)
+  shares[1].add(Pair { low: 1, high: 2 }, 1)
+  orphan = Pair { low: 0, high: 1 }
+  expect propose(shares, [orphan]) == [Move { pair: orphan, seat: 1 }]
+}
+
+type Few = Int where 0 <= it <= 12
+
+test "moves fit the limits, and leave no room unused, before and after a loss" (
+  antennas: Few,
+  limits: List<(Few, Few)>,
+) {
+  var shares = limits.map(((feeds, pairs)) => Share(Limits { feeds, pairs: pairs * pairs }))
+  _ = follow(edit shares, all_pairs(antennas + 2))
+  if shares.pop() is some(lost) { _ = follow(edit shares, lost.pairs.keys()) }
+}
