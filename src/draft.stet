@@ -1,4 +1,5 @@
 // A trial placement of orphans, which the planner builds several of and compares.
+import ./patterns { Pattern }
 import ./share { Share }
 import ./telescope { Antenna, Pair }
 
@@ -66,6 +67,22 @@ pub fn Draft.score(self) -> Score {
   }
 }
 
+// Starts idle workers off with a block each, or as much of it as they can receive. The largest
+// blocks go to the highest limits.
+pub fn Draft.lay_out(edit self, pattern: Pattern) {
+  ends = indexes(@antennas.size)
+  blocks = pattern.blocks.map(block => ends.filter(end => block.has(end % pattern.groups)))
+  seats = indexes(@loads.size)
+    .filter(seat => @loads[seat].room > 0)
+    .sorted_by(seat => -@loads[seat].feed_limit)
+  for rank, block in blocks.sorted_by(each => -each.size).first_items(seats.size) {
+    seat = seats[rank]
+    for end in block.first_items(@loads[seat].feed_limit) { @add_feed(seat, end) }
+  }
+
+  @place_covered()
+}
+
 // Adds feeds one at a time, always the one that places the most pairs, and takes no worker above
 // `cap` feeds.
 pub fn Draft.grow(edit self, cap: Int) {
@@ -117,7 +134,7 @@ fn Draft.fresh_start(self, cap: Int) -> (Int, End)? {
 fn Draft.place_covered(edit self) {
   for most_takers in [1, @loads.size] {
     for low in 0..@antennas.size {
-      seats = List.filled_by(@loads.size, seat => seat).filter(seat => @loads[seat].has[low])
+      seats = indexes(@loads.size).filter(seat => @loads[seat].has[low])
       for high in low + 1..@antennas.size {
         if not @is_open[low][high] { continue }
         takers = seats.filter(seat => @loads[seat].has[high] and @loads[seat].room > 0)
@@ -156,3 +173,5 @@ fn Draft.set_open(edit self, one: End, other: End, is_open: Bool) {
     if load.has[other] { load.gains[one] += change }
   }
 }
+
+fn indexes(count: Size) -> List<Int> { List.filled_by(count, index => index) }

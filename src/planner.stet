@@ -1,13 +1,25 @@
 // Looks for a placement of orphans that needs few feeds. Finding the best one is NP-hard, so this
 // is a heuristic. It only proposes, and the division checks each move against the limits.
 import ./draft { Draft, Move }
+import ./patterns
 import ./share { Share }
 import ./telescope { Pair }
 
 pub fn propose(shares: [Share], orphans: [Pair]) -> List<Move> {
   widest = shares.map(share => share.limits.feeds).max() else return []
   if orphans.is_empty() { return [] }
-  grow_evenly(Draft(shares, orphans), widest).moves
+  start = Draft(shares, orphans)
+  var best = grow_evenly(start, widest)
+  if shares.all(share => share.pairs.is_empty()) {
+    for pattern in patterns.near(shares.size) {
+      var seeded = copy start
+      seeded.lay_out(pattern)
+      trial = grow_evenly(seeded, widest)
+      if trial.score() < best.score() { best = trial }
+    }
+  }
+
+  best.moves
 }
 
 // Left alone, growth piles feeds on one worker, since each makes its next more useful. So this

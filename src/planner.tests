@@ -28,6 +28,20 @@ test "small arrays get the fewest feeds possible, however generous the limits" {
   expect most_feeds(7, 7) == 3
 }
 
+test "a first division does as well as the finite planes" {
+  expect most_feeds(10, 4) == 6
+  expect most_feeds(18, 5) == 10
+  expect most_feeds(9, 12) == 3
+  expect most_feeds(13, 13) == 4
+  expect most_feeds(64, 20) == 16
+  expect most_feeds(62, 31) == 12
+}
+
+test "a first division fits limits that have nothing to spare" {
+  var shares = List.filled(7, Share(Limits { feeds: 6, pairs: 13 }))
+  expect follow(edit shares, all_pairs(14)) == 0
+}
+
 test "an orphan goes where it costs one feed, and not two" {
   var shares = List.filled(2, Share(Limits { feeds: 4, pairs: 9 }))
   shares[0].add(Pair { low: 3, high: 4 }, 1)

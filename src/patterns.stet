@@ -1,0 +1,56 @@
+// Known good ways to make a first division. The antennas are dealt into groups, and each worker
+// receives one block of groups. Any two groups meet in some block, so every pair has a worker.
+
+pub data Pattern { groups: Int, blocks: List<List<Int>> }
+
+// Perfect difference sets. The shifts of one with k items, modulo k * (k - 1) + 1, are the lines of
+// a projective plane, in which any two points share exactly one line.
+const difference_sets: List<List<Int>> = [
+  [0, 1],
+  [0, 1, 3],
+  [0, 1, 3, 9],
+  [0, 1, 4, 14, 16],
+  [0, 1, 3, 8, 12, 18],
+  [0, 1, 3, 13, 32, 36, 43, 52],
+  [0, 1, 3, 7, 15, 31, 36, 54, 63],
+  [0, 1, 3, 9, 27, 49, 56, 61, 77, 81],
+  [0, 1, 3, 12, 20, 34, 38, 81, 88, 94, 104, 109],
+]
+
+// Four and five workers fall between the planes. In these, some groups always go together.
+const small_patterns: List<Pattern> = [
+  Pattern { groups: 5, blocks: [[0, 1, 2], [0, 1, 3], [0, 1, 4], [2, 3, 4]] },
+  Pattern {
+    groups: 9,
+    blocks: [[0, 1, 2, 3, 4], [0, 1, 2, 5, 6], [0, 1, 2, 7, 8], [3, 4, 5, 6, 7], [3, 4, 5, 6, 8]],
+  },
+]
+
+const patterns: List<Pattern> = list_patterns()
+
+// Returns the largest pattern that this many workers can fill, and the next larger, whose last
+// blocks they would have to share out.
+pub fn near(workers: Int) -> List<Pattern> {
+  fitting = patterns.count(pattern => pattern.blocks.size <= workers)
+  copy patterns[max(fitting - 1, 0)..min(fitting + 1, patterns.size)]
+}
+
+fn list_patterns() -> List<Pattern> {
+  planes = difference_sets.map(offsets => projective_plane(offsets))
+  all = small_patterns + planes + planes[1..].map(plane => affine_plane(plane))
+  all.sorted_by(pattern => pattern.blocks.size)
+}
+
+fn projective_plane(offsets: [Int]) -> Pattern {
+  groups = offsets.size * (offsets.size - 1) + 1
+  blocks = List.filled_by(groups, shift => offsets.map(offset => (offset + shift) % groups))
+  Pattern { groups, blocks }
+}
+
+// Removes a projective plane's first line and the points on it, and renumbers the rest.
+fn affine_plane(plane: Pattern) -> Pattern {
+  kept =
+    List.filled_by(plane.groups, group => group).filter(group => not plane.blocks[0].has(group))
+  blocks = plane.blocks[1..].map(block => block.filter_map(group => kept.find(group)))
+  Pattern { groups: kept.size, blocks }
+}
