@@ -1,0 +1,40 @@
+// The feeds that may be flowing to a worker. A feed takes up a slot from before the worker asks for
+// it until its antenna confirms that it has stopped, so no lost message can overload the worker.
+import ./telescope { Antenna }
+
+pub type Slot = joining | receiving | leaving
+
+pub type Subscriptions { pub readonly limit: Size, pub readonly slots: Map<Antenna, Slot> }
+  claim @slots.size <= @limit
+
+pub fn Subscriptions.new(limit: Size) -> Subscriptions { Subscriptions { limit, slots: Map() } }
+
+pub fn Subscriptions.that_are(self, wanted: Slot) -> List<Antenna> {
+  claim every antenna in result { @slots.has(antenna) }
+
+  @slots.keys().filter(antenna => @slots[antenna] == wanted)
+}
+
+// Starts to leave the feeds that aren't needed. One that's needed again has to be asked for again,
+// since its antenna may have stopped it.
+pub fn Subscriptions.keep_only(edit self, needed: Set<Antenna>) {
+  for antenna in @slots.keys() {
+    edit slot = @slots[antenna]
+    if not needed.has(antenna) { slot = :leaving } else if slot is :leaving { slot = :joining }
+  }
+}
+
+// Starts to join the needed feeds, as far as there are free slots.
+pub fn Subscriptions.join(edit self, needed: Set<Antenna>) {
+  for antenna in needed {
+    if @slots.size < @limit and not @slots.has(antenna) { @slots[antenna] = :joining }
+  }
+}
+
+pub fn Subscriptions.confirm_started(edit self, antenna: Antenna) {
+  if @slots.get(antenna) == :joining { @slots[antenna] = :receiving }
+}
+
+pub fn Subscriptions.confirm_stopped(edit self, antenna: Antenna) {
+  if @slots.get(antenna) == :leaving { @slots.swap_remove(antenna) }
+}
