@@ -1,0 +1,11 @@
+import ./share { Limits }
+import ./telescope { all_pairs }
+
+test "a missing feed leaves gaps in its own pairs alone" {
+  var share = Share(Limits { feeds: 3, pairs: 3 })
+  for pair in all_pairs(3) { share.add(pair, 1) }
+  var arrived = Map<Antenna, Frozen<Samples>>()
+  arrived[0] = Frozen.of([1, 2])
+  arrived[2] = Frozen.of([10, -3])
+  expect read_pairs(share, arrived).values() == [:no_samples(1), :sum(4), :no_samples(1)]
+}
