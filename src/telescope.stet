@@ -23,16 +23,20 @@ pub fn Pair.name(self) -> Text { "{@low}-{@high}" }
 // Lists every pair once, in order.
 pub fn all_pairs(antennas: AntennaCount) -> List<Pair> {
   claim every pair: Pair { result.has(pair) == (pair.high < antennas) }
+  claim result.all_distinct(pair => pair)
 
   var pairs = List<Pair>()
   for low in 0..antennas {
     invariant every pair: Pair { pairs.has(pair) == (pair.low < low and pair.high < antennas) }
+    invariant pairs.all_distinct(pair => pair)
 
     for high in low + 1..antennas {
       invariant every pair: Pair {
         pairs.has(pair)
           == (pair.low < low and pair.high < antennas or pair.low == low and pair.high < high)
       }
+
+      invariant pairs.all_distinct(pair => pair)
 
       pairs.push(Pair { low, high })
     }

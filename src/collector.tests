@@ -1,0 +1,29 @@
+const first = Pair { low: 0, high: 1 }
+
+fn report_of(worker: WorkerId, reading: Reading?, unplaced: List<Pair> = []) -> Frozen<Report> {
+  var readings = Map<Pair, Reading>()
+  if reading is some(found) { readings[first] = found }
+  Frozen.of(Report { worker, feeds: [], readings, inherited: 0, unplaced })
+}
+
+test "two workers' sums for a pair count once, and a repeated report isn't a duplicate" {
+  var collector = Collector()
+  for worker in [4, 4, 2, 2] { collector.accept(report_of(worker, :sum(7))) }
+  expect collector.outcome(first) == :sum(7, 4)
+  expect collector.duplicates == 1
+}
+
+test "a sum wins over another worker's gap, in either order" {
+  gap = each(report_of(0, :no_samples(1)), report_of(0, none, [first]))
+  sum = report_of(1, :sum(7))
+  var collector = Collector()
+  for report in each([gap, sum], [sum, gap]) { collector.accept(report) }
+  expect collector.outcome(first) == :sum(7, 1)
+}
+
+test "every pair without a sum is a gap, with its reason" {
+  var collector = Collector()
+  collector.accept(report_of(3, :no_samples(1), [Pair { low: 1, high: 2 }]))
+  expect collector.lines(3).map(line => line.outcome)
+    == [:gap(:no_samples(1, 3)), :gap(:unreported), :gap(:no_room)]
+}
