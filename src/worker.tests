@@ -1,0 +1,33 @@
+// Three workers on three antennas, at the start of the first roll call.
+fn trio() -> List<Worker> {
+  var workers = List.filled_by(3, id => Worker(id, Limits { feeds: 2, pairs: 1 }, 3, 3))
+  for edit worker in workers { worker.begin(:roll_call, 1) }
+  workers
+}
+
+fn pass_roll(edit workers: List<Worker>, from: WorkerId, to: WorkerId) {
+  for message in workers[from].outgoing(:roll_call) {
+    if message.to == :worker(to) { workers[to].receive(message) }
+  }
+}
+
+test "workers that hear of each other only through a third still agree" {
+  var workers = trio()
+  for (from, to) in [(0, 1), (2, 1), (1, 0), (1, 2)] { pass_roll(edit workers, from, to) }
+  for edit worker in workers { worker.begin(:unsubscribe, 1) }
+  expect workers.flat_map(worker => worker.share.pairs.keys()).sorted().map(pair => pair.name())
+    == ["0-1", "0-2", "1-2"]
+}
+
+test "a worker repeats a request and a report until it's confirmed" {
+  var worker = copy trio()[0]
+  for step in [Step.unsubscribe, Step.subscribe] { worker.begin(step, 1) }
+  expect worker.outgoing(:subscribe).map(message => message.to) == [:antenna(0), :antenna(1)]
+  worker.receive(Message { from: :antenna(0), to: :worker(0), body: :subscribed })
+  expect worker.outgoing(:subscribe).map(message => message.to) == [:antenna(1)]
+
+  worker.begin(:report, 1)
+  expect worker.outgoing(:report).size == 1
+  worker.receive(Message { from: :collector, to: :worker(0), body: :receipt })
+  expect worker.outgoing(:report).size == 0
+}
