@@ -1,0 +1,15 @@
+const plain = Script { antennas: 2, workers: [] }
+
+test "a signal carries on where the last interval left it" {
+  script = Script { ..plain, samples: 2, signals: Map.of_pairs([(1, [7, 8, 9])]) }
+  expect record(script, 1, 1) == [7, 8]
+  expect record(script, 1, 2) == [9, 7]
+}
+
+test "noise repeats, but differs by antenna, interval and seed" (seed: Int) {
+  script = Script { ..plain, seed }
+  expect record(script, 0, 1) == record(script, 0, 1)
+  expect record(script, 0, 1) != record(script, 1, 1)
+  expect record(script, 0, 1) != record(script, 0, 2)
+  expect record(script, 0, 1) != record(Script { ..plain, seed: seed ^ 1 }, 0, 1)
+}
