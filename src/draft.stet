@@ -50,14 +50,14 @@ pub fn Draft.new(shares: [Share], orphans: [Pair]) -> Draft {
   }
 
   for pair in orphans {
-    low = antennas.partition_point(antenna => antenna < pair.low)
-    high = antennas.partition_point(antenna => antenna < pair.high)
-    draft.set_open(low, high, true)
+    draft.set_open(draft.end_of(pair.low), draft.end_of(pair.high), true)
   }
 
   draft.place_covered()
   draft
 }
+
+fn Draft.end_of(self, antenna: Antenna) -> End { @antennas.partition_point(each => each < antenna) }
 
 pub fn Draft.score(self) -> Score {
   Score {
@@ -81,6 +81,23 @@ pub fn Draft.lay_out(edit self, pattern: Pattern) {
   }
 
   @place_covered()
+  @drop_unused_feeds()
+}
+
+// A block can bring a worker feeds that it then gets no pair for, and those mustn't fill its limit.
+fn Draft.drop_unused_feeds(edit self) {
+  for edit load in @loads {
+    load.feeds = 0
+    load.has = List.filled(@antennas.size, false)
+    load.gains = List.filled(@antennas.size, 0)
+  }
+
+  for move in copy @moves {
+    for antenna in [move.pair.low, move.pair.high] {
+      end = @end_of(antenna)
+      if not @loads[move.seat].has[end] { @add_feed(move.seat, end) }
+    }
+  }
 }
 
 // Adds feeds one at a time, always the one that places the most pairs, and takes no worker above

@@ -29,8 +29,11 @@ fn grow_evenly(start: Draft, widest: Int) -> Draft {
   var low = max(start.score().most_feeds, 2), high = best.score().most_feeds
   while low < high {
     cap = (low + high) / 2
-    trial = grown(start, cap)
-    if trial.score().left_out <= best.score().left_out { high = cap } else { low = cap + 1 }
+    capped = grown(start, cap)
+    if capped.score().left_out <= best.score().left_out { high = cap } else { low = cap + 1 }
+
+    // What the cap left out may still fit within the real limits.
+    trial = grown(capped, widest)
     if trial.score() < best.score() { best = trial }
   }
 

@@ -50,6 +50,11 @@ test "an orphan goes where it costs one feed, and not two" {
   expect propose(shares, [orphan]) == [Move { pair: orphan, seat: 1 }]
 }
 
+test "a plan that was capped goes on to use the real limits" {
+  var shares = [3, 4, 3, 3].map(feeds => Share(Limits { feeds, pairs: 4 }))
+  expect follow(edit shares, all_pairs(9)) == 23
+}
+
 type Few = Int where 0 <= it <= 12
 
 test "moves fit the limits, and leave no room unused, before and after a loss" (
