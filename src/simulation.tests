@@ -1,3 +1,5 @@
+import random
+import ./protocol { Node }
 import ./script { Crash, Loss }
 import ./share { Limits }
 import ./telescope { Pair, WorkerId }
@@ -71,3 +73,153 @@ test "a worker that's cut off is covered for, and then everything goes back as i
   expect states[3].holdings() == states[0].holdings()
   expect states[3].collector.reports.all((_, report) => report.feeds.size == 3)
 }
+
+// The rest of this file tries the rules in NOTES.md on scripts that are drawn from a seed. It
+// judges by what crosses the network, and works out each sum as one machine would.
+
+const stormy_intervals = 6
+
+fn draw_node(edit rng: random.Rng, script: Script) -> Node? {
+  match rng.below(8) {
+    0..=2 => none
+    3..=5 => :worker(rng.below(script.workers.size))
+    6 => :antenna(rng.below(script.antennas))
+    else => :collector
+  }
+}
+
+fn draw_step(edit rng: random.Rng) -> Step { Step.all[rng.below(Step.all.size)] }
+
+// Crashes come at any time, and losses only in the stormy intervals, which three calm ones follow.
+fn draw_script(seed: Int) -> Script {
+  var rng = random.new(seed)
+  antennas = 2 + rng.below(9)
+  workers = List.filled_by(1 + rng.below(8), _ => Limits {
+    feeds: 2 + rng.below(antennas - 1),
+    pairs: if rng.below(2) == 0 { 99 } else { rng.below(2 * antennas) },
+  })
+
+  var script = Script { antennas, workers, intervals: stormy_intervals + 3, samples: 3, seed }
+  for worker in 0..workers.size {
+    if rng.below(3) > 0 { continue }
+    interval = 1 + rng.below(script.intervals)
+    script.crashes.push(Crash { worker, interval, step: draw_step(edit rng) })
+  }
+
+  for _ in 0..rng.below(8) {
+    first = 1 + rng.below(stormy_intervals)
+    loss = Loss {
+      step: if rng.below(3) == 0 { none } else { draw_step(edit rng) },
+      from: draw_node(edit rng, script),
+      to: draw_node(edit rng, script),
+      intervals: (first, min(first + rng.below(3), stormy_intervals)),
+      chance: min(30 + rng.below(120), 100),
+    }
+
+    script.losses.push(loss)
+  }
+
+  script
+}
+
+// What crossed the network in one interval.
+data Traffic {
+  feeds: List<Set<Int>>,      // By worker, the antennas that sent it samples.
+  summed: Set<Pair> = Set(),  // The pairs with a sum in a report that arrived.
+  is_calm: Bool = true,       // Nothing was lost, and nobody crashed after the roll call.
+}
+
+fn Simulation.observe(edit self, interval: Interval) -> Traffic {
+  var traffic = Traffic { feeds: List.filled(@workers.size, Set<Int>()) }
+  @run(interval, sent => {
+    if sent.fate is :lost { traffic.is_calm = false }
+    match (sent.message.from, sent.message.to, sent.message.body) {
+      (:antenna(antenna), :worker(worker), :samples(_)) => traffic.feeds[worker].add(antenna)
+      (_, _, :report(report)) if sent.fate is :delivered => for pair, reading in report.readings {
+        if reading is :sum(_) { traffic.summed.add(pair) }
+      }
+      else => {}
+    }
+  })
+
+  if @script.crashes.any(crash => crash.interval == interval and crash.step is not :roll_call) {
+    traffic.is_calm = false
+  }
+
+  traffic
+}
+
+fn one_machine(script: Script, pair: Pair, interval: Interval) -> Int {
+  low = sky.record(script, pair.low, interval)
+  high = sky.record(script, pair.high, interval)
+  List.filled_by(script.samples, at => Int(low[at]) * Int(high[at])).sum()
+}
+
+test "whatever is lost, sums are exact, gaps are reported and limits are kept" (seed: Int) {
+  script = draw_script(seed)
+  var simulation = Simulation(script)
+  for interval in 1..=script.intervals {
+    traffic = simulation.observe(interval)
+    held = simulation.holdings()
+    for worker, limits in script.workers {
+      expect traffic.feeds[worker].size <= limits.feeds and held[worker].size <= limits.pairs
+    }
+
+    lines = simulation.collector.lines(script.antennas)
+    expect lines.size == script.antennas * (script.antennas - 1) / 2
+    expect Set.of(lines.map(line => line.pair)).size == lines.size
+    for line in lines {
+      expect (line.outcome is :sum(_, _)) == traffic.summed.has(line.pair)
+      if line.outcome is :sum(sum, _) { expect sum == one_machine(script, line.pair, interval) }
+    }
+  }
+}
+
+fn could_take(limits: Limits, held: [Pair], pair: Pair) -> Bool {
+  feeds = Set.of((held + [pair]).flat_map(each => [each.low, each.high]))
+  held.size < limits.pairs and feeds.size <= limits.feeds
+}
+
+test "one calm interval repairs everything that there's room for" (seed: Int) {
+  script = draw_script(seed)
+  var simulation = Simulation(script)
+  for interval in 1..=script.intervals {
+    if not simulation.observe(interval).is_calm { continue }
+    held = simulation.holdings()
+    expect simulation.collector.duplicates == 0
+    for line in simulation.collector.lines(script.antennas) {
+      holders = held.count(pairs => pairs.has(line.pair))
+      expect holders == if line.outcome is :sum(_, _) { 1 } else { 0 }
+      for worker, slot in simulation.workers {
+        if holders > 0 or slot is none { continue }
+        expect not could_take(script.workers[worker], held[worker], line.pair)
+      }
+    }
+  }
+}
+
+test "survivors keep their pairs, and orphans go first to those with both feeds" (seed: Int) {
+  script = Script { ..draw_script(seed), losses: [] }
+  var simulation = Simulation(script), feeds = simulation.observe(1).feeds
+  for interval in 2..=script.intervals {
+    before = simulation.holdings()
+    traffic = simulation.observe(interval)
+    after = simulation.holdings()
+    for worker, slot in simulation.workers {
+      if slot is none or not traffic.is_calm { continue }
+      expect before[worker].all(pair => after[worker].has(pair))
+
+      // This leaves out the pairs that needed a new feed, which mustn't have taken the room first.
+      free = after[worker].filter(pair => has_both(feeds[worker], pair))
+      if free.size == script.workers[worker].pairs { continue }
+      for line in simulation.collector.lines(script.antennas) {
+        if not has_both(feeds[worker], line.pair) { continue }
+        expect line.outcome is :sum(_, heir) and has_both(feeds[heir], line.pair)
+      }
+    }
+
+    feeds = traffic.feeds
+  }
+}
+
+fn has_both(feeds: Set<Int>, pair: Pair) -> Bool { feeds.has(pair.low) and feeds.has(pair.high) }
