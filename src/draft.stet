@@ -20,6 +20,7 @@ data Load {
   room: Int,         // How many more pairs the worker can take.
   has: List<Bool>,   // By End, whether the worker has that feed.
   gains: List<Int>,  // By End, the open pairs between that antenna and the worker's feeds.
+  gain_bound: Int,   // No gain is higher, so most searches can pass over this worker.
 }
 
 pub type Draft {
@@ -46,6 +47,7 @@ pub fn Draft.new(shares: [Share], orphans: [Pair]) -> Draft {
       room: share.limits.pairs - share.pairs.size,
       has: antennas.map(antenna => share.feeds.has(antenna)),
       gains: List.filled(antennas.size, 0),
+      gain_bound: share.feeds.size,
     }),
   }
 
@@ -88,6 +90,7 @@ pub fn Draft.lay_out(edit self, pattern: Pattern) {
 fn Draft.drop_unused_feeds(edit self) {
   for edit load in @loads {
     load.feeds = 0
+    load.gain_bound = 0
     load.has = List.filled(@antennas.size, false)
     load.gains = List.filled(@antennas.size, 0)
   }
@@ -119,22 +122,21 @@ fn Load.can_add(self, extra_feeds: Int, cap: Int) -> Bool {
 }
 
 // Finds the one feed that would place the most pairs. A tie goes to the worker with fewer feeds.
-fn Draft.best_feed(self, cap: Int) -> (Int, End)? {
-  var best: (Int, End)? = none, best_gain = 0, best_feeds = 0
-  for seat, load in @loads {
-    if load.feeds == 0 or not load.can_add(1, cap) { continue }
-    for end, open in load.gains {
-      gain = min(open, load.room)
-      if gain > best_gain or gain == best_gain and load.feeds < best_feeds {
-        best = (seat, end)
-        best_gain = gain
-        best_feeds = load.feeds
-      }
-    }
+fn Draft.best_feed(edit self, cap: Int) -> (Int, End)? {
+  var best: (Int, End)? = none, best_rank = (0, 0)
+  for seat, edit load in @loads {
+    if not load.can_add(1, cap) or load.rank() <= best_rank { continue }
+    load.gain_bound = load.gains.max() else panic("an orphan has antennas")
+    if load.rank() <= best_rank { continue }
+    best_rank = load.rank()
+    best = load.gains.find_where(gain => gain >= best_rank.0).map(end => (seat, end))
   }
 
   best
 }
+
+// The most pairs that one more feed could place here. Higher is better.
+fn Load.rank(self) -> (Int, Int) { (min(@gain_bound, @room), -@feeds) }
 
 // When no single feed places a pair, a worker with space for two starts on the busiest antenna.
 fn Draft.fresh_start(self, cap: Int) -> (Int, End)? {
@@ -166,6 +168,7 @@ fn Draft.add_feed(edit self, seat: Int, end: End) {
   edit load = @loads[seat]
   load.has[end] = true
   load.feeds += 1
+  load.gain_bound += 1
   for other, is_open in @is_open[end] {
     if is_open { load.gains[other] += 1 }
   }

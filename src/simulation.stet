@@ -50,9 +50,9 @@ pub fn Simulation.run(edit self, interval: Interval, watch: fn(Sent)) {
       if crash.interval == interval and crash.step == step { @workers[crash.worker] = none }
     }
 
-    for edit slot in @workers {
+    @workers.parallel_each((_, edit slot) => {
       if edit slot is some(worker) { worker.begin(step, interval) }
-    }
+    })
 
     for _ in 0..step.rounds {
       for message in take @outgoing(step) { @carry(message, step, watch) }
