@@ -33,6 +33,34 @@ pub fn Division.orphans(self, antennas: AntennaCount) -> List<Pair> {
 
 // The members keep their pairs, and take on the orphans that they have room for.
 pub fn divide(members: [Frozen<Member>], antennas: AntennaCount, now: Interval) -> Division {
+  claim result.is_for(members)
+
+  // No pair has two workers.
+  claim every one in 0..members.size {
+    every other in 0..one {
+      every pair, _ in result.shares[one].pairs { not result.shares[other].pairs.has(pair) }
+    }
+  }
+
+  // A pair that's held stays with one of its holders.
+  claim every pair: Pair {
+    if is_held(members, pair) {
+      result.owners.get(pair) is some(owner) and members[owner].share.pairs.has(pair)
+    }
+  }
+
+  // A pair is left out only if nobody has room for it.
+  claim every pair: Pair {
+    if pair.high < antennas and not result.owners.has(pair) { result.has_no_room(pair) }
+  }
+
+  // An orphan goes to a worker that already receives both feeds, unless none of those has room.
+  claim every pair: Pair {
+    if pair.high < antennas and not is_held(members, pair) {
+      result.favors_receivers(members, pair)
+    }
+  }
+
   var division = settle(members)
   division.give_to_receivers(members, division.orphans(antennas), now)
   division.follow_plan(division.orphans(antennas), now)
@@ -40,18 +68,56 @@ pub fn divide(members: [Frozen<Member>], antennas: AntennaCount, now: Interval) 
   division
 }
 
+pub spec fn is_held(members: [Frozen<Member>], pair: Pair) -> Bool {
+  any seat in 0..members.size { members[seat].share.pairs.has(pair) }
+}
+
+// Each member has a share, with that member's own limits.
+pub spec fn Division.is_for(self, members: [Frozen<Member>]) -> Bool {
+  @shares.size == members.size
+    and every seat in 0..members.size { @shares[seat].limits == members[seat].share.limits }
+}
+
+pub spec fn Division.has_no_room(self, pair: Pair) -> Bool {
+  every seat in 0..@shares.size { not @shares[seat].fits(pair) }
+}
+
+pub spec fn Division.favors_receivers(self, members: [Frozen<Member>], pair: Pair) -> Bool {
+  @shares.size == members.size
+    and (@owners.get(pair) is some(owner)
+        and owner < members.size
+        and receives(members[owner], pair)
+      or every seat in 0..members.size {
+        not (receives(members[seat], pair) and @shares[seat].fits(pair))
+      })
+}
+
+spec fn receives(member: Member, pair: Pair) -> Bool {
+  member.receiving.has(pair.low) and member.receiving.has(pair.high)
+}
+
+// Pairs were only added: none has moved, no limit has changed, and no room has opened up.
+spec fn Division.grew_from(self, before: Division) -> Bool {
+  @shares.size == before.shares.size
+    and (every pair: Pair {
+      if before.owners.has(pair) { @owners.get(pair) == before.owners.get(pair) }
+    })
+    and every seat in 0..@shares.size {
+      @shares[seat].limits == before.shares[seat].limits and every pair: Pair {
+        if @shares[seat].fits(pair) { before.shares[seat].fits(pair) }
+      }
+    }
+}
+
 // Leaves each pair that's held with one holder. Two can hold it after one was wrongly taken for
 // dead. The one who has held it longer keeps it, so a false alarm is undone, and both reach that
 // verdict, so they never both let go.
 fn settle(members: [Frozen<Member>]) -> Division {
-  var owners = Map<Pair, Seat>()
-  for seat, member in members {
-    for pair, since in member.share.pairs {
-      edit owner = owners.get_or_insert(pair, seat)
-      if owner != seat and since < members[owner].share.pairs[pair] { owner = seat }
-    }
-  }
+  claim result.is_for(members)
+  claim every pair: Pair { result.owners.has(pair) == is_held(members, pair) }
+  claim every pair, owner in result.owners { members[owner].share.pairs.has(pair) }
 
+  owners = senior_holders(members)
   var shares = List<Share>()
   for seat, member in members {
     var share = member.share
@@ -62,9 +128,37 @@ fn settle(members: [Frozen<Member>]) -> Division {
   Division { shares, owners }
 }
 
+fn senior_holders(members: [Frozen<Member>]) -> Map<Pair, Seat> {
+  claim every pair, owner in result {
+    owner < members.size and members[owner].share.pairs.has(pair)
+  }
+
+  claim every seat in 0..members.size {
+    every pair, _ in members[seat].share.pairs { result.has(pair) }
+  }
+
+  var owners = Map<Pair, Seat>()
+  for seat, member in members {
+    for pair, since in member.share.pairs {
+      edit owner = owners.get_or_insert(pair, seat)
+      if owner != seat and since < members[owner].share.pairs[pair] { owner = seat }
+    }
+  }
+
+  owners
+}
+
 // Gives the pair to this seat, if it's still an orphan and there's room.
 fn Division.offer(edit self, pair: Pair, seat: Seat, now: Interval) {
   require seat < @shares.size
+  claim @grew_from(old self)
+  claim every other: Pair {
+    other == pair or @owners.get(other) == (old @owners).get(other)
+  }
+
+  claim if not (old @owners).has(pair) and (old @shares)[seat].fits(pair) {
+    @owners.get(pair) == seat
+  }
 
   if @owners.has(pair) or not @shares[seat].has_room(pair) { return }
   @shares[seat].add(pair, now)
@@ -74,6 +168,10 @@ fn Division.offer(edit self, pair: Pair, seat: Seat, now: Interval) {
 // Lists the seats that have room for the pair, and already receive both of its feeds.
 fn Division.receivers(self, members: [Frozen<Member>], pair: Pair) -> List<Seat> {
   require members.size == @shares.size
+  claim every seat in result { seat < members.size }
+  claim every seat in 0..members.size {
+    result.has(seat) == (receives(members[seat], pair) and @shares[seat].fits(pair))
+  }
 
   var seats = List<Seat>()
   for seat, member in members {
@@ -92,9 +190,24 @@ fn Division.give_to_receivers(
   now: Interval,
 ) {
   require members.size == @shares.size
+  claim @grew_from(old self)
+  claim every pair, owner in @owners { (old @owners).has(pair) or receives(members[owner], pair) }
+  claim every pair in orphans { (old @owners).has(pair) or @favors_receivers(members, pair) }
 
-  choices = orphans.map(pair => (@receivers(members, pair).size, pair))
-  for (_, pair) in choices.filter(choice => choice.0 > 0).sorted() {
+  order = orphans
+    .filter(pair => not @receivers(members, pair).is_empty())
+    .sorted_by(pair => @receivers(members, pair).size)
+  prove every pair in orphans { order.has(pair) or @favors_receivers(members, pair) }
+  for at, pair in order {
+    invariant @grew_from(old self)
+    invariant every held, owner in @owners {
+      (old @owners).has(held) or receives(members[owner], held)
+    }
+
+    invariant every done in order[..at] {
+      (old @owners).has(done) or @favors_receivers(members, done)
+    }
+
     seats = @receivers(members, pair)
     if seats.min_by(seat => @shares[seat].pairs.size) is some(seat) { @offer(pair, seat, now) }
   }
@@ -102,12 +215,17 @@ fn Division.give_to_receivers(
 
 // Places the orphans that need new feeds, where the planner says.
 fn Division.follow_plan(edit self, orphans: [Pair], now: Interval) {
+  claim @grew_from(old self)
+
   for move in planner.propose(@shares, orphans) { @offer(move.pair, move.seat, now) }
 }
 
 // Places each orphan with the first worker that has room for it. The planner shouldn't leave any
 // such, but with this last pass the rules don't depend on it.
 fn Division.give_to_anyone(edit self, orphans: [Pair], now: Interval) {
+  claim @grew_from(old self)
+  claim every pair in orphans { @owners.has(pair) or @has_no_room(pair) }
+
   for pair in orphans {
     if @shares.find_where(share => share.has_room(pair)) is some(seat) { @offer(pair, seat, now) }
   }

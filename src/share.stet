@@ -16,19 +16,20 @@ pub type Share {
 pub fn Share.new(limits: Limits) -> Share { Share { limits, pairs: Map(), feeds: Set() } }
 
 pub fn Share.has_room(self, pair: Pair) -> Bool {
-  claim result == (@pairs.size < @limits.pairs and @feeds.size + @missing(pair) <= @limits.feeds)
+  claim result == @fits(pair)
 
   if @pairs.size >= @limits.pairs { return false }
   extra = [pair.low, pair.high].count(antenna => not @feeds.has(antenna))
   @feeds.size + extra <= @limits.feeds
 }
 
-pub spec fn Share.missing(self, pair: Pair) -> Int {
-  (if @feeds.has(pair.low) { 0 } else { 1 }) + (if @feeds.has(pair.high) { 0 } else { 1 })
+pub spec fn Share.fits(self, pair: Pair) -> Bool {
+  extra = (if @feeds.has(pair.low) { 0 } else { 1 }) + (if @feeds.has(pair.high) { 0 } else { 1 })
+  @pairs.size < @limits.pairs and @feeds.size + extra <= @limits.feeds
 }
 
 pub fn Share.add(edit self, pair: Pair, since: Interval) {
-  proved require @has_room(pair)
+  proved require @fits(pair)
   claim @limits == old @limits
   claim every other: Pair {
     @pairs.has(other) == (other == pair or (old @pairs).has(other))
@@ -36,7 +37,7 @@ pub fn Share.add(edit self, pair: Pair, since: Interval) {
 
   // Taking a pair never makes room for another.
   claim every other: Pair {
-    if @has_room(other) { (old self).has_room(other) }
+    if @fits(other) { (old self).fits(other) }
   }
 
   @pairs[pair] = since
