@@ -6,6 +6,7 @@ pub type Slot = joining | receiving | leaving
 
 pub type Subscriptions { pub readonly limit: Size, pub readonly slots: Map<Antenna, Slot> }
   claim @slots.size <= @limit
+  claim every method { @limit == old @limit }
 
 pub fn Subscriptions.new(limit: Size) -> Subscriptions { Subscriptions { limit, slots: Map() } }
 

@@ -20,8 +20,17 @@ pub type Worker {
   arrived: Map<Antenna, Frozen<Samples>> = Map(),
   unconfirmed_report: Frozen<Report>? = none,
 }
+  claim @subscriptions.limit == @share.limits.feeds
+  claim every id, member in @heard {
+    member.id == id and (id != @id or member.share.limits == @share.limits)
+  }
+
+  // Nothing that it hears can change the limits that the operator gave it.
+  claim every method { @share.limits == (old self).share.limits }
 
 pub fn Worker.new(id: WorkerId, limits: Limits, workers: Size, antennas: AntennaCount) -> Worker {
+  claim result.share.limits == limits
+
   Worker { id, workers, antennas, share: Share(limits), subscriptions: Subscriptions(limits.feeds) }
 }
 
@@ -41,6 +50,11 @@ pub fn Worker.begin(edit self, step: Step, now: Interval) {
 
 // Returns what to send in one round of a step, which is all that hasn't been confirmed yet.
 pub fn Worker.outgoing(self, step: Step) -> List<Message> {
+  // It never asks for a feed that it has no slot for.
+  claim every message in result {
+    if message.body is :subscribe { message.to is :antenna(id) and @subscriptions.slots.has(id) }
+  }
+
   match step {
     :roll_call => {
       // Passing on what was heard keeps one bad link from making a worker look dead.
@@ -62,7 +76,7 @@ pub fn Worker.outgoing(self, step: Step) -> List<Message> {
 pub fn Worker.receive(edit self, message: Message) {
   match (message.from, message.body) {
     (:worker(_), :present(members)) => for member in members.value {
-      if not @heard.has(member.id) { @heard[member.id] = member }
+      if member.id != @id and not @heard.has(member.id) { @heard[member.id] = member }
     }
     (:antenna(antenna), :unsubscribed) => @subscriptions.confirm_stopped(antenna)
     (:antenna(antenna), :subscribed) => @subscriptions.confirm_started(antenna)
