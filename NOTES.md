@@ -18,3 +18,20 @@
 5. No pair goes missing silently: in each interval it has a sum, or is reported as a gap.
 6. Survivors inherit at the next interval. In an interval with no crash and no lost message, each
    pair has one worker, unless no survivor has room for it.
+
+## Other rules that a user would notice
+- A worker that misses a whole roll call is taken for dead in that interval only. When it's heard
+  again, whoever has held a pair longer keeps it, and on a tie the lower-numbered worker does.
+- Pairs are never moved to even things out. A first division that was made during a partition can
+  stay lopsided, and a worker that the first division didn't need stays idle until there are orphans.
+- A worker that answers the roll call keeps its pairs even if it can't reach an antenna or the
+  collector. They're gaps until the link is back.
+- A worker that crashes before an interval's roll call is replaced in that same interval.
+- Lost samples aren't sent again, and a report that's lost three times isn't sent later.
+- A worker's line shows the feeds whose samples arrived, and `new` counts the pairs that it took on
+  in that interval. "No worker had room" is the view of some worker that reported.
+- The `lose` lines are tried in order, and `at-most` counts over the whole run.
+- A script is refused if it repeats a setting, gives a worker two crashes or an antenna two signals,
+  or names a node or an interval that doesn't exist.
+- There can be up to 65,536 antennas, 65,536 workers on a line, and 2^32 samples in an interval.
+  Memory, which grows with the number of pairs, is likely to run out first.
