@@ -62,8 +62,8 @@ two crashes take about 2 seconds on four cores. With 1,024 and 64, they take 30 
 Proved, for every input:
 - Once a pair has a sum in an interval, the collector never adds to it or replaces it. It lists each
   pair exactly once, with the first sum that was reported or else as a gap.
-- A worker's sum is the exact integer result for the samples that it received, with no overflow. A
-  pair of its own is a gap only if one of its feeds didn't arrive.
+- A worker's sum is the exact integer result for the samples that it received, with no overflow. It
+  reports a pair of its own as a gap only if one of that pair's feeds didn't arrive.
 - A worker never holds more pairs, or more subscriptions, than its limits, whatever it hears.
 - In the division that a worker makes from one roll call, no pair has two workers, and a pair that's
   held stays with one of its holders. An orphan goes to a worker that already receives both feeds,

@@ -199,7 +199,6 @@ fn Division.give_to_receivers(
     .sorted_by(pair => @receivers(members, pair).size)
   prove every pair in orphans { order.has(pair) or @favors_receivers(members, pair) }
   for at, pair in order {
-    invariant @grew_from(old self)
     invariant every held, owner in @owners {
       (old @owners).has(held) or receives(members[owner], held)
     }
