@@ -1,7 +1,6 @@
-import random
-import ./protocol { Node }
 import ./script { Crash, Loss }
 import ./share { Limits }
+import ./storms { Scale, draw_script, holdings, observe, one_machine }
 import ./telescope { Pair, WorkerId }
 
 // Seven workers with three feeds each cover seven antennas exactly. Here they have some to spare.
@@ -23,10 +22,6 @@ fn history(script: Script) -> List<Simulation> {
 
 fn gaps(script: Script) -> List<Int> {
   history(script).map(state => state.collector.lines(7).count(line => line.outcome is :gap(_)))
-}
-
-fn Simulation.holdings(self) -> List<List<Pair>> {
-  @workers.map(slot => slot.map(worker => worker.share.pairs.keys().sorted()) else [])
 }
 
 fn cut_off(worker: WorkerId, first: Interval, last: Interval) -> List<Loss> {
@@ -70,97 +65,19 @@ test "a worker that's cut off is covered for, and then everything goes back as i
   expect gaps(script) == [0, 0, 0, 0]
   expect states[1].collector.duplicates > 0
   expect states[3].collector.duplicates == 0
-  expect states[3].holdings() == states[0].holdings()
+  expect holdings(states[3]) == holdings(states[0])
   expect states[3].collector.reports.all((_, report) => report.feeds.size == 3)
 }
 
 // The rest of this file tries the rules in NOTES.md on scripts that are drawn from a seed. It
 // judges by what crosses the network, and works out each sum as one machine would.
 
-const stormy_intervals = 6
-
-fn draw_node(edit rng: random.Rng, script: Script) -> Node? {
-  match rng.below(8) {
-    0..=2 => none
-    3..=5 => :worker(rng.below(script.workers.size))
-    6 => :antenna(rng.below(script.antennas))
-    else => :collector
-  }
-}
-
-fn draw_step(edit rng: random.Rng) -> Step { Step.all[rng.below(Step.all.size)] }
-
-// Crashes come at any time, and losses only in the stormy intervals, which three calm ones follow.
-fn draw_script(seed: Int) -> Script {
-  var rng = random.new(seed)
-  antennas = 2 + rng.below(9)
-  workers = List.filled_by(1 + rng.below(8), _ => Limits {
-    feeds: 2 + rng.below(antennas - 1),
-    pairs: if rng.below(2) == 0 { 99 } else { rng.below(2 * antennas) },
-  })
-
-  var script = Script { antennas, workers, intervals: stormy_intervals + 3, samples: 3, seed }
-  for worker in 0..workers.size {
-    if rng.below(3) > 0 { continue }
-    interval = 1 + rng.below(script.intervals)
-    script.crashes.push(Crash { worker, interval, step: draw_step(edit rng) })
-  }
-
-  for _ in 0..rng.below(8) {
-    first = 1 + rng.below(stormy_intervals)
-    loss = Loss {
-      step: if rng.below(3) == 0 { none } else { draw_step(edit rng) },
-      from: draw_node(edit rng, script),
-      to: draw_node(edit rng, script),
-      intervals: (first, min(first + rng.below(3), stormy_intervals)),
-      chance: min(30 + rng.below(120), 100),
-    }
-
-    script.losses.push(loss)
-  }
-
-  script
-}
-
-// What crossed the network in one interval.
-data Traffic {
-  feeds: List<Set<Int>>,      // By worker, the antennas that sent it samples.
-  summed: Set<Pair> = Set(),  // The pairs with a sum in a report that arrived.
-  is_calm: Bool = true,       // Nothing was lost, and nobody crashed after the roll call.
-}
-
-fn Simulation.observe(edit self, interval: Interval) -> Traffic {
-  var traffic = Traffic { feeds: List.filled(@workers.size, Set<Int>()) }
-  @run(interval, sent => {
-    if sent.fate is :lost { traffic.is_calm = false }
-    match (sent.message.from, sent.message.to, sent.message.body) {
-      (:antenna(antenna), :worker(worker), :samples(_)) => traffic.feeds[worker].add(antenna)
-      (_, _, :report(report)) if sent.fate is :delivered => for pair, reading in report.readings {
-        if reading is :sum(_) { traffic.summed.add(pair) }
-      }
-      else => {}
-    }
-  })
-
-  if @script.crashes.any(crash => crash.interval == interval and crash.step is not :roll_call) {
-    traffic.is_calm = false
-  }
-
-  traffic
-}
-
-fn one_machine(script: Script, pair: Pair, interval: Interval) -> Int {
-  low = sky.record(script, pair.low, interval)
-  high = sky.record(script, pair.high, interval)
-  List.filled_by(script.samples, at => Int(low[at]) * Int(high[at])).sum()
-}
-
 test "whatever is lost, sums are exact, gaps are reported and limits are kept" (seed: Int) {
-  script = draw_script(seed)
+  script = draw_script(seed, each(Scale.all))
   var simulation = Simulation(script)
   for interval in 1..=script.intervals {
-    traffic = simulation.observe(interval)
-    held = simulation.holdings()
+    traffic = observe(edit simulation, script, interval)
+    held = holdings(simulation)
     for worker, limits in script.workers {
       expect traffic.feeds[worker].size <= limits.feeds and held[worker].size <= limits.pairs
     }
@@ -181,11 +98,11 @@ fn could_take(limits: Limits, held: [Pair], pair: Pair) -> Bool {
 }
 
 test "one calm interval repairs everything that there's room for" (seed: Int) {
-  script = draw_script(seed)
+  script = draw_script(seed, each(Scale.all))
   var simulation = Simulation(script)
   for interval in 1..=script.intervals {
-    if not simulation.observe(interval).is_calm { continue }
-    held = simulation.holdings()
+    if not observe(edit simulation, script, interval).is_calm { continue }
+    held = holdings(simulation)
     expect simulation.collector.duplicates == 0
     for line in simulation.collector.lines(script.antennas) {
       holders = held.count(pairs => pairs.has(line.pair))
@@ -199,12 +116,12 @@ test "one calm interval repairs everything that there's room for" (seed: Int) {
 }
 
 test "survivors keep their pairs, and orphans go first to those with both feeds" (seed: Int) {
-  script = Script { ..draw_script(seed), losses: [] }
-  var simulation = Simulation(script), feeds = simulation.observe(1).feeds
+  script = Script { ..draw_script(seed, each(Scale.all)), losses: [] }
+  var simulation = Simulation(script), feeds = observe(edit simulation, script, 1).feeds
   for interval in 2..=script.intervals {
-    before = simulation.holdings()
-    traffic = simulation.observe(interval)
-    after = simulation.holdings()
+    before = holdings(simulation)
+    traffic = observe(edit simulation, script, interval)
+    after = holdings(simulation)
     for worker, slot in simulation.workers {
       if slot is none or not traffic.is_calm { continue }
       expect before[worker].all(pair => after[worker].has(pair))

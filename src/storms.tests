@@ -1,0 +1,102 @@
+// Helpers that draw scripts of crashes and losses from a seed, and watch them run.
+import random
+import ./protocol { Node, Step }
+import ./script { Crash, Loss, Script }
+import ./share { Limits }
+import ./simulation { Simulation }
+import ./sky
+import ./telescope { Interval, Pair }
+
+// In a small array, the failures often meet. A large one reaches the larger finite planes.
+pub table Scale | antennas: (Int, Int) | workers: (Int, Int) {
+  small         | (2, 10)              | (1, 8)
+  large         | (11, 48)             | (9, 32)
+}
+
+const stormy_intervals = 6
+
+fn draw_between(edit rng: random.Rng, range: (Int, Int)) -> Int {
+  range.0 + rng.below(range.1 - range.0 + 1)
+}
+
+fn draw_node(edit rng: random.Rng, script: Script) -> Node? {
+  match rng.below(8) {
+    0..=2 => none
+    3..=5 => :worker(rng.below(script.workers.size))
+    6 => :antenna(rng.below(script.antennas))
+    else => :collector
+  }
+}
+
+fn draw_step(edit rng: random.Rng) -> Step { Step.all[rng.below(Step.all.size)] }
+
+// Crashes come at any time, and losses only in the stormy intervals, which three calm ones follow.
+pub fn draw_script(seed: Int, scale: Scale) -> Script {
+  var rng = random.new(seed)
+  antennas = draw_between(edit rng, scale.antennas)
+  workers = List.filled_by(draw_between(edit rng, scale.workers), _ => Limits {
+    feeds: 2 + rng.below(antennas - 1),
+    pairs: if rng.below(2) == 0 { antennas * antennas } else { rng.below(2 * antennas) },
+  })
+
+  var script = Script { antennas, workers, intervals: stormy_intervals + 3, samples: 3, seed }
+  for worker in 0..workers.size {
+    if rng.below(3) > 0 { continue }
+    interval = 1 + rng.below(script.intervals)
+    script.crashes.push(Crash { worker, interval, step: draw_step(edit rng) })
+  }
+
+  for _ in 0..rng.below(8) {
+    first = 1 + rng.below(stormy_intervals)
+    loss = Loss {
+      step: if rng.below(3) == 0 { none } else { draw_step(edit rng) },
+      from: draw_node(edit rng, script),
+      to: draw_node(edit rng, script),
+      intervals: (first, min(first + rng.below(3), stormy_intervals)),
+      chance: min(30 + rng.below(120), 100),
+    }
+
+    script.losses.push(loss)
+  }
+
+  script
+}
+
+// What crossed the network in one interval.
+pub data Traffic {
+  feeds: List<Set<Int>>,      // By worker, the antennas that sent it samples.
+  summed: Set<Pair> = Set(),  // The pairs with a sum in a report that arrived.
+  is_calm: Bool = true,       // Nothing was lost, and nobody crashed after the roll call.
+}
+
+// Runs one interval.
+pub fn observe(edit simulation: Simulation, script: Script, interval: Interval) -> Traffic {
+  var traffic = Traffic { feeds: List.filled(script.workers.size, Set<Int>()) }
+  simulation.run(interval, sent => {
+    if sent.fate is :lost { traffic.is_calm = false }
+    match (sent.message.from, sent.message.to, sent.message.body) {
+      (:antenna(antenna), :worker(worker), :samples(_)) => traffic.feeds[worker].add(antenna)
+      (_, _, :report(report)) if sent.fate is :delivered => for pair, reading in report.readings {
+        if reading is :sum(_) { traffic.summed.add(pair) }
+      }
+      else => {}
+    }
+  })
+
+  if script.crashes.any(crash => crash.interval == interval and crash.step is not :roll_call) {
+    traffic.is_calm = false
+  }
+
+  traffic
+}
+
+// Lists each worker's pairs. A crashed worker has none.
+pub fn holdings(simulation: Simulation) -> List<List<Pair>> {
+  simulation.workers.map(slot => slot.map(worker => worker.share.pairs.keys().sorted()) else [])
+}
+
+pub fn one_machine(script: Script, pair: Pair, interval: Interval) -> Int {
+  low = sky.record(script, pair.low, interval)
+  high = sky.record(script, pair.high, interval)
+  List.filled_by(script.samples, at => Int(low[at]) * Int(high[at])).sum()
+}
