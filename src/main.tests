@@ -1,5 +1,9 @@
 // These tests run the real main on a simulated machine.
 import server/scenarios { CommandResult, run_command }
+import ./storms {
+  Scale, Traffic, draw_script, has_both, holdings, observe, one_machine, write_script,
+}
+import ./telescope { Interval, Pair }
 
 fn with_tool(scene: fn()) {
   scenarios.run(main, autostart: false, files: [("three", three_antennas)], scene)
@@ -99,5 +103,100 @@ test "a wrong script exits with 1, and one that can't be read with 2" with scena
       == CommandResult { exit_code: 1, stderr: "pairs: the script has no \"antennas\" line\n" }
     expect run_command("x")
       == CommandResult { exit_code: 2, stderr: "pairs: \"x\": no such file or folder\n" }
+  })
+}
+
+// The rest of this file is a model of what's printed. It goes by who holds each pair and by which
+// messages arrived, and uses neither the collector nor the sums and reasons in the reports.
+
+data Seen {
+  interval: Interval,
+  before: List<Set<Pair>>,  // By worker, the pairs that it held before the interval.
+  after: List<Set<Pair>>,
+  traffic: Traffic,
+}
+
+fn Seen.worker_line(self, worker: Int, is_brief: Bool) -> Text {
+  if not @traffic.reports.any(report => report.worker == worker) { return "no report" }
+  gained = @after[worker].difference(@before[worker]).size
+  feeds = @traffic.arrived[worker].keys().sorted().map(antenna => "{antenna}")
+  new = if gained > 0 { " ({gained} new)" } else { "" }
+  listed = if is_brief or feeds.is_empty() { "" } else { " ({feeds.join(" ")})" }
+  "{plural(@after[worker].size, "pair")}{new}, {plural(feeds.size, "feed")}{listed}"
+}
+
+// Lists the pair's holders whose reports arrived, in that order.
+fn Seen.reporters(self, pair: Pair) -> List<Int> {
+  @traffic.reports.map(report => Int(report.worker)).filter(worker => @after[worker].has(pair))
+}
+
+fn Seen.summers(self, pair: Pair) -> List<Int> {
+  @reporters(pair).filter(worker => has_both(@traffic.arrived[worker], pair))
+}
+
+fn Seen.pair_line(self, script: Script, pair: Pair, unplaced: Set<Pair>) -> Text {
+  if @summers(pair).first() is some(worker) {
+    return "= {one_machine(script, pair, @interval)} from worker {worker}"
+  }
+
+  if @reporters(pair).last() is some(worker) {
+    antenna = if @traffic.arrived[worker].has(pair.low) { pair.high } else { pair.low }
+    return "gap: worker {worker} got no samples from antenna {antenna}"
+  }
+
+  if unplaced.has(pair) { "gap: no worker had room" } else { "gap: not reported" }
+}
+
+fn Seen.lines(self, script: Script, is_brief: Bool) -> List<Text> {
+  unplaced = Set.of(@traffic.reports.flat_map(report => report.unplaced))
+  var pair_lines = List<Text>(), sums = 0, gaps = 0, duplicates = 0
+  for low in 0..script.antennas {
+    for high in low + 1..script.antennas {
+      pair = Pair { low, high }
+      pair_lines.push("  {low}-{high} {@pair_line(script, pair, unplaced)}")
+      summers = @summers(pair).size
+      if summers > 0 { sums += 1 } else { gaps += 1 }
+      if summers > 1 { duplicates += summers - 1 }
+    }
+  }
+
+  var totals = "interval {@interval}: {plural(sums, "sum")}, {plural(gaps, "gap")}"
+  if duplicates > 0 { totals.add(", {plural(duplicates, "duplicate")} dropped") }
+  var lines: List<Text> = [totals]
+  for worker in 0..script.workers.size {
+    lines.push("  worker {worker}: {@worker_line(worker, is_brief)}")
+  }
+
+  if is_brief { lines } else { lines + pair_lines }
+}
+
+fn plural(count: Int, noun: Str) -> Text {
+  if count == 1 { "1 {noun}" } else { "{count} {noun}s" }
+}
+
+fn expected_lines(script: Script, is_brief: Bool) -> List<Text> {
+  var simulation = Simulation(script), lines = List<Text>()
+  for interval in 1..=script.intervals {
+    before = holdings(simulation).map(pairs => Set.of(pairs))
+    traffic = observe(edit simulation, script, interval)
+    after = holdings(simulation).map(pairs => Set.of(pairs))
+    lines.append(Seen { interval, before, after, traffic }.lines(script, is_brief))
+  }
+
+  lines
+}
+
+test "a drawn script prints each total, sum and reason that the model does" (
+  seed: Int,
+  is_brief: Bool,
+) with scenarios {
+  script = draw_script(seed, each(Scale.all))
+  expected = expected_lines(script, is_brief)
+  with_tool(() => {
+    result = run_command(if is_brief { "--brief" } else { "" }, input: write_script(script))
+    expect result.exit_code == 0 and result.stderr == ""
+    printed = result.stdout.lines()
+    expect printed.size == expected.size
+    for at, line in printed { expect line == expected[at] }
   })
 }

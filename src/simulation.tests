@@ -1,7 +1,7 @@
 import ./script { Crash, Loss }
 import ./share { Limits }
-import ./storms { Scale, draw_script, holdings, observe, one_machine }
-import ./telescope { Pair, WorkerId }
+import ./storms { Scale, draw_script, has_both, holdings, observe, one_machine }
+import ./telescope { Pair, WorkerId, all_pairs }
 
 // Seven workers with three feeds each cover seven antennas exactly. Here they have some to spare.
 fn seven(crashes: List<Crash> = [], losses: List<Loss> = [], feeds: Size = 5) -> Script {
@@ -115,6 +115,30 @@ test "one calm interval repairs everything that there's room for" (seed: Int) {
   }
 }
 
+test "a worker says that there's no room only if that's so, as far as it has heard" (seed: Int) {
+  script = draw_script(seed, each(Scale.all))
+  var simulation = Simulation(script)
+  for interval in 1..=script.intervals {
+    before = holdings(simulation)
+    traffic = observe(edit simulation, script, interval)
+    after = holdings(simulation)
+    for report in traffic.reports {
+      heard = traffic.heard[report.worker]
+      held = Set.of(heard.keys().flat_map(worker => before[worker]))
+      for pair in report.unplaced {
+        expect not held.has(pair) and not after[report.worker].has(pair)
+        expect not could_take(script.workers[report.worker], after[report.worker], pair)
+      }
+
+      // If they all heard the same and are still running, it knows just what's left over.
+      if heard.all(peer => traffic.heard[peer] == heard and simulation.workers[peer] is not none) {
+        taken = Set.of(heard.keys().flat_map(worker => after[worker]))
+        expect report.unplaced == all_pairs(script.antennas).filter(pair => not taken.has(pair))
+      }
+    }
+  }
+}
+
 test "survivors keep their pairs, and orphans go first to those with both feeds" (seed: Int) {
   script = Script { ..draw_script(seed, each(Scale.all)), losses: [] }
   var simulation = Simulation(script), feeds = observe(edit simulation, script, 1).feeds
@@ -138,5 +162,3 @@ test "survivors keep their pairs, and orphans go first to those with both feeds"
     feeds = traffic.feeds
   }
 }
-
-fn has_both(feeds: Set<Int>, pair: Pair) -> Bool { feeds.has(pair.low) and feeds.has(pair.high) }

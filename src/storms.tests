@@ -1,9 +1,10 @@
 // Helpers that draw scripts of crashes and losses from a seed, and watch them run.
 import random
 import ./protocol { Node, Step }
+import ./report { Report }
 import ./script { Crash, Loss, Script }
 import ./share { Limits }
-import ./simulation { Simulation }
+import ./simulation { Sent, Simulation }
 import ./sky
 import ./telescope { Interval, Pair }
 
@@ -62,27 +63,69 @@ pub fn draw_script(seed: Int, scale: Scale) -> Script {
   script
 }
 
-// What crossed the network in one interval.
+// Writes a script as an operator would. Drawn scripts have no signals.
+pub fn write_script(script: Script) -> Text {
+  var text = "antennas {script.antennas}\nintervals {script.intervals}\n"
+  text.add("samples {script.samples}\nseed {script.seed}\n")
+  for limits in script.workers {
+    text.add("workers 1 feeds {limits.feeds} pairs {limits.pairs}\n")
+  }
+
+  for crash in script.crashes {
+    text.add("crash worker {crash.worker} in {crash.interval} before {crash.step.word}\n")
+  }
+
+  for loss in script.losses {
+    text.add("lose")
+    if loss.step is some(step) { text.add(" {step.word}") }
+    if loss.from is some(node) { text.add(" from {node.label()}") }
+    if loss.to is some(node) { text.add(" to {node.label()}") }
+    if loss.intervals is some((first, last)) { text.add(" in {first}..{last}") }
+    text.add(" chance {loss.chance}")
+    if loss.at_most is some(count) { text.add(" at-most {count}") }
+    text.add("\n")
+  }
+
+  text
+}
+
+// What crossed the network in one interval. The lists of Sets are by worker.
 pub data Traffic {
-  feeds: List<Set<Int>>,      // By worker, the antennas that sent it samples.
-  summed: Set<Pair> = Set(),  // The pairs with a sum in a report that arrived.
-  is_calm: Bool = true,       // Nothing was lost, and nobody crashed after the roll call.
+  heard: List<Set<Int>>,               // The workers that it heard of, and itself.
+  feeds: List<Set<Int>>,               // The antennas that sent it samples.
+  arrived: List<Set<Int>>,             // Those whose samples weren't lost.
+  reports: List<Frozen<Report>> = [],  // Each worker's first that arrived, in that order.
+  summed: Set<Pair> = Set(),           // The pairs with a sum in a report that arrived.
+  is_calm: Bool = true,                // Nothing was lost, and nobody crashed after the roll call.
+}
+
+fn Traffic.note(edit self, sent: Sent) {
+  if sent.fate is :lost { @is_calm = false }
+  has_arrived = sent.fate is :delivered
+  match (sent.message.from, sent.message.to, sent.message.body) {
+    (_, :worker(worker), :present(members)) if has_arrived => for member in members.value {
+      @heard[worker].add(member.id)
+    }
+    (:antenna(antenna), :worker(worker), :samples(_)) => {
+      @feeds[worker].add(antenna)
+      if has_arrived { @arrived[worker].add(antenna) }
+    }
+    (_, _, :report(report)) if has_arrived => {
+      if not @reports.any(earlier => earlier.worker == report.worker) { @reports.push(report) }
+      for pair, reading in report.readings {
+        if reading is :sum(_) { @summed.add(pair) }
+      }
+    }
+    else => {}
+  }
 }
 
 // Runs one interval.
 pub fn observe(edit simulation: Simulation, script: Script, interval: Interval) -> Traffic {
-  var traffic = Traffic { feeds: List.filled(script.workers.size, Set<Int>()) }
-  simulation.run(interval, sent => {
-    if sent.fate is :lost { traffic.is_calm = false }
-    match (sent.message.from, sent.message.to, sent.message.body) {
-      (:antenna(antenna), :worker(worker), :samples(_)) => traffic.feeds[worker].add(antenna)
-      (_, _, :report(report)) if sent.fate is :delivered => for pair, reading in report.readings {
-        if reading is :sum(_) { traffic.summed.add(pair) }
-      }
-      else => {}
-    }
-  })
-
+  empty = List.filled(script.workers.size, Set<Int>())
+  heard = List.filled_by(script.workers.size, worker => Set.of([worker]))
+  var traffic = Traffic { heard, feeds: empty, arrived: empty }
+  simulation.run(interval, sent => traffic.note(sent))
   if script.crashes.any(crash => crash.interval == interval and crash.step is not :roll_call) {
     traffic.is_calm = false
   }
@@ -99,4 +142,8 @@ pub fn one_machine(script: Script, pair: Pair, interval: Interval) -> Int {
   low = sky.record(script, pair.low, interval)
   high = sky.record(script, pair.high, interval)
   List.filled_by(script.samples, at => Int(low[at]) * Int(high[at])).sum()
+}
+
+pub fn has_both(feeds: Set<Int>, pair: Pair) -> Bool {
+  feeds.has(pair.low) and feeds.has(pair.high)
 }
