@@ -1,6 +1,6 @@
 import ./script { Crash, Loss }
 import ./share { Limits }
-import ./storms { Scale, draw_script, has_both, holdings, observe, one_machine }
+import ./storms { Scale, Traffic, draw_script, has_both, holdings, observe, one_machine }
 import ./telescope { Pair, WorkerId, all_pairs }
 
 // Seven workers with three feeds each cover seven antennas exactly. Here they have some to spare.
@@ -115,6 +115,12 @@ test "one calm interval repairs everything that there's room for" (seed: Int) {
   }
 }
 
+// All those that the worker heard of heard the same, and are still running.
+fn is_agreed(simulation: Simulation, traffic: Traffic, worker: WorkerId) -> Bool {
+  heard = traffic.heard[worker]
+  heard.all(peer => traffic.heard[peer] == heard and simulation.workers[peer] is not none)
+}
+
 test "a worker says that there's no room only if that's so, as far as it has heard" (seed: Int) {
   script = draw_script(seed, each(Scale.all))
   var simulation = Simulation(script)
@@ -130,8 +136,7 @@ test "a worker says that there's no room only if that's so, as far as it has hea
         expect not could_take(script.workers[report.worker], after[report.worker], pair)
       }
 
-      // If they all heard the same and are still running, it knows just what's left over.
-      if heard.all(peer => traffic.heard[peer] == heard and simulation.workers[peer] is not none) {
+      if is_agreed(simulation, traffic, report.worker) {
         taken = Set.of(heard.keys().flat_map(worker => after[worker]))
         expect report.unplaced == all_pairs(script.antennas).filter(pair => not taken.has(pair))
       }
@@ -160,5 +165,56 @@ test "survivors keep their pairs, and orphans go first to those with both feeds"
     }
 
     feeds = traffic.feeds
+  }
+}
+
+test "whatever is lost, a pair stays with the longest holder of those that hear each other" (
+  seed: Int,
+) {
+  script = draw_script(seed, each(Scale.all))
+  var simulation = Simulation(script), since = List.filled(script.workers.size, Map<Pair, Int>())
+  for interval in 1..=script.intervals {
+    traffic = observe(edit simulation, script, interval)
+    after = holdings(simulation)
+    for worker, slot in simulation.workers {
+      if slot is none { continue }
+      heard = traffic.heard[worker].keys()
+      for pair in all_pairs(script.antennas) {
+        holders = heard.filter(peer => since[peer].has(pair))
+        if holders.min_by(peer => (since[peer][pair], peer)) is some(senior) {
+          expect after[worker].has(pair) == (worker == senior)
+        }
+      }
+    }
+
+    since = List.filled_by(after.size, worker => {
+      Map.of(after[worker], pair => (pair, since[worker].get(pair) else interval))
+    })
+  }
+}
+
+test "whatever is lost, orphans go first to those that got both feeds" (seed: Int) {
+  script = draw_script(seed, each(Scale.all))
+  var simulation = Simulation(script), last = observe(edit simulation, script, 1)
+  for interval in 2..=script.intervals {
+    before = holdings(simulation)
+    traffic = observe(edit simulation, script, interval)
+    after = holdings(simulation)
+    for worker, limits in script.workers {
+      if not is_agreed(simulation, traffic, worker) { continue }
+      heard = traffic.heard[worker].keys()
+      held = Set.of(heard.flat_map(peer => before[peer]))
+
+      // This leaves out the orphans that needed a new feed, which mustn't have taken the room
+      // first.
+      early = after[worker].filter(pair => held.has(pair) or has_both(last.feeds[worker], pair))
+      for pair in all_pairs(script.antennas) {
+        if held.has(pair) or not has_both(last.arrived[worker], pair) { continue }
+        expect heard.any(heir => after[heir].has(pair) and has_both(last.feeds[heir], pair))
+          or not could_take(limits, early, pair)
+      }
+    }
+
+    last = traffic
   }
 }
