@@ -69,6 +69,25 @@ test "a worker that's cut off is covered for, and then everything goes back as i
   expect states[3].collector.reports.all((_, report) => report.feeds.size == 3)
 }
 
+test "a feed that a worker failed to stop counts as one that it receives" {
+  script = Script {
+    antennas: 3,
+    workers: List.filled(3, Limits { feeds: 3, pairs: 3 }),
+    intervals: 4,
+    crashes: [Crash { worker: 1, interval: 3, step: :report }],
+    losses: [
+      Loss { step: :roll_call, to: :worker(2), intervals: (2, 2) },
+      Loss { step: :unsubscribe, intervals: (3, 3) },
+    ],
+  }
+
+  states = history(script)
+  expect states[2].collector.reports[2].feeds == [0, 1, 2]
+  expect holdings(states[3]).map(pairs => pairs.map(pair => pair.name()).join(" "))
+    == ["0-1", "", "0-2 1-2"]
+  expect states[3].collector.outcome(Pair { low: 0, high: 2 }) is :sum(_, 2)
+}
+
 // The rest of this file tries the rules in NOTES.md on scripts that are drawn from a seed. It
 // judges by what crosses the network, and works out each sum as one machine would.
 

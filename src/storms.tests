@@ -60,7 +60,19 @@ pub fn draw_script(seed: Int, scale: Scale) -> Script {
     script.losses.push(loss)
   }
 
+  if rng.below(2) == 0 { script.losses.append(draw_false_alarm(edit rng, script)) }
   script
+}
+
+// A worker takes the others for dead and inherits from them. When it gives those pairs back, it
+// can't stop their feeds. Losses that are drawn one by one hardly ever line up like this.
+fn draw_false_alarm(edit rng: random.Rng, script: Script) -> List<Loss> {
+  worker = Node.worker(rng.below(script.workers.size))
+  first = 1 + rng.below(stormy_intervals - 1)
+  [
+    Loss { step: :roll_call, to: worker, intervals: (first, first) },
+    Loss { step: :unsubscribe, from: worker, intervals: (first + 1, stormy_intervals) },
+  ]
 }
 
 // Writes a script as an operator would. Drawn scripts have no signals.

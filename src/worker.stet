@@ -94,7 +94,8 @@ fn Worker.message(self, to: Node, take body: Body) -> Message {
 }
 
 fn Worker.answer_roll_call(edit self) {
-  receiving = Set.of(@subscriptions.that_are(:receiving))
+  // A feed that it asked to stop is still received, for as long as its samples keep coming.
+  receiving = Set.of(@subscriptions.that_are(:receiving) + @arrived.keys())
   @heard.clear()
   @heard[@id] = Frozen.of(Member { id: @id, share: @share, receiving })
 }
