@@ -13,6 +13,11 @@ pub type Share {
   claim @pairs.size <= @limits.pairs
   claim every pair, _ in @pairs { @feeds.has(pair.low) and @feeds.has(pair.high) }
 
+  // No room is taken up by a feed that no pair needs.
+  claim every antenna in @feeds {
+    any pair, _ in @pairs { pair.low == antenna or pair.high == antenna }
+  }
+
 pub fn Share.new(limits: Limits) -> Share { Share { limits, pairs: Map(), feeds: Set() } }
 
 pub fn Share.has_room(self, pair: Pair) -> Bool {
@@ -32,7 +37,7 @@ pub fn Share.add(edit self, pair: Pair, since: Interval) {
   proved require @fits(pair)
   claim @limits == old @limits
   claim every other: Pair {
-    @pairs.has(other) == (other == pair or (old @pairs).has(other))
+    @pairs.get(other) == if other == pair { since } else { (old @pairs).get(other) }
   }
 
   // Taking a pair never makes room for another.
@@ -49,16 +54,26 @@ pub fn Share.add(edit self, pair: Pair, since: Interval) {
 pub fn Share.release(edit self, released: Set<Pair>) {
   claim @limits == old @limits
   claim every pair: Pair {
-    @pairs.has(pair) == ((old @pairs).has(pair) and not released.has(pair))
+    @pairs.get(pair) == if released.has(pair) { none } else { (old @pairs).get(pair) }
   }
 
   if released.is_empty() { return }
   @pairs.retain((pair, _) => not released.has(pair))
-  var needed = Set<Antenna>()
-  for pair, _ in @pairs {
-    needed.add(pair.low)
-    needed.add(pair.high)
+  needed = feeds_of(@pairs)
+  @feeds.retain(antenna => needed.has(antenna))
+}
+
+fn feeds_of(pairs: Map<Pair, Interval>) -> Set<Antenna> {
+  claim every pair, _ in pairs { result.has(pair.low) and result.has(pair.high) }
+  claim every antenna in result {
+    any pair, _ in pairs { pair.low == antenna or pair.high == antenna }
   }
 
-  @feeds.retain(antenna => needed.has(antenna))
+  var feeds = Set<Antenna>()
+  for pair, _ in pairs {
+    feeds.add(pair.low)
+    feeds.add(pair.high)
+  }
+
+  feeds
 }
