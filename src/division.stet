@@ -49,6 +49,22 @@ pub fn divide(members: [Frozen<Member>], antennas: AntennaCount, now: Interval) 
     }
   }
 
+  // That's the one who has held it longest, and it goes on counting from when it took the pair.
+  claim every seat in 0..members.size {
+    every pair, since in members[seat].share.pairs {
+      result.shares[seat].pairs.get(pair)
+        == if is_senior(members, seat, pair) { since } else { none }
+    }
+  }
+
+  // A worker gains only orphans that are in the array, and has held those since now.
+  claim every seat in 0..members.size {
+    every pair, since in result.shares[seat].pairs {
+      members[seat].share.pairs.has(pair)
+        or not is_held(members, pair) and pair.high < antennas and since == now
+    }
+  }
+
   // A pair is left out only if nobody has room for it.
   claim every pair: Pair {
     if pair.high < antennas and not result.owners.has(pair) { result.has_no_room(pair) }
@@ -62,14 +78,33 @@ pub fn divide(members: [Frozen<Member>], antennas: AntennaCount, now: Interval) 
   }
 
   var division = settle(members)
+  spec settled = division
   division.give_to_receivers(members, division.orphans(antennas), now)
-  division.follow_plan(division.orphans(antennas), now)
+  division.follow_plan(antennas, now)
   division.give_to_anyone(division.orphans(antennas), now)
+  prove division.grew_from(settled, now)
+  prove every seat in 0..members.size {
+    every pair, _ in members[seat].share.pairs {
+      (settled.owners.get(pair) == seat) == is_senior(members, seat, pair)
+    }
+  }
+
   division
 }
 
 pub spec fn is_held(members: [Frozen<Member>], pair: Pair) -> Bool {
   any seat in 0..members.size { members[seat].share.pairs.has(pair) }
+}
+
+// This member holds the pair, and any other took it later, or at the same time from a later seat.
+pub spec fn is_senior(members: [Frozen<Member>], seat: Int, pair: Pair) -> Bool {
+  0 <= seat < members.size
+    and members[seat].share.pairs.get(pair) is some(since)
+    and every other in 0..members.size {
+      if members[other].share.pairs.get(pair) is some(theirs) {
+        since < theirs or since == theirs and seat <= other
+      }
+    }
 }
 
 // Each member has a share, with that member's own limits.
@@ -96,16 +131,21 @@ spec fn receives(member: Member, pair: Pair) -> Bool {
   member.receiving.has(pair.low) and member.receiving.has(pair.high)
 }
 
-// Pairs were only added: none has moved, no limit has changed, and no room has opened up.
-spec fn Division.grew_from(self, before: Division) -> Bool {
+// Pairs were only added, as of now: none has moved, no limit has changed, and no room has opened
+// up.
+spec fn Division.grew_from(self, before: Division, now: Interval) -> Bool {
   @shares.size == before.shares.size
     and (every pair: Pair {
       if before.owners.has(pair) { @owners.get(pair) == before.owners.get(pair) }
     })
     and every seat in 0..@shares.size {
-      @shares[seat].limits == before.shares[seat].limits and every pair: Pair {
-        if @shares[seat].fits(pair) { before.shares[seat].fits(pair) }
-      }
+      @shares[seat].limits == before.shares[seat].limits
+        and every pair: Pair {
+          if @shares[seat].fits(pair) { before.shares[seat].fits(pair) }
+        }
+        and every pair, since in @shares[seat].pairs {
+          since == (before.shares[seat].pairs.get(pair) else now)
+        }
     }
 }
 
@@ -115,7 +155,10 @@ spec fn Division.grew_from(self, before: Division) -> Bool {
 fn settle(members: [Frozen<Member>]) -> Division {
   claim result.is_for(members)
   claim every pair: Pair { result.owners.has(pair) == is_held(members, pair) }
-  claim every pair, owner in result.owners { members[owner].share.pairs.has(pair) }
+  claim every pair, owner in result.owners { is_senior(members, owner, pair) }
+  claim every seat in 0..members.size {
+    every pair, since in result.shares[seat].pairs { members[seat].share.pairs.get(pair) == since }
+  }
 
   owners = senior_holders(members)
   var shares = List<Share>()
@@ -129,17 +172,28 @@ fn settle(members: [Frozen<Member>]) -> Division {
 }
 
 fn senior_holders(members: [Frozen<Member>]) -> Map<Pair, Seat> {
-  claim every pair, owner in result {
-    owner < members.size and members[owner].share.pairs.has(pair)
-  }
-
+  claim every pair, owner in result { is_senior(members, owner, pair) }
   claim every seat in 0..members.size {
     every pair, _ in members[seat].share.pairs { result.has(pair) }
   }
 
   var owners = Map<Pair, Seat>()
   for seat, member in members {
+    invariant every pair, owner in owners { is_senior(members[..seat], owner, pair) }
+    invariant every done in 0..seat {
+      every pair, _ in members[done].share.pairs { owners.has(pair) }
+    }
+
     for pair, since in member.share.pairs {
+      invariant every done in 0..seat {
+        every held, _ in members[done].share.pairs { owners.has(held) }
+      }
+
+      invariant every held, _ in member.share.pairs { _rest.has(held) or owners.has(held) }
+      invariant every held, owner in owners {
+        is_senior(members[..if _rest.has(held) { seat } else { seat + 1 }], owner, held)
+      }
+
       edit owner = owners.get_or_insert(pair, seat)
       if owner != seat and since < members[owner].share.pairs[pair] { owner = seat }
     }
@@ -151,7 +205,7 @@ fn senior_holders(members: [Frozen<Member>]) -> Map<Pair, Seat> {
 // Gives the pair to this seat, if it's still an orphan and there's room.
 fn Division.offer(edit self, pair: Pair, seat: Seat, now: Interval) {
   require seat < @shares.size
-  claim @grew_from(old self)
+  claim @grew_from(old self, now)
   claim every other: Pair {
     other == pair or @owners.get(other) == (old @owners).get(other)
   }
@@ -190,8 +244,9 @@ fn Division.give_to_receivers(
   now: Interval,
 ) {
   require members.size == @shares.size
-  claim @grew_from(old self)
+  claim @grew_from(old self, now)
   claim every pair, owner in @owners { (old @owners).has(pair) or receives(members[owner], pair) }
+  claim every pair, _ in @owners { (old @owners).has(pair) or orphans.has(pair) }
   claim every pair in orphans { (old @owners).has(pair) or @favors_receivers(members, pair) }
 
   order = orphans
@@ -213,16 +268,21 @@ fn Division.give_to_receivers(
 }
 
 // Places the orphans that need new feeds, where the planner says.
-fn Division.follow_plan(edit self, orphans: [Pair], now: Interval) {
-  claim @grew_from(old self)
+fn Division.follow_plan(edit self, antennas: AntennaCount, now: Interval) {
+  claim @grew_from(old self, now)
+  claim every pair, _ in @owners { (old @owners).has(pair) or pair.high < antennas }
 
-  for move in planner.propose(@shares, orphans) { @offer(move.pair, move.seat, now) }
+  for move in planner.propose(@shares, @orphans(antennas)) {
+    if move.pair.high >= antennas { panic("the planner only places the orphans that it's given") }
+    @offer(move.pair, move.seat, now)
+  }
 }
 
 // Places each orphan with the first worker that has room for it. The planner shouldn't leave any
 // such, but with this last pass the rules don't depend on it.
 fn Division.give_to_anyone(edit self, orphans: [Pair], now: Interval) {
-  claim @grew_from(old self)
+  claim @grew_from(old self, now)
+  claim every pair, _ in @owners { (old @owners).has(pair) or orphans.has(pair) }
   claim every pair in orphans { @owners.has(pair) or @has_no_room(pair) }
 
   for pair in orphans {
