@@ -77,12 +77,31 @@ pub fn divide(members: [Frozen<Member>], antennas: AntennaCount, now: Interval) 
     }
   }
 
+  // And none of those lacks room for it because of an orphan that needed a new feed.
+  claim every pair: Pair {
+    if pair.high < antennas and not is_held(members, pair) {
+      result.is_with_receiver(members, pair) or every seat in 0..members.size {
+        if receives(members[seat], pair) {
+          any part: Share {
+            is_free_part(part, result.shares[seat], members[seat]) and not part.fits(pair)
+          }
+        }
+      }
+    }
+  }
+
   var division = settle(members)
   spec settled = division
   division.give_to_receivers(members, division.orphans(antennas), now)
+  spec early = division
   division.follow_plan(antennas, now)
   division.give_to_anyone(division.orphans(antennas), now)
   prove division.grew_from(settled, now)
+  prove division.grew_from(early, now)
+  prove every seat in 0..members.size {
+    is_free_part(early.shares[seat], division.shares[seat], members[seat])
+  }
+
   prove every seat in 0..members.size {
     every pair, _ in members[seat].share.pairs {
       (settled.owners.get(pair) == seat) == is_senior(members, seat, pair)
@@ -119,15 +138,24 @@ pub spec fn Division.has_no_room(self, pair: Pair) -> Bool {
 
 pub spec fn Division.favors_receivers(self, members: [Frozen<Member>], pair: Pair) -> Bool {
   @shares.size == members.size
-    and (@owners.get(pair) is some(owner)
-        and owner < members.size
-        and receives(members[owner], pair)
-      or every seat in 0..members.size {
-        not (receives(members[seat], pair) and @shares[seat].fits(pair))
-      })
+    and (@is_with_receiver(members, pair) or every seat in 0..members.size {
+      not (receives(members[seat], pair) and @shares[seat].fits(pair))
+    })
 }
 
-spec fn receives(member: Member, pair: Pair) -> Bool {
+pub spec fn Division.is_with_receiver(self, members: [Frozen<Member>], pair: Pair) -> Bool {
+  @owners.get(pair) is some(owner) and owner < members.size and receives(members[owner], pair)
+}
+
+// `part` has the limits of the member's new share, and some of its pairs. Each of those cost no new
+// feed, since the member held it already or receives both of its feeds.
+pub spec fn is_free_part(part: Share, share: Share, member: Member) -> Bool {
+  part.limits == share.limits and every pair, _ in part.pairs {
+    share.pairs.has(pair) and (member.share.pairs.has(pair) or receives(member, pair))
+  }
+}
+
+pub spec fn receives(member: Member, pair: Pair) -> Bool {
   member.receiving.has(pair.low) and member.receiving.has(pair.high)
 }
 

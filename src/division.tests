@@ -39,6 +39,10 @@ test "a receiver's last place is kept for the orphan that has no other receiver"
   expect outcome(4, [both, holder(3, 3, [(0, 2), (1, 2)])]) == ["0-3 1-3 2-3", "0-1 0-2 1-2"]
 }
 
+test "a receiver's last place goes to the orphan that needs no new feed" {
+  expect outcome(4, [holder(4, 3, [(1, 2), (2, 3)])]) == ["1-2 1-3 2-3"]
+}
+
 test "a pair that nobody has room for stays an orphan" {
   division = divide(seated([holder(2, 9, [(0, 1)])]), 3, 9)
   expect division.orphans(3).map(pair => pair.name()) == ["0-2", "1-2"]
