@@ -11,7 +11,7 @@ pub type Subscriptions { pub readonly limit: Size, pub readonly slots: Map<Anten
 pub fn Subscriptions.new(limit: Size) -> Subscriptions { Subscriptions { limit, slots: Map() } }
 
 pub fn Subscriptions.that_are(self, wanted: Slot) -> List<Antenna> {
-  claim every antenna in result { @slots.has(antenna) }
+  claim every antenna: Antenna { result.has(antenna) == (@slots.get(antenna) == wanted) }
 
   @slots.keys().filter(antenna => @slots[antenna] == wanted)
 }

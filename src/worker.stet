@@ -1,6 +1,6 @@
 // The rules that each worker follows. It starts out knowing its own limits and how many workers and
 // antennas there are, and learns the rest from messages.
-import ./division { Member, divide }
+import ./division { Division, Member, divide }
 import ./protocol { Body, Message, Node, Step }
 import ./report { Report, read_pairs }
 import ./share { Limits, Share }
@@ -25,17 +25,31 @@ pub type Worker {
     member.id == id and (id != @id or member.share.limits == @share.limits)
   }
 
-  // Nothing that it hears can change the limits that the operator gave it.
+  // It holds only pairs that are in the array, whatever it hears.
+  claim every pair, _ in @share.pairs { pair.high < @antennas }
+  claim if @heard.get(@id) is some(own) {
+    every pair, _ in own.share.pairs { pair.high < @antennas }
+  }
+
+  // Nothing that it hears can change who it is, or the limits that the operator gave it.
+  claim every method { @id == old @id and @antennas == old @antennas }
   claim every method { @share.limits == (old self).share.limits }
 
 pub fn Worker.new(id: WorkerId, limits: Limits, workers: Size, antennas: AntennaCount) -> Worker {
-  claim result.share.limits == limits
+  claim result.id == id and result.antennas == antennas and result.share.limits == limits
 
   Worker { id, workers, antennas, share: Share(limits), subscriptions: Subscriptions(limits.feeds) }
 }
 
 // Does the work that a step begins with.
 pub fn Worker.begin(edit self, step: Step, now: Interval) {
+  claim if step is :roll_call { @has_heard_only_itself() }
+  claim if step is :unsubscribe {
+    @has_share_of((old self).roll(), divide((old self).roll(), @antennas, now))
+  } else {
+    identical(@share, old @share)
+  }
+
   match step {
     :roll_call => @answer_roll_call()
     :unsubscribe => {
@@ -74,6 +88,20 @@ pub fn Worker.outgoing(self, step: Step) -> List<Message> {
 }
 
 pub fn Worker.receive(edit self, message: Message) {
+  claim identical(@share, old @share)
+
+  // It keeps what it has heard, and adds the other workers that a roll call's message names.
+  claim every id, member in old @heard { identical(@heard.get(id), some(member)) }
+  claim every id, member in @heard {
+    (old @heard).has(id)
+      or message.body is :present(members)
+        and any named in members.value { identical(named, member) }
+  }
+
+  claim if message.body is :present(members) {
+    every member in members.value { member.id == @id or @heard.has(member.id) }
+  }
+
   match (message.from, message.body) {
     (:worker(_), :present(members)) => for member in members.value {
       if member.id != @id and not @heard.has(member.id) { @heard[member.id] = member }
@@ -93,16 +121,57 @@ fn Worker.message(self, to: Node, take body: Body) -> Message {
   Message { from: :worker(@id), to, body }
 }
 
+// It has forgotten the last roll call, and says truly what it holds and receives.
+pub spec fn Worker.has_heard_only_itself(self) -> Bool {
+  @heard.size == 1
+    and @heard.get(@id) is some(own)
+    and identical(own.share, @share)
+    and every antenna: Antenna {
+      own.receiving.has(antenna)
+        == (@subscriptions.slots.get(antenna) == :receiving or @arrived.has(antenna))
+    }
+}
+
 fn Worker.answer_roll_call(edit self) {
+  claim @has_heard_only_itself()
+
   // A feed that it asked to stop is still received, for as long as its samples keep coming.
   receiving = Set.of(@subscriptions.that_are(:receiving) + @arrived.keys())
   @heard.clear()
   @heard[@id] = Frozen.of(Member { id: @id, share: @share, receiving })
 }
 
+// Lists just those that it has heard of, by number, whatever order it heard them in.
+pub fn Worker.roll(self) -> List<Frozen<Member>> {
+  claim every seat in 0..result.size {
+    every earlier in 0..seat { result[earlier].id < result[seat].id }
+  }
+
+  claim every member in result { identical(@heard.get(member.id), some(member)) }
+  claim every id, _ in @heard {
+    any member in result { member.id == id }
+  }
+
+  @heard.values().sorted_by(member => member.id)
+}
+
+// It holds its own seat's share of the division, and lists the pairs that are in nobody's.
+pub spec fn Worker.has_share_of(self, roll: [Frozen<Member>], division: Division) -> Bool {
+  roll.size == division.shares.size
+    and (any seat in 0..roll.size {
+      roll[seat].id == @id and identical(@share, division.shares[seat])
+    })
+    and every pair: Pair {
+      @unplaced.has(pair)
+        == (pair.high < @antennas and every share in division.shares { not share.pairs.has(pair) })
+    }
+}
+
 // Whoever wasn't heard is taken for dead, for this interval only.
 fn Worker.take_share(edit self, now: Interval) {
-  members = @heard.values().sorted_by(member => member.id)
+  claim @has_share_of((old self).roll(), divide((old self).roll(), @antennas, now))
+
+  members = @roll()
   seat = members.find_where(member => member.id == @id) else panic("a worker hears itself")
   division = divide(members, @antennas, now)
   @share = division.shares[seat]
