@@ -155,6 +155,22 @@ pub fn Worker.roll(self) -> List<Frozen<Member>> {
   @heard.values().sorted_by(member => member.id)
 }
 
+// Workers that heard the same make the same division, so no two of them take the same pair.
+pub proof fn peers_agree(one: Worker, other: Worker, now: Interval) {
+  require one.antennas == other.antennas
+  require every id: WorkerId { identical(one.heard.get(id), other.heard.get(id)) }
+  claim identical(one.roll(), other.roll())
+  claim identical(divide(one.roll(), one.antennas, now), divide(other.roll(), other.antennas, now))
+
+  ids = one.roll().map(member => member.id)
+  other_ids = other.roll().map(member => member.id)
+  prove every id in ids { other_ids.has(id) }
+  prove every id in other_ids { ids.has(id) }
+  same_members_sorted(ids, other_ids, (a, b) => a < b)
+  prove ids == other_ids
+  prove every seat in 0..ids.size { identical(one.roll()[seat], other.roll()[seat]) }
+}
+
 // It holds its own seat's share of the division, and lists the pairs that are in nobody's.
 pub spec fn Worker.has_share_of(self, roll: [Frozen<Member>], division: Division) -> Bool {
   roll.size == division.shares.size
