@@ -2,7 +2,7 @@
 // antennas there are, and learns the rest from messages.
 import ./division { Division, Member, divide }
 import ./protocol { Body, Message, Node, Step }
-import ./report { Report, read_pairs }
+import ./report { Report, is_right, read_pairs }
 import ./share { Limits, Share }
 import ./subscriptions { Subscriptions }
 import ./telescope { Antenna, AntennaCount, Interval, Pair, Samples, WorkerId }
@@ -50,6 +50,12 @@ pub fn Worker.begin(edit self, step: Step, now: Interval) {
     identical(@share, old @share)
   }
 
+  // It forgets the last interval's samples before the next ones come.
+  claim if step is :samples { @arrived.is_empty() } else { identical(@arrived, old @arrived) }
+  claim if step is :report {
+    @unconfirmed_report is some(report) and @is_true_report(report)
+  }
+
   match step {
     :roll_call => @answer_roll_call()
     :unsubscribe => {
@@ -67,6 +73,17 @@ pub fn Worker.outgoing(self, step: Step) -> List<Message> {
   // It never asks for a feed that it has no slot for.
   claim every message in result {
     if message.body is :subscribe { message.to is :antenna(id) and @subscriptions.slots.has(id) }
+  }
+
+  // It sends the report that it made, until that's confirmed.
+  claim every message in result {
+    if message.body is :report(report) {
+      step is :report and identical(@unconfirmed_report, some(report))
+    }
+  }
+
+  claim if step is :report and @unconfirmed_report is not none {
+    result.size == 1 and result[0].to is :collector and result[0].body is :report(_)
   }
 
   match step {
@@ -101,6 +118,18 @@ pub fn Worker.receive(edit self, message: Message) {
   claim if message.body is :present(members) {
     every member in members.value { member.id == @id or @heard.has(member.id) }
   }
+
+  // Samples are kept under the antenna that sent them.
+  claim every antenna: Antenna {
+    if message.from == :antenna(antenna) and message.body is :samples(samples) {
+      identical(@arrived.get(antenna), some(samples))
+    } else {
+      identical(@arrived.get(antenna), (old @arrived).get(antenna))
+    }
+  }
+
+  claim message.body is :receipt or identical(@unconfirmed_report, old @unconfirmed_report)
+  claim if message.body is :receipt { @unconfirmed_report is none }
 
   match (message.from, message.body) {
     (:worker(_), :present(members)) => for member in members.value {
@@ -194,7 +223,18 @@ fn Worker.take_share(edit self, now: Interval) {
   @unplaced = division.orphans(@antennas)
 }
 
+// The report has the right reading for each pair that it holds, from the samples that have arrived.
+pub spec fn Worker.is_true_report(self, report: Report) -> Bool {
+  report.worker == @id
+    and (every pair: Pair { report.readings.has(pair) == @share.pairs.has(pair) })
+    and (every pair, reading in report.readings { is_right(reading, pair, @arrived) })
+    and is_permutation(report.feeds, @arrived.keys())
+    and report.unplaced == @unplaced
+}
+
 fn Worker.report(self, now: Interval) -> Report {
+  claim @is_true_report(result)
+
   Report {
     worker: @id,
     feeds: @arrived.keys().sorted(),
