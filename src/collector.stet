@@ -16,6 +16,7 @@ pub type Collector {
   pub readonly duplicates: Int = 0,  // The sums that were dropped because their pair had one.
   outcomes: Map<Pair, Outcome> = Map(),
 }
+  claim every _, outcome in @outcomes { outcome != :gap(:unreported) }
 
 pub fn Collector.new() -> Collector { Collector {} }
 
@@ -39,12 +40,41 @@ pub fn Collector.accept(edit self, report: Frozen<Report>) {
     }
   }
 
+  // A gap's reason comes from a report. A holder's word outweighs another's that there was no room.
+  claim every pair: Pair {
+    if (old self).outcome(pair) is :gap(before) and @outcome(pair) is :gap(after) {
+      after
+        == if (old @reports).has(report.worker) {
+          before
+        } else {
+          reason_after(before, report, pair)
+        }
+    }
+  }
+
+  // It keeps each worker's first report.
+  claim every worker: WorkerId {
+    if worker == report.worker and not (old @reports).has(worker) {
+      identical(@reports.get(worker), some(report))
+    } else {
+      identical(@reports.get(worker), (old @reports).get(worker))
+    }
+  }
+
   if @reports.has(report.worker) { return }
   @reports[report.worker] = report
   for pair, reading in report.readings { @record(pair, reading, report.worker) }
   for pair in report.unplaced {
     if not @outcomes.has(pair) { @outcomes[pair] = :gap(:no_room) }
   }
+}
+
+pub spec fn reason_after(before: Gap, report: Report, pair: Pair) -> Gap {
+  if report.readings.get(pair) is some(:no_samples(antenna)) {
+    return :no_samples(antenna, report.worker)
+  }
+
+  if before is :unreported and report.unplaced.has(pair) { :no_room } else { before }
 }
 
 fn Collector.record(edit self, pair: Pair, reading: Reading, worker: WorkerId) {
