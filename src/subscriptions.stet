@@ -19,6 +19,8 @@ pub fn Subscriptions.that_are(self, wanted: Slot) -> List<Antenna> {
 // Starts to leave the feeds that aren't needed. One that's needed again has to be asked for again,
 // since its antenna may have stopped it.
 pub fn Subscriptions.keep_only(edit self, needed: Set<Antenna>) {
+  claim every antenna: Antenna { @slots.has(antenna) == (old @slots).has(antenna) }
+
   for antenna in @slots.keys() {
     edit slot = @slots[antenna]
     if not needed.has(antenna) { slot = :leaving } else if slot is :leaving { slot = :joining }
@@ -27,6 +29,8 @@ pub fn Subscriptions.keep_only(edit self, needed: Set<Antenna>) {
 
 // Starts to join the needed feeds, as far as there are free slots.
 pub fn Subscriptions.join(edit self, needed: Set<Antenna>) {
+  claim every antenna, _ in old @slots { @slots.has(antenna) }
+
   for antenna in needed {
     if @slots.size < @limit and not @slots.has(antenna) { @slots[antenna] = :joining }
   }

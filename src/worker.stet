@@ -8,7 +8,7 @@ import ./subscriptions { Subscriptions }
 import ./telescope { Antenna, AntennaCount, Interval, Pair, Samples, WorkerId }
 
 pub type Worker {
-  id: WorkerId,
+  pub readonly id: WorkerId,
   workers: Size,
   antennas: AntennaCount,
   pub readonly share: Share,
@@ -43,6 +43,7 @@ pub fn Worker.new(id: WorkerId, limits: Limits, workers: Size, antennas: Antenna
 
 // Does the work that a step begins with.
 pub fn Worker.begin(edit self, step: Step, now: Interval) {
+  claim every antenna, _ in old @subscriptions.slots { @subscriptions.slots.has(antenna) }
   claim if step is :roll_call { @has_heard_only_itself() }
   claim if step is :unsubscribe {
     @has_share_of((old self).roll(), divide((old self).roll(), @antennas, now))
@@ -70,6 +71,10 @@ pub fn Worker.begin(edit self, step: Step, now: Interval) {
 
 // Returns what to send in one round of a step, which is all that hasn't been confirmed yet.
 pub fn Worker.outgoing(self, step: Step) -> List<Message> {
+  claim every message in result {
+    message.from == :worker(@id) and is_sent_in(message.body, step)
+  }
+
   // It never asks for a feed that it has no slot for.
   claim every message in result {
     if message.body is :subscribe { message.to is :antenna(id) and @subscriptions.slots.has(id) }
@@ -104,8 +109,24 @@ pub fn Worker.outgoing(self, step: Step) -> List<Message> {
   }
 }
 
+pub spec fn is_sent_in(body: Body, step: Step) -> Bool {
+  match step {
+    :roll_call => body is :present(_)
+    :unsubscribe => body is :unsubscribe
+    :subscribe => body is :subscribe
+    :samples => false
+    :report => body is :report(_)
+  }
+}
+
 pub fn Worker.receive(edit self, message: Message) {
   claim identical(@share, old @share)
+
+  // It gives up a slot only when that antenna says that the feed has stopped.
+  claim every antenna, _ in old @subscriptions.slots {
+    @subscriptions.slots.has(antenna)
+      or message.from == :antenna(antenna) and message.body is :unsubscribed
+  }
 
   // It keeps what it has heard, and adds the other workers that a roll call's message names.
   claim every id, member in old @heard { identical(@heard.get(id), some(member)) }
