@@ -1,12 +1,15 @@
 // Runs the nodes in step, carries their messages and crashes them on cue. It makes none of their
 // decisions, and no node is told of a crash or a loss.
+part proofs/simulation
+
 import ./antenna { Source }
 import ./collector { Collector }
 import ./network { Network }
 import ./protocol { Body, Message, Step }
+import ./report { Report }
 import ./script { Script }
 import ./sky
-import ./telescope { Antenna, Interval, WorkerId }
+import ./telescope { Antenna, Interval, Pair, WorkerId, exact_sum }
 import ./worker { Worker }
 
 pub table Fate | word: Str {
@@ -64,55 +67,65 @@ pub fn Simulation.new(script: Script) -> Simulation {
 
 // Runs one interval, and shows `watch` each message. Intervals have to be run in order, from 1.
 pub fn Simulation.run(edit self, interval: Interval, watch: fn(Sent)) {
+  // Whatever crashes or is lost, each sum is the one that a single machine would get.
+  claim every pair: Pair {
+    if @collector.outcome(pair) is :sum(sum, _) { is_exact(sum, pair, @script, interval) }
+  }
+
   @now = interval
   @collector = Collector()
-  for step in Step.all {
-    for crash in @script.crashes {
-      if crash.interval == interval and crash.step == step { @workers[crash.worker] = none }
+  for at, step in Step.all {
+    invariant @now == interval and @has_exact_sums()
+    invariant if at > Int(Step.samples) { @has_fresh_samples() }
+
+    @begin(step)
+    for _ in 0..step.rounds {
+      invariant @now == interval and @is_ready_for(step)
+
+      @play_round(step, watch)
     }
-
-    @workers.parallel_each((_, edit slot) => {
-      if edit slot is some(worker) { worker.begin(step, interval) }
-    })
-
-    for _ in 0..step.rounds { @play_round(step, watch) }
   }
 }
 
+// The sum is of all that the pair's two antennas recorded in this interval.
+pub spec fn is_exact(sum: Int, pair: Pair, script: Script, interval: Interval) -> Bool {
+  sum == exact_sum(sky.record(script, pair.low, interval), sky.record(script, pair.high, interval))
+}
+
+// Crashes the workers that are due to, and has the others begin the step.
+fn Simulation.begin(edit self, step: Step) {
+  proved require @has_exact_sums() and if step is :report { @has_fresh_samples() }
+  claim @now == old @now and @is_ready_for(step)
+
+  for crash in @script.crashes {
+    if crash.interval == @now and crash.step == step { @workers[crash.worker] = none }
+  }
+
+  now = @now
+  @workers.parallel_each((_, edit slot) => {
+    if edit slot is some(worker) { worker.begin(step, now) }
+  })
+}
+
 fn Simulation.play_round(edit self, step: Step, watch: fn(Sent)) {
+  proved require @is_ready_for(step)
+  claim @now == old @now and @is_ready_for(step)
+
   messages = @outgoing(step)
   for message in messages {
-    invariant every waiting in messages { @may_carry(waiting, step) }
+    invariant @now == old @now and @is_ready_for(step)
+    invariant every waiting in messages {
+      @may_carry(waiting, step) and is_faithful(waiting, @script, @now)
+    }
 
     @carry(message, step, watch)
   }
 }
 
-// What's true of a message for as long as it's on its way.
-spec fn Simulation.may_carry(self, message: Message, step: Step) -> Bool {
-  match (message.from, message.to, message.body) {
-    (:worker(id), :antenna(antenna), :subscribe) =>
-      step is :subscribe and can_receive(@workers, id, antenna)
-    (:antenna(antenna), :worker(id), :samples(_)) =>
-      step is :samples and can_receive(@workers, id, antenna)
-    (:antenna(antenna), :worker(id), :unsubscribed) =>
-      step is :unsubscribe and antenna < @sources.size and not @sources[antenna].subscribers.has(id)
-    (_, _, :unsubscribe) => step is :unsubscribe
-    else => true
-  }
-}
-
-// No worker that's running has given up a slot.
-spec fn Simulation.keeps_slots_of(self, before: Simulation) -> Bool {
-  every id: WorkerId {
-    every antenna: Antenna {
-      if can_receive(before.workers, id, antenna) { can_receive(@workers, id, antenna) }
-    }
-  }
-}
-
 // Everything in a round is sent before any of it arrives.
 fn Simulation.outgoing(self, step: Step) -> List<Message> {
+  proved require @is_ready_for(step)
+  claim every message in result { is_faithful(message, @script, @now) }
   claim every message in result {
     @may_carry(message, step) and message.body is not :unsubscribed
   }
@@ -145,21 +158,12 @@ fn Simulation.outgoing(self, step: Step) -> List<Message> {
   messages
 }
 
-// Each antenna that sends to a worker takes up a different one of its slots.
-proof fn feeds_fit(simulation: Simulation, id: WorkerId) {
-  require simulation.workers.get(id) is some(some(_))
-  claim simulation.sources.count(source => source.subscribers.has(id))
-    <= simulation.script.workers[id].feeds
-
-  if simulation.workers[id] is some(worker) {
-    sending = simulation.sources.filter(source => source.subscribers.has(id))
-    pigeonhole(sending, source => source.id, worker.subscriptions.slots.keys())
-  }
-}
-
 // Carries a message, and then the reply to it.
 fn Simulation.carry(edit self, message: Message, step: Step, watch: fn(Sent)) {
-  proved require @may_carry(message, step)
+  proved require @is_ready_for(step)
+    and @may_carry(message, step)
+    and is_faithful(message, @script, @now)
+  claim @now == old @now and @is_ready_for(step)
   claim step is :unsubscribe or @keeps_slots_of(old self)
 
   fate = @fate_of(message, step)
@@ -176,8 +180,12 @@ fn Simulation.fate_of(edit self, message: Message, step: Step) -> Fate {
 
 // Returns the reply, if there is one.
 fn Simulation.deliver(edit self, message: Message, step: ProofOnly<Step>) -> Body? {
-  proved require @may_carry(message, step)
+  proved require @is_ready_for(step)
+    and @may_carry(message, step)
+    and is_faithful(message, @script, @now)
+  claim @now == old @now and @is_ready_for(step)
   claim step is :unsubscribe or @keeps_slots_of(old self)
+  claim if result is some(body) { body is :subscribed | :unsubscribed | :receipt }
   claim if result is some(body) {
     @may_carry(Message { from: message.to, to: message.from, body }, step)
   }

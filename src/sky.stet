@@ -6,6 +6,8 @@ import ./telescope { Antenna, Interval, Samples, max_antennas }
 // A scripted signal repeats without a break from one interval to the next. Any other antenna sees a
 // source that's common to all of them, under noise of its own.
 pub fn record(script: Script, antenna: Antenna, interval: Interval) -> Samples {
+  claim result.size == script.samples
+
   if script.signals.get(antenna) is some(signal) {
     start = Int(i128(interval - 1) * script.samples % signal.size)
     return List.filled_by(script.samples, at => signal[(start + at) % signal.size])

@@ -17,8 +17,8 @@ pub type Worker {
   // The rest is about the current interval.
   heard: Map<WorkerId, Frozen<Member>> = Map(),
   unplaced: List<Pair> = [],
-  arrived: Map<Antenna, Frozen<Samples>> = Map(),
-  unconfirmed_report: Frozen<Report>? = none,
+  pub readonly arrived: Map<Antenna, Frozen<Samples>> = Map(),
+  pub readonly unconfirmed_report: Frozen<Report>? = none,
 }
   claim @subscriptions.limit == @share.limits.feeds
   claim every id, member in @heard {
