@@ -33,7 +33,9 @@ pub type Simulation {
   claim @workers.size == @script.workers.size
   claim every id, slot in @workers {
     if slot is some(worker) {
-      worker.id == id and worker.share.limits == @script.workers[id]
+      worker.id == id
+        and worker.antennas == @script.antennas
+        and worker.share.limits == @script.workers[id]
     }
   }
 

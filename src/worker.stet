@@ -10,7 +10,7 @@ import ./telescope { Antenna, AntennaCount, Interval, Pair, Samples, WorkerId }
 pub type Worker {
   pub readonly id: WorkerId,
   workers: Size,
-  antennas: AntennaCount,
+  pub readonly antennas: AntennaCount,
   pub readonly share: Share,
   pub readonly subscriptions: Subscriptions,
 
