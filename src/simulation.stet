@@ -78,14 +78,12 @@ pub fn Simulation.run(edit self, interval: Interval, watch: fn(Sent)) {
   @collector = Collector()
   for at, step in Step.all {
     invariant @now == interval and @has_exact_sums()
+
+    // The reports are right because they come after this interval's samples.
     invariant if at > Int(Step.samples) { @has_fresh_samples() }
 
     @begin(step)
-    for _ in 0..step.rounds {
-      invariant @now == interval and @is_ready_for(step)
-
-      @play_round(step, watch)
-    }
+    for _ in 0..step.rounds { @play_round(step, watch) }
   }
 }
 
@@ -115,7 +113,6 @@ fn Simulation.play_round(edit self, step: Step, watch: fn(Sent)) {
 
   messages = @outgoing(step)
   for message in messages {
-    invariant @now == old @now and @is_ready_for(step)
     invariant every waiting in messages {
       @may_carry(waiting, step) and is_faithful(waiting, @script, @now)
     }

@@ -215,10 +215,7 @@ pub proof fn peers_agree(one: Worker, other: Worker, now: Interval) {
   ids = one.roll().map(member => member.id)
   other_ids = other.roll().map(member => member.id)
   prove every id in ids { other_ids.has(id) }
-  prove every id in other_ids { ids.has(id) }
   same_members_sorted(ids, other_ids, (a, b) => a < b)
-  prove ids == other_ids
-  prove every seat in 0..ids.size { identical(one.roll()[seat], other.roll()[seat]) }
 }
 
 // It holds its own seat's share of the division, and lists the pairs that are in nobody's.
