@@ -32,6 +32,8 @@
 - Lost samples aren't sent again, and a report that's lost three times isn't sent later.
 - A worker's line shows the feeds whose samples arrived, and `new` counts the pairs that it took on
   in that interval. "No worker had room" is the view of some worker that reported.
+- A gap names a missing feed if a holder reported one, even if another worker found no room. It's
+  the last such report's, and the lower-numbered antenna if both feeds were missing.
 - The `lose` lines are tried in order, and `at-most` counts over the whole run.
 - A script is refused if it repeats a setting, gives a worker two crashes or an antenna two signals,
   or names a node or an interval that doesn't exist.

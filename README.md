@@ -59,18 +59,47 @@ two crashes take about 2 seconds on four cores. With 1,024 and 64, they take 30 
 
 ## What's proved, and what's tested
 
-Proved, for every input:
-- Once a pair has a sum in an interval, the collector never adds to it or replaces it. It lists each
-  pair exactly once, with the first sum that was reported or else as a gap.
-- A worker's sum is the exact integer result for the samples that it received, with no overflow. It
-  reports a pair of its own as a gap only if one of that pair's feeds didn't arrive.
-- A worker never holds more pairs, or more subscriptions, than its limits, whatever it hears.
-- In the division that a worker makes from one roll call, no pair has two workers, and a pair that's
-  held stays with one of its holders. An orphan goes to a worker that already receives both feeds,
-  unless none of those has room when the division is done. A pair is left out only if nobody has room.
+Proved of the nodes together, for every script of crashes and losses:
+- Every sum that the collector has at the end of an interval is the exact integer that one machine
+  would get from what the two antennas recorded in that interval. It never overflows.
+- No running worker is sent a feed that it has no slot for, or more feeds than the script allows it.
+- No worker holds more pairs than the script allows it, or a pair that's outside the array.
 
-Only tested, mostly on random scripts of crashes and losses:
-- The nodes work together. Reported sums equal one machine's, the antennas never send a worker more
-  feeds than its limit, and one interval without failures repairs all that there's room for.
-- Orphans that need no new feed get a worker's room before those that do.
-- How few feeds are used, reading scripts, and printing.
+Proved of each node, whatever it hears:
+- Once a pair has a sum in an interval, the collector never adds to it or replaces it. It lists each
+  pair exactly once, with the first sum that was reported, or else as a gap with the reason that was
+  reported, if there was one.
+- A worker reports each pair that it holds. That's a gap only if it names a feed of the pair whose
+  samples didn't arrive.
+- A worker begins a roll call with what it really holds and receives. It then takes its own share of
+  the division among just those that it heard of, and its pairs change at no other time. Workers
+  that heard the same make the same division.
+
+Proved of the division that a worker makes from one roll call:
+- No pair has two workers. A pair that's held stays with whoever has held it longest, and on a tie
+  with the lower-numbered. A worker gains only orphans.
+- An orphan goes to a worker that already receives both feeds, unless none of those has room for it
+  even before taking any orphan that needs a new feed.
+- A pair is left out only if nobody has room for it. Only a feed that one of a worker's pairs needs
+  counts against that room.
+
+The proofs say that nothing wrong is counted or sent, and not that anything gets through. They begin
+with a script that has been read, end at the collector's list, and cover the calls that return.
+
+Checked as it runs, where a failure would stop the program: that the planner names only workers that
+exist and pairs in the array, that a pair's two lists of samples are the same size, and that each
+node gets only the kinds of message that are meant for it. A planned move that doesn't fit is
+skipped.
+
+Only tested, mostly on random scripts of crashes and losses, with up to 48 antennas and 32 workers:
+- The work gets done. Workers pass on what they hear and subscribe to the feeds that they need, and
+  one interval without failures repairs all that there's room for.
+- The rules on holders and orphans hold between workers, judged by the messages that arrived. For
+  orphans, that's among workers that heard the same roll call, whatever else was lost.
+- "No worker had room" is true as far as the worker that said so had heard.
+- The printed totals, workers, sums and reasons, which are compared with a model's, line by line.
+- How few feeds are used, reading scripts, what the antennas record, which messages are lost, and
+  the text of `--trace`.
+
+The scripts in test/ run the built program, and check every sum against awk's, on 16 antennas in a
+storm of losses and on 256 with two crashes.
