@@ -88,6 +88,24 @@ test "a feed that a worker failed to stop counts as one that it receives" {
   expect states[3].collector.outcome(Pair { low: 0, high: 2 }) is :sum(_, 2)
 }
 
+test "an orphan passes over a subscriber whose samples don't arrive, for one whose samples do" {
+  script = Script {
+    antennas: 5,
+    workers: List.filled(5, Limits { feeds: 4, pairs: 10 }),
+    intervals: 4,
+    crashes: [Crash { worker: 0, interval: 3, step: :report }],
+    losses: [Loss { step: :samples, from: :antenna(2), to: :worker(2), intervals: (2, 4) }],
+  }
+
+  states = history(script)
+  orphan = Pair { low: 1, high: 2 }
+  expect holdings(states[1])[0].has(orphan)
+  expect states[0].collector.reports[2].feeds == [1, 2, 3]
+  expect states[2].collector.reports[2].feeds == [1, 3]
+  expect states[2].collector.reports[3].feeds == [1, 2, 4]
+  expect states[3].collector.outcome(orphan) is :sum(_, 3)
+}
+
 // The rest of this file tries the rules in NOTES.md on scripts that are drawn from a seed. It
 // judges by what crosses the network, and works out each sum as one machine would.
 
