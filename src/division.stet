@@ -4,9 +4,14 @@ import ./planner
 import ./share { Share }
 import ./telescope { Antenna, AntennaCount, Interval, Pair, WorkerId, all_pairs }
 
-// What a worker says of itself at a roll call. `receiving` differs from the share's feeds only if a
-// message to or from an antenna was lost.
-pub data Member { id: WorkerId, share: Share, receiving: Set<Antenna> }
+// What a worker says of itself at a roll call. Unless a message to or from an antenna was lost, it
+// receives just its share's feeds, and all of their samples arrived.
+pub data Member {
+  id: WorkerId,
+  share: Share,
+  receiving: Set<Antenna>,
+  arrived: Set<Antenna>,  // Those of them whose samples reached it in the last interval.
+}
 
 pub fn Member.receives_both(self, pair: Pair) -> Bool {
   @receiving.has(pair.low) and @receiving.has(pair.high)
@@ -90,6 +95,12 @@ pub fn divide(members: [Frozen<Member>], antennas: AntennaCount, now: Interval) 
     }
   }
 
+  // An orphan passes over a worker with room whose samples of both feeds arrived only for another
+  // whose samples did.
+  claim every pair: Pair {
+    if pair.high < antennas and not is_held(members, pair) { result.favors_arrivals(members, pair) }
+  }
+
   var division = settle(members)
   spec settled = division
   division.give_to_receivers(members, division.orphans(antennas), now)
@@ -147,6 +158,14 @@ pub spec fn Division.is_with_receiver(self, members: [Frozen<Member>], pair: Pai
   @owners.get(pair) is some(owner) and owner < members.size and receives(members[owner], pair)
 }
 
+pub spec fn Division.favors_arrivals(self, members: [Frozen<Member>], pair: Pair) -> Bool {
+  @shares.size == members.size
+    and (@owners.get(pair) is some(owner) and got_samples(members[owner], pair)
+      or every seat in 0..members.size {
+        not (got_samples(members[seat], pair) and @shares[seat].fits(pair))
+      })
+}
+
 // `part` has the limits of the member's new share, and some of its pairs. Each of those cost no new
 // feed, since the member held it already or receives both of its feeds.
 pub spec fn is_free_part(part: Share, share: Share, member: Member) -> Bool {
@@ -157,6 +176,10 @@ pub spec fn is_free_part(part: Share, share: Share, member: Member) -> Bool {
 
 pub spec fn receives(member: Member, pair: Pair) -> Bool {
   member.receiving.has(pair.low) and member.receiving.has(pair.high)
+}
+
+pub spec fn got_samples(member: Member, pair: Pair) -> Bool {
+  receives(member, pair) and member.arrived.has(pair.low) and member.arrived.has(pair.high)
 }
 
 // Pairs were only added, as of now: none has moved, no limit has changed, and no room has opened

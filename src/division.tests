@@ -6,7 +6,7 @@ type Ends = (Antenna, Antenna)
 fn holder(feeds: Size, pairs: Size, held: [Ends], since: Interval = 1) -> Member {
   var share = Share(Limits { feeds, pairs })
   for (low, high) in held { share.add(Pair { low, high }, since) }
-  Member { id: 0, receiving: share.feeds, share }
+  Member { id: 0, receiving: share.feeds, arrived: share.feeds, share }
 }
 
 fn seated(members: [Member]) -> List<Frozen<Member>> {
@@ -28,14 +28,16 @@ test "an orphan passes over a receiver that's full" {
 }
 
 test "a worker whose subscription was lost doesn't count as receiving the feed" {
-  waiting = Member { ..holder(4, 6, [(0, 1), (2, 3)]), receiving: Set.of([0, 1, 2]) }
+  receiving = Set.of<Antenna>([0, 1, 2])
+  waiting = Member { ..holder(4, 6, [(0, 1), (2, 3)]), receiving, arrived: receiving }
   expect outcome(4, [waiting, holder(4, 6, [(0, 2), (1, 2), (1, 3)])])
     == ["0-1 2-3", "0-2 0-3 1-2 1-3"]
 }
 
 test "a receiver's last place is kept for the orphan that has no other receiver" {
   wide = holder(4, 3, [(0, 3), (1, 3)])
-  both = Member { ..wide, receiving: Set.of([0, 1, 2, 3]) }
+  receiving = Set.of<Antenna>([0, 1, 2, 3])
+  both = Member { ..wide, receiving, arrived: receiving }
   expect outcome(4, [both, holder(3, 3, [(0, 2), (1, 2)])]) == ["0-3 1-3 2-3", "0-1 0-2 1-2"]
 }
 
@@ -57,7 +59,13 @@ test "of two holders, the earlier keeps a pair, and then the lower-numbered" {
 type Few = Int where 0 <= it <= 5
 
 // Any state that lost messages could leave a worker in, on six antennas.
-data Drawn { feeds: Few, pairs: Few, held: List<(Few, Few, Few)>, receiving: List<Few> }
+data Drawn {
+  feeds: Few,
+  pairs: Few,
+  held: List<(Few, Few, Few)>,
+  receiving: List<Few>,
+  lost: List<Few>,
+}
 
 fn Drawn.member(self) -> Member {
   var share = Share(Limits { feeds: @feeds + 1, pairs: @pairs * 2 })
@@ -67,7 +75,9 @@ fn Drawn.member(self) -> Member {
     if share.has_room(pair) { share.add(pair, since + 1) }
   }
 
-  Member { id: 0, share, receiving: Set.of(@receiving.map(antenna => Antenna(antenna))) }
+  receiving = @receiving.map(antenna => Antenna(antenna))
+  arrived = receiving.filter(antenna => not @lost.any(lost => lost == antenna))
+  Member { id: 0, share, receiving: Set.of(receiving), arrived: Set.of(arrived) }
 }
 
 test "any roll call is divided by the rules" (drawn: List<Drawn>) {

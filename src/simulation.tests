@@ -249,6 +249,8 @@ test "whatever is lost, orphans go first to those that got both feeds" (seed: In
         if held.has(pair) or not has_both(last.arrived[worker], pair) { continue }
         expect heard.any(heir => after[heir].has(pair) and has_both(last.feeds[heir], pair))
           or not could_take(limits, early, pair)
+        expect heard.any(heir => after[heir].has(pair) and has_both(last.arrived[heir], pair))
+          or not could_take(limits, after[worker], pair)
       }
     }
 

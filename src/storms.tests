@@ -61,6 +61,13 @@ pub fn draw_script(seed: Int, scale: Scale) -> Script {
   }
 
   if rng.below(2) == 0 { script.losses.append(draw_false_alarm(edit rng, script)) }
+
+  // Some samples go missing as a worker crashes, so its heirs differ in what reached them.
+  if rng.choice(script.crashes) is some(crash) and crash.interval <= stormy_intervals {
+    intervals = (max(crash.interval - 1, 1), crash.interval)
+    script.losses.push(Loss { step: :samples, intervals, chance: 20 })
+  }
+
   script
 }
 

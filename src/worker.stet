@@ -178,7 +178,8 @@ pub spec fn Worker.has_heard_only_itself(self) -> Bool {
     and identical(own.share, @share)
     and every antenna: Antenna {
       own.receiving.has(antenna)
-        == (@subscriptions.slots.get(antenna) == :receiving or @arrived.has(antenna))
+          == (@subscriptions.slots.get(antenna) == :receiving or @arrived.has(antenna))
+        and own.arrived.has(antenna) == @arrived.has(antenna)
     }
 }
 
@@ -187,8 +188,9 @@ fn Worker.answer_roll_call(edit self) {
 
   // A feed that it asked to stop is still received, for as long as its samples keep coming.
   receiving = Set.of(@subscriptions.that_are(:receiving) + @arrived.keys())
+  arrived = Set.of(@arrived.keys())
   @heard.clear()
-  @heard[@id] = Frozen.of(Member { id: @id, share: @share, receiving })
+  @heard[@id] = Frozen.of(Member { id: @id, share: @share, receiving, arrived })
 }
 
 // Lists just those that it has heard of, by number, whatever order it heard them in.
