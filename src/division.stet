@@ -17,6 +17,8 @@ pub fn Member.receives_both(self, pair: Pair) -> Bool {
   @receiving.has(pair.low) and @receiving.has(pair.high)
 }
 
+fn Member.got_both(self, pair: Pair) -> Bool { @arrived.has(pair.low) and @arrived.has(pair.high) }
+
 // A seat is a position in the list of members.
 type Seat = Size
 
@@ -286,8 +288,29 @@ fn Division.receivers(self, members: [Frozen<Member>], pair: Pair) -> List<Seat>
   seats
 }
 
-// Places the orphans that cost no new feed, each with the receiver that has the fewest pairs. Those
-// with the fewest receivers go first, so that their room isn't used up by pairs that had a choice.
+// Chooses a receiver whose samples arrived if there is one, since another's link may be down, and
+// then the one that has the fewest pairs.
+fn Division.best_receiver(self, members: [Frozen<Member>], pair: Pair) -> Seat? {
+  require members.size == @shares.size
+  claim if result is some(heir) {
+    heir < members.size and receives(members[heir], pair) and @shares[heir].fits(pair)
+  }
+
+  claim every seat in 0..members.size {
+    if receives(members[seat], pair) and @shares[seat].fits(pair) {
+      result is some(heir)
+        and (got_samples(members[heir], pair) or not got_samples(members[seat], pair))
+    }
+  }
+
+  seats = @receivers(members, pair)
+  live = seats.filter(seat => members[seat].got_both(pair))
+  heirs = if live.is_empty() { seats } else { live }
+  heirs.min_by(seat => @shares[seat].pairs.size)
+}
+
+// Places the orphans that cost no new feed. Those with the fewest receivers go first, so that their
+// room isn't used up by pairs that had a choice.
 fn Division.give_to_receivers(
   edit self,
   members: [Frozen<Member>],
@@ -299,6 +322,7 @@ fn Division.give_to_receivers(
   claim every pair, owner in @owners { (old @owners).has(pair) or receives(members[owner], pair) }
   claim every pair, _ in @owners { (old @owners).has(pair) or orphans.has(pair) }
   claim every pair in orphans { (old @owners).has(pair) or @favors_receivers(members, pair) }
+  claim every pair, _ in @owners { (old @owners).has(pair) or @favors_arrivals(members, pair) }
 
   order = orphans
     .filter(pair => not @receivers(members, pair).is_empty())
@@ -313,8 +337,20 @@ fn Division.give_to_receivers(
       (old @owners).has(done) or @favors_receivers(members, done)
     }
 
-    seats = @receivers(members, pair)
-    if seats.min_by(seat => @shares[seat].pairs.size) is some(seat) { @offer(pair, seat, now) }
+    invariant every held, _ in @owners {
+      (old @owners).has(held) or @favors_arrivals(members, held)
+    }
+
+    spec before = self
+    if @best_receiver(members, pair) is some(seat) { @offer(pair, seat, now) }
+    prove @grew_from(before, now)
+    prove every done: Pair {
+      if before.owners.has(done) and before.favors_arrivals(members, done) {
+        @favors_arrivals(members, done)
+      }
+    }
+
+    prove before.owners.has(pair) or @favors_arrivals(members, pair)
   }
 }
 
