@@ -106,6 +106,27 @@ test "an orphan passes over a subscriber whose samples don't arrive, for one who
   expect states[3].collector.outcome(orphan) is :sum(_, 3)
 }
 
+// Workers 0 to 2 have a pair each, until 2 crashes and leaves 1-2. Workers 3 and 4 are spares.
+fn with_spares(losses: List<Loss>) -> Script {
+  workers = List.filled(5, Limits { feeds: 2, pairs: 1 })
+  crashes = [Crash { worker: 2, interval: 4, step: :report }]
+  Script { antennas: 3, workers, intervals: 5, crashes, losses }
+}
+
+test "an orphan goes to an idle worker, and not to one that's filled up while hearing nobody" {
+  script = with_spares([Loss { step: :roll_call, to: :worker(3), intervals: (2, 5) }])
+  expect history(script)[4].collector.outcome(Pair { low: 1, high: 2 }) is :sum(_, 4)
+}
+
+test "an orphan goes to an idle worker, and not to one whose slot is stuck on a dead antenna" {
+  script = with_spares([
+    Loss { step: :roll_call, to: :worker(3), intervals: (2, 2) },
+    Loss { from: :antenna(0), intervals: (3, 5) },
+  ])
+
+  expect history(script)[4].collector.outcome(Pair { low: 1, high: 2 }) is :sum(_, 4)
+}
+
 // The rest of this file tries the rules in NOTES.md on scripts that are drawn from a seed. It
 // judges by what crosses the network, and works out each sum as one machine would.
 
