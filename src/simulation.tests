@@ -1,6 +1,8 @@
 import ./script { Crash, Loss }
 import ./share { Limits }
-import ./storms { Scale, Traffic, draw_script, has_both, holdings, observe, one_machine }
+import ./storms {
+  Scale, Traffic, draw_faults, draw_script, has_both, holdings, observe, one_machine,
+}
 import ./telescope { Pair, WorkerId, all_pairs }
 
 // Seven workers with three feeds each cover seven antennas exactly. Here they have some to spare.
@@ -276,5 +278,33 @@ test "whatever is lost, orphans go first to those that got both feeds" (seed: In
     }
 
     last = traffic
+  }
+}
+
+test "others' lasting faults don't keep an orphan from a sound worker with room" (seed: Int) {
+  var script = draw_script(seed, each(Scale.all))
+  first = 1 + seed.floor_mod(2)
+  faults = draw_faults(edit script, first)
+  var simulation = Simulation(script), last = observe(edit simulation, script, 1)
+  for interval in 2..=script.intervals {
+    before = holdings(simulation)
+    traffic = observe(edit simulation, script, interval)
+    after = holdings(simulation)
+    arrived = replace(edit last, traffic).arrived
+    crashes = script.crashes.filter(crash => crash.interval == interval)
+    if interval == first or crashes.any(crash => crash.step is not :roll_call) { continue }
+
+    running = List.filled_by(after.size, id => id).filter(id => simulation.workers[id] is not none)
+    held = Set.of(running.flat_map(worker => before[worker]))
+    for pair in all_pairs(script.antennas) {
+      if held.has(pair) or traffic.summed.has(pair) { continue }
+
+      // The spec gives an orphan first to a worker that receives both feeds, even a deaf one.
+      if running.any(id => faults.get(id) == :deaf and has_both(arrived[id], pair)) { continue }
+      for worker in running.filter(id => not faults.has(id)) {
+        either = Set.of(before[worker] + after[worker]).keys()
+        expect not could_take(script.workers[worker], either, pair)
+      }
+    }
   }
 }

@@ -82,6 +82,34 @@ fn draw_false_alarm(edit rng: random.Rng, script: Script) -> List<Loss> {
   ]
 }
 
+// A fault of one worker that never ends. A deaf one hears no roll call. A stuck one misses one roll
+// call, and from then on can't stop a feed.
+pub type Fault = deaf | stuck
+
+// Gives some workers a fault from the `first` interval on, in place of the script's other losses.
+pub fn draw_faults(edit script: Script, first: Interval) -> Map<Int, Fault> {
+  var rng = random.stream(script.seed, 1), faults = Map<Int, Fault>()
+  script.losses.clear()
+  for id in 0..script.workers.size {
+    worker = Node.worker(id)
+    lasting = (first, script.intervals)
+    match rng.below(6) {
+      0 => {
+        faults[id] = :deaf
+        script.losses.push(Loss { step: :roll_call, to: worker, intervals: lasting })
+      }
+      1 => {
+        faults[id] = :stuck
+        script.losses.push(Loss { step: :roll_call, to: worker, intervals: (first, first) })
+        script.losses.push(Loss { step: :unsubscribe, from: worker, intervals: lasting })
+      }
+      else => {}
+    }
+  }
+
+  faults
+}
+
 // Writes a script as an operator would. Drawn scripts have no signals.
 pub fn write_script(script: Script) -> Text {
   var text = "antennas {script.antennas}\nintervals {script.intervals}\n"
