@@ -25,6 +25,8 @@
 - A worker "already receives" a feed if its subscription is confirmed, or if that feed's samples
   reached it in the last interval, as they do after a request to stop them was lost. Among such
   workers, those that got both feeds' samples in the last interval come first.
+- An orphan that needs a new feed goes where there's room already, before it goes to a worker that
+  would first have to give back a pair or stop a feed.
 - Pairs are never moved to even things out. A first division that was made during a partition can
   stay lopsided, and a worker that the first division didn't need stays idle until there are orphans.
 - A worker that answers the roll call keeps its pairs even if it can't reach an antenna or the

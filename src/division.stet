@@ -1,7 +1,7 @@
 // How the pairs are divided among the workers that answered a roll call. There is no leader: each
 // worker calls `divide` on what it heard, and those that heard the same get the same answer.
 import ./planner
-import ./share { Share }
+import ./share { Room, Share }
 import ./telescope { Antenna, AntennaCount, Interval, Pair, WorkerId, all_pairs }
 
 // What a worker says of itself at a roll call. Unless a message to or from an antenna was lost, it
@@ -10,7 +10,8 @@ pub data Member {
   id: WorkerId,
   share: Share,
   receiving: Set<Antenna>,
-  arrived: Set<Antenna>,  // Those of them whose samples reached it in the last interval.
+  arrived: Set<Antenna>,          // Those of them whose samples reached it in the last interval.
+  leaving: Set<Antenna> = Set(),  // The feeds that it has asked to stop, with no answer yet.
 }
 
 pub fn Member.receives_both(self, pair: Pair) -> Bool {
@@ -18,6 +19,16 @@ pub fn Member.receives_both(self, pair: Pair) -> Bool {
 }
 
 fn Member.got_both(self, pair: Pair) -> Bool { @arrived.has(pair.low) and @arrived.has(pair.high) }
+
+// The room that's left beside its new share even if it lets go of nothing. It can't if it doesn't
+// hear this roll call, or if an antenna doesn't confirm that a feed has stopped.
+fn Member.sure_room(self, share: Share) -> Room {
+  room = share.room()
+  feeds = room.feeds.union(@share.feeds).union(@leaving)
+  released = @share.pairs.count((pair, _) => not share.pairs.has(pair))
+  more_pairs = if feeds.size > room.feed_limit { 0 } else { max(room.more_pairs - released, 0) }
+  Room { ..room, feeds, more_pairs }
+}
 
 // A seat is a position in the list of members.
 type Seat = Size
@@ -107,7 +118,7 @@ pub fn divide(members: [Frozen<Member>], antennas: AntennaCount, now: Interval) 
   spec settled = division
   division.give_to_receivers(members, division.orphans(antennas), now)
   spec early = division
-  division.follow_plan(antennas, now)
+  division.give_by_plan(members, antennas, now)
   division.give_to_anyone(division.orphans(antennas), now)
   prove division.grew_from(settled, now)
   prove division.grew_from(early, now)
@@ -354,12 +365,31 @@ fn Division.give_to_receivers(
   }
 }
 
-// Places the orphans that need new feeds, where the planner says.
-fn Division.follow_plan(edit self, antennas: AntennaCount, now: Interval) {
+// Places the orphans that need new feeds. Room that a worker has yet to free is used last, since a
+// lost message can keep it taken.
+fn Division.give_by_plan(
+  edit self,
+  members: [Frozen<Member>],
+  antennas: AntennaCount,
+  now: Interval,
+) {
+  require members.size == @shares.size
   claim @grew_from(old self, now)
   claim every pair, _ in @owners { (old @owners).has(pair) or pair.high < antennas }
 
-  for move in planner.propose(@shares, @orphans(antennas)) {
+  sure = List.filled_by(members.size, seat => members[seat].sure_room(@shares[seat]))
+  if sure != @rooms() { @follow_plan(sure, antennas, now) }
+  @follow_plan(@rooms(), antennas, now)
+}
+
+fn Division.rooms(self) -> List<Room> { @shares.map(share => share.room()) }
+
+// Places orphans in these rooms, where the planner says.
+fn Division.follow_plan(edit self, rooms: [Room], antennas: AntennaCount, now: Interval) {
+  claim @grew_from(old self, now)
+  claim every pair, _ in @owners { (old @owners).has(pair) or pair.high < antennas }
+
+  for move in planner.propose(rooms, @orphans(antennas)) {
     if move.pair.high >= antennas { panic("the planner only places the orphans that it's given") }
     @offer(move.pair, move.seat, now)
   }

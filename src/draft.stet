@@ -1,6 +1,6 @@
 // A trial placement of orphans, which the planner builds several of and compares.
 import ./patterns { Pattern }
-import ./share { Share }
+import ./share { Room }
 import ./telescope { Antenna, Pair }
 
 pub data Move { pair: Pair, seat: Size }
@@ -32,7 +32,7 @@ pub type Draft {
   loads: List<Load>,          // By seat.
 }
 
-pub fn Draft.new(shares: [Share], orphans: [Pair]) -> Draft {
+pub fn Draft.new(rooms: [Room], orphans: [Pair]) -> Draft {
   var involved = Set<Antenna>()
   for pair in orphans { involved.extend([pair.low, pair.high]) }
   antennas = involved.keys().sorted()
@@ -41,13 +41,13 @@ pub fn Draft.new(shares: [Share], orphans: [Pair]) -> Draft {
     orphan_count: orphans.size,
     is_open: List.filled(antennas.size, List.filled(antennas.size, false)),
     open_counts: List.filled(antennas.size, 0),
-    loads: shares.map(share => Load {
-      feeds: share.feeds.size,
-      feed_limit: share.limits.feeds,
-      room: share.limits.pairs - share.pairs.size,
-      has: antennas.map(antenna => share.feeds.has(antenna)),
+    loads: rooms.map(room => Load {
+      feeds: room.feeds.size,
+      feed_limit: room.feed_limit,
+      room: room.more_pairs,
+      has: antennas.map(antenna => room.feeds.has(antenna)),
       gains: List.filled(antennas.size, 0),
-      gain_bound: share.feeds.size,
+      gain_bound: room.feeds.size,
     }),
   }
 

@@ -2,16 +2,16 @@
 // is a heuristic. It only proposes, and the division checks each move against the limits.
 import ./draft { Draft, Move }
 import ./patterns
-import ./share { Share }
+import ./share { Room }
 import ./telescope { Pair }
 
-pub fn propose(shares: [Share], orphans: [Pair]) -> List<Move> {
-  widest = shares.map(share => share.limits.feeds).max() else return []
+pub fn propose(rooms: [Room], orphans: [Pair]) -> List<Move> {
+  widest = rooms.map(room => room.feed_limit).max() else return []
   if orphans.is_empty() { return [] }
-  start = Draft(shares, orphans)
+  start = Draft(rooms, orphans)
   var best = grow_evenly(start, widest)
-  if shares.all(share => share.pairs.is_empty()) {
-    for pattern in patterns.near(shares.size) {
+  if rooms.all(room => room.feeds.is_empty()) {
+    for pattern in patterns.near(rooms.size) {
       var seeded = copy start
       seeded.lay_out(pattern)
       trial = grow_evenly(seeded, widest)

@@ -1,10 +1,10 @@
-import ./share { Limits }
+import ./share { Limits, Share }
 import ./telescope { AntennaCount, all_pairs }
 
 // Makes the proposed moves, all of which have to fit, and returns how many pairs are left out.
 fn follow(edit shares: List<Share>, orphans: [Pair]) -> Int {
   var left = Set.of(orphans)
-  for move in propose(shares, orphans) {
+  for move in propose(shares.map(share => share.room()), orphans) {
     expect left.swap_remove(move.pair)
     if not shares[move.seat].has_room(move.pair) { panic("{move} doesn't fit") }
     shares[move.seat].add(move.pair, 1)
@@ -47,7 +47,7 @@ test "an orphan goes where it costs one feed, and not two" {
   shares[0].add(Pair { low: 3, high: 4 }, 1)
   shares[1].add(Pair { low: 1, high: 2 }, 1)
   orphan = Pair { low: 0, high: 1 }
-  expect propose(shares, [orphan]) == [Move { pair: orphan, seat: 1 }]
+  expect propose(shares.map(share => share.room()), [orphan]) == [Move { pair: orphan, seat: 1 }]
 }
 
 test "a plan that was capped goes on to use the real limits" {

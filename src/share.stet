@@ -4,6 +4,9 @@ import ./telescope { Antenna, Interval, Pair }
 // The most feeds that a worker can receive, and the most pairs that it can multiply.
 pub data Limits { feeds: Size, pairs: Size }
 
+// What a worker can still take on: this many more pairs, with feeds that it has or can add.
+pub data Room { feeds: Set<Antenna>, feed_limit: Size, more_pairs: Size }
+
 pub type Share {
   pub readonly limits: Limits,
   pub readonly pairs: Map<Pair, Interval>,  // Each pair, and when this worker took it on.
@@ -19,6 +22,10 @@ pub type Share {
   }
 
 pub fn Share.new(limits: Limits) -> Share { Share { limits, pairs: Map(), feeds: Set() } }
+
+pub fn Share.room(self) -> Room {
+  Room { feeds: @feeds, feed_limit: @limits.feeds, more_pairs: @limits.pairs - @pairs.size }
+}
 
 pub fn Share.has_room(self, pair: Pair) -> Bool {
   claim result == @fits(pair)

@@ -180,6 +180,7 @@ pub spec fn Worker.has_heard_only_itself(self) -> Bool {
       own.receiving.has(antenna)
           == (@subscriptions.slots.get(antenna) == :receiving or @arrived.has(antenna))
         and own.arrived.has(antenna) == @arrived.has(antenna)
+        and own.leaving.has(antenna) == (@subscriptions.slots.get(antenna) == :leaving)
     }
 }
 
@@ -189,8 +190,9 @@ fn Worker.answer_roll_call(edit self) {
   // A feed that it asked to stop is still received, for as long as its samples keep coming.
   receiving = Set.of(@subscriptions.that_are(:receiving) + @arrived.keys())
   arrived = Set.of(@arrived.keys())
+  leaving = Set.of(@subscriptions.that_are(:leaving))
   @heard.clear()
-  @heard[@id] = Frozen.of(Member { id: @id, share: @share, receiving, arrived })
+  @heard[@id] = Frozen.of(Member { id: @id, share: @share, receiving, arrived, leaving })
 }
 
 // Lists just those that it has heard of, by number, whatever order it heard them in.
