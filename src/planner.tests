@@ -42,6 +42,12 @@ test "a first division fits limits that have nothing to spare" {
   expect follow(edit shares, all_pairs(14)) == 0
 }
 
+test "a spare worker doesn't cost a first division any pairs" {
+  spare = each(Limits { feeds: 5, pairs: 10 }, Limits { feeds: 2, pairs: 1 })
+  var shares = List.filled(30, Share(Limits { feeds: 5, pairs: 10 })) + [Share(spare)]
+  expect follow(edit shares, all_pairs(25)) == 0
+}
+
 test "an orphan goes where it costs one feed, and not two" {
   var shares = List.filled(2, Share(Limits { feeds: 4, pairs: 9 }))
   shares[0].add(Pair { low: 3, high: 4 }, 1)
