@@ -71,3 +71,36 @@ test "moves fit the limits, and leave no room unused, before and after a loss" (
   _ = follow(edit shares, all_pairs(antennas + 2))
   if shares.pop() is some(lost) { _ = follow(edit shares, lost.pairs.keys()) }
 }
+
+// A plane of order q has q * q points and q * q + q lines of q points, if it's affine. A projective
+// one has q + 1 more points, one more line and one more point on each line. With a worker for each
+// line, and a group of antennas for each point, every pair has a worker.
+table Order | q: Int {
+  two       | 2
+  three     | 3
+  four      | 4
+  five      | 5
+  seven     | 7
+}
+
+test "workers that can fill a plane do as well as it, whatever other workers there are" (
+  order: Order,
+  is_projective: Bool,
+  is_doubled: Bool,
+  slack: Few,
+  spares: List<(Few, Few, u8)>,
+) {
+  extra = if is_projective { 1 } else { 0 }
+  group = if is_doubled { 2 } else { 1 }
+  antennas = group * (order.q * order.q + extra * (order.q + 1))
+  needed = group * (order.q + extra)
+  enough = Limits { feeds: needed + slack / 4, pairs: needed * (needed - 1) / 2 }
+  var shares = List.filled(order.q * order.q + order.q + extra, Share(enough))
+  for (feeds, pairs, place) in spares {
+    spare = Share(Limits { feeds: 2 * feeds, pairs: pairs * pairs })
+    shares.insert(Int(place) % (shares.size + 1), spare)
+  }
+
+  expect follow(edit shares, all_pairs(antennas)) == 0
+  expect shares.all(share => share.feeds.size <= needed)
+}
