@@ -69,16 +69,35 @@ pub fn Draft.score(self) -> Score {
   }
 }
 
-// Starts idle workers off with a block each, or as much of it as they can receive. The largest
-// blocks go to the highest limits.
-pub fn Draft.lay_out(edit self, pattern: Pattern) {
+// Deals out a pattern's blocks, largest first, for as long as there are seats. They go to the
+// highest feed limits, and among those that can receive any block, to the most room for pairs.
+fn Draft.deal(self, pattern: Pattern) -> List<(Int, List<End>)> {
   ends = indexes(@antennas.size)
-  blocks = pattern.blocks.map(block => ends.filter(end => block.has(end % pattern.groups)))
+  blocks = pattern.blocks
+    .map(block => ends.filter(end => block.has(end % pattern.groups)))
+    .sorted_by(block => -block.size)
   seats = indexes(@loads.size)
     .filter(seat => @loads[seat].room > 0)
-    .sorted_by(seat => -@loads[seat].feed_limit)
-  for rank, block in blocks.sorted_by(each => -each.size).first_items(seats.size) {
-    seat = seats[rank]
+    .sorted_by(seat => (-min(@loads[seat].feed_limit, blocks[0].size), -@loads[seat].room))
+  List.filled_by(min(seats.size, blocks.size), rank => (seats[rank], blocks[rank]))
+}
+
+// The most feeds that this pattern asks of an idle worker, if there's one to receive each block,
+// and they have room for all the pairs between them.
+pub fn Draft.feeds_to_fill(self, pattern: Pattern) -> Int? {
+  hands = @deal(pattern)
+  if hands.size < pattern.blocks.size
+      or hands.any(((seat, block)) => @loads[seat].feed_limit < block.size)
+      or hands.sum(((seat, _)) => min(@loads[seat].room, @orphan_count)) < @orphan_count {
+    return none
+  }
+
+  hands.map(((_, block)) => block.size).max()
+}
+
+// Starts idle workers off with a block each, or as much of it as they can receive.
+pub fn Draft.lay_out(edit self, pattern: Pattern) {
+  for (seat, block) in @deal(pattern) {
     for end in block.first_items(@loads[seat].feed_limit) { @add_feed(seat, end) }
   }
 

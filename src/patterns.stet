@@ -26,13 +26,14 @@ const small_patterns: List<Pattern> = [
   },
 ]
 
-const patterns: List<Pattern> = list_patterns()
+// From the fewest blocks to the most.
+pub const known: List<Pattern> = list_patterns()
 
 // Returns the largest pattern that this many workers can fill, and the next larger, whose last
 // blocks they would have to share out.
 pub fn near(workers: Int) -> List<Pattern> {
-  fitting = patterns.count(pattern => pattern.blocks.size <= workers)
-  copy patterns[max(fitting - 1, 0)..min(fitting + 1, patterns.size)]
+  fitting = known.count(pattern => pattern.blocks.size <= workers)
+  copy known[max(fitting - 1, 0)..min(fitting + 1, known.size)]
 }
 
 fn list_patterns() -> List<Pattern> {

@@ -1,5 +1,5 @@
 test "in each pattern, any two groups meet" {
-  for pattern in patterns {
+  for pattern in known {
     for one in 0..pattern.groups {
       blocks = pattern.blocks.filter(block => block.has(one))
       for other in 0..one { expect blocks.any(block => block.has(other)) }

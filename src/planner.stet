@@ -1,7 +1,7 @@
 // Looks for a placement of orphans that needs few feeds. Finding the best one is NP-hard, so this
 // is a heuristic. It only proposes, and the division checks each move against the limits.
 import ./draft { Draft, Move }
-import ./patterns
+import ./patterns { Pattern }
 import ./share { Room }
 import ./telescope { Pair }
 
@@ -11,15 +11,24 @@ pub fn propose(rooms: [Room], orphans: [Pair]) -> List<Move> {
   start = Draft(rooms, orphans)
   var best = grow_evenly(start, widest)
   if rooms.all(room => room.feeds.is_empty()) {
-    for pattern in patterns.near(rooms.size) {
-      var seeded = copy start
-      seeded.lay_out(pattern)
-      trial = grow_evenly(seeded, widest)
-      if trial.score() < best.score() { best = trial }
+    for pattern in patterns.near(rooms.size) { try_pattern(edit best, start, pattern, widest) }
+
+    // A smaller pattern, which leaves some workers spare, can suit the antennas or limits better.
+    for pattern in reverse patterns.known {
+      feeds = start.feeds_to_fill(pattern) else continue
+      if best.score().left_out > 0 or feeds < best.score().most_feeds {
+        try_pattern(edit best, start, pattern, widest)
+      }
     }
   }
 
   best.moves
+}
+
+fn try_pattern(edit best: Draft, take start: Draft, pattern: Pattern, widest: Int) {
+  start.lay_out(pattern)
+  trial = grow_evenly(start, widest)
+  if trial.score() < best.score() { best = trial }
 }
 
 // Left alone, growth piles feeds on one worker, since each makes its next more useful. So this
