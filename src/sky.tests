@@ -13,3 +13,7 @@ test "noise repeats, but differs by antenna, interval and seed" (seed: Int) {
   expect record(script, 0, 1) != record(script, 0, 2)
   expect record(script, 0, 1) != record(Script { ..plain, seed: seed ^ 1 }, 0, 1)
 }
+
+test "seeds 0 and 2 choose different noise" {
+  expect record(Script { ..plain, seed: 0 }, 0, 1) != record(Script { ..plain, seed: 2 }, 0, 1)
+}
