@@ -13,7 +13,9 @@ pub fn record(script: Script, antenna: Antenna, interval: Interval) -> Samples {
     return List.filled_by(script.samples, at => signal[(start + at) % signal.size])
   }
 
-  seed = i128(script.seed) * (1 << 63) + interval
+  // A generator's seed has only 64 bits, which the script's fills, so each interval draws its own.
+  var seeds = random.stream(script.seed, interval)
+  seed = seeds.next()
   var source = random.stream(seed, max_antennas), noise = random.stream(seed, antenna)
   List.filled_by(script.samples, _ => i16(source.below(65) - 32 + noise.below(129) - 64))
 }
