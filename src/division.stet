@@ -354,6 +354,8 @@ fn Division.give_to_receivers(
 
     spec before = self
     if @best_receiver(members, pair) is some(seat) { @offer(pair, seat, now) }
+
+    // Room only shrinks, so the earlier choices stay right.
     prove @grew_from(before, now)
     prove every done: Pair {
       if before.owners.has(done) and before.favors_arrivals(members, done) {

@@ -77,6 +77,7 @@ pub fn Simulation.run(edit self, interval: Interval, watch: fn(Sent)) {
   @now = interval
   @collector = Collector()
   for at, step in Step.all {
+    // The collector starts out empty, and no step gives it a wrong sum.
     invariant @now == interval and @has_exact_sums()
 
     // The reports are right because they come after this interval's samples.
