@@ -4,7 +4,23 @@
 - **What is "room"?** It's taken to be two limits for each worker: the feeds that it can receive,
   and optionally the pairs that it can multiply.
 - **May a repair move a survivor's pairs?** Here it never does. So with tight limits a pair can stay
-  a gap although dividing everything afresh would have found it a place.
+  a gap although dividing everything afresh would have found it a place. With `antennas 64`,
+  `workers 20 feeds 16` and `lose roll-call in 1`, 158 pairs are gaps for good. Without the loss,
+  none is.
+- **Should a worker give up pairs that it can't sum?** Here one that's cut off from an antenna or the
+  collector keeps them, and can be given more, so they're gaps until the link is back even while a
+  spare sits idle. The alternative is to hand them on after some number of gaps.
+- **Does a worker that hears no roll call have room?** The others can't tell it from one that has
+  just recovered and will give their pairs back. If it's at its limit of pairs and receives both of
+  an orphan's feeds, the spec's rule leaves the orphan to it, and that's a gap until it hears again.
+  The alternative is to pass over it, which would break that rule when it has recovered.
+- **Should "no worker had room" need a worker that heard everyone?** Here any report will do. So a
+  worker that missed the roll call can put that reason on a pair whose holder has just crashed.
+- **Should a `lose` line that no message can match be refused?** Here it's accepted and loses nothing,
+  as with `lose samples from worker 0`, since only antennas send samples.
+- **Should a script that's too large be refused?** The spec gives no sizes, so here it isn't. Memory
+  grows with the pairs and the samples, and a roll call's time with the cube of the workers: 400
+  take under 2 seconds an interval, and 1,000 about a minute.
 - **May two workers work out the same pair?** A worker that's cut off can't be told from one that
   has crashed, so for a while both it and an heir may hold a pair. The collector counts one sum.
   The alternative, to wait for a majority, would stop a minority of survivors from inheriting.
@@ -41,4 +57,4 @@
 - A script is refused if it repeats a setting, gives a worker two crashes or an antenna two signals,
   or names a node or an interval that doesn't exist.
 - There can be up to 65,536 antennas, 65,536 workers on a line, and 2^32 samples in an interval.
-  Memory, which grows with the number of pairs, is likely to run out first.
+  Memory or time is likely to run out first.

@@ -79,9 +79,10 @@ Proved of the division that a worker makes from one roll call:
 - No pair has two workers. A pair that's held stays with whoever has held it longest, and on a tie
   with the lower-numbered. A worker gains only orphans.
 - An orphan goes to a worker that already receives both feeds, unless none of those has room for it
-  even before taking any orphan that needs a new feed.
+  even before taking any orphan that needs a new feed. A confirmed subscription counts as receiving,
+  but a worker with room that got both feeds' samples in the last interval comes first.
 - A pair is left out only if nobody has room for it. Only a feed that one of a worker's pairs needs
-  counts against that room.
+  counts against that room, so a worker can be given a pair before it has a slot for the feeds.
 
 The proofs say that nothing wrong is counted or sent, and not that anything gets through. They begin
 with a script that has been read, end at the collector's list, and cover the calls that return.
@@ -96,6 +97,10 @@ Only tested, mostly on random scripts of crashes and losses, with up to 48 anten
   one interval without failures repairs all that there's room for.
 - The rules on holders and orphans hold between workers, judged by the messages that arrived. For
   orphans, that's among workers that heard the same roll call, whatever else was lost.
+- A worker that stops hearing roll calls, or can't stop a feed, doesn't keep an orphan from a sound
+  worker with room, unless it receives both feeds. NOTES.md has the faults that leave lasting gaps.
+- If the workers can fill a finite plane, a first division covers every pair, whatever spare workers
+  are added.
 - "No worker had room" is true as far as the worker that said so had heard.
 - The printed totals, workers, sums and reasons, which are compared with a model's, line by line.
 - How few feeds are used, reading scripts, what the antennas record, which messages are lost, and
