@@ -249,11 +249,14 @@ fn Seen.pair_line(self, script: Script, pair: Pair, unplaced: Set<Pair>) -> Text
     return "gap: worker {worker} got no samples from antenna {antenna}"
   }
 
-  if unplaced.has(pair) { "gap: no worker had room" } else { "gap: not reported" }
+  if unplaced.has(pair) { return "gap: no worker had room" }
+  reporters = Set.of(@traffic.reports.map(report => Int(report.worker)))
+  if reporters.is_empty() or not reporters.has_all(@traffic.roll()) { return "gap: not reported" }
+  "gap: the roll call was incomplete"
 }
 
 fn Seen.lines(self, script: Script, is_brief: Bool) -> List<Text> {
-  unplaced = Set.of(@traffic.reports.flat_map(report => report.unplaced))
+  unplaced = Set.of(@traffic.informed_reports().flat_map(report => report.unplaced))
   var pair_lines = List<Text>(), sums = 0, gaps = 0, duplicates = 0
   for low in 0..script.antennas {
     for high in low + 1..script.antennas {

@@ -204,6 +204,18 @@ test "a worker says that there's no room only if that's so, as far as it has hea
   }
 }
 
+test "lack of room is never blamed for a pair that a worker on the roll was holding" (seed: Int) {
+  script = draw_script(seed, each(Scale.all))
+  var simulation = Simulation(script)
+  for interval in 1..=script.intervals {
+    before = holdings(simulation)
+    roll = observe(edit simulation, script, interval).roll()
+    for pair in roll.keys().flat_map(worker => before[worker]) {
+      expect simulation.collector.outcome(pair) != :gap(:no_room)
+    }
+  }
+}
+
 test "survivors keep their pairs, and orphans go first to those with both feeds" (seed: Int) {
   script = Script { ..draw_script(seed, each(Scale.all)), losses: [] }
   var simulation = Simulation(script), feeds = observe(edit simulation, script, 1).feeds

@@ -167,6 +167,17 @@ fn Traffic.note(edit self, sent: Sent) {
   }
 }
 
+// All the workers that any worker whose report arrived had heard of.
+pub fn Traffic.roll(self) -> Set<Int> {
+  Set.of(@reports.flat_map(report => @heard[report.worker].keys()))
+}
+
+// Lists the reports that arrived from workers that had heard of the whole roll.
+pub fn Traffic.informed_reports(self) -> List<Frozen<Report>> {
+  roll = @roll()
+  @reports.filter(report => @heard[report.worker].has_all(roll))
+}
+
 // Runs one interval.
 pub fn observe(edit simulation: Simulation, script: Script, interval: Interval) -> Traffic {
   empty = List.filled(script.workers.size, Set<Int>())
