@@ -14,8 +14,6 @@
   just recovered and will give their pairs back. If it's at its limit of pairs and receives both of
   an orphan's feeds, the spec's rule leaves the orphan to it, and that's a gap until it hears again.
   The alternative is to pass over it, which would break that rule when it has recovered.
-- **Should "no worker had room" need a worker that heard everyone?** Here any report will do. So a
-  worker that missed the roll call can put that reason on a pair whose holder has just crashed.
 - **Should a `lose` line that no message can match be refused?** Here it's accepted and loses nothing,
   as with `lose samples from worker 0`, since only antennas send samples.
 - **Should a script that's too large be refused?** The spec gives no sizes, so here it isn't. Memory
@@ -34,6 +32,9 @@
 5. No pair goes missing silently: in each interval it has a sum, or is reported as a gap.
 6. Survivors inherit at the next interval. In an interval with no crash and no lost message, each
    pair has one worker, unless no survivor has room for it.
+7. A gap is put down to lack of room only on the word of a worker that heard of the whole roll.
+8. `the roll call was incomplete` appears only where some worker that reported hadn't heard of the
+   whole roll.
 
 ## Other rules that a user would notice
 - A worker that misses a whole roll call is taken for dead in that interval only. When it's heard
@@ -50,7 +51,7 @@
 - A worker that crashes before an interval's roll call is replaced in that same interval.
 - Lost samples aren't sent again, and a report that's lost three times isn't sent later.
 - A worker's line shows the feeds whose samples arrived, and `new` counts the pairs that it took on
-  in that interval. "No worker had room" is the view of some worker that reported.
+  in that interval.
 - A gap names a missing feed if a holder reported one, even if another worker found no room. It's
   the last such report's, and the lower-numbered antenna if both feeds were missing.
 - The `lose` lines are tried in order, and `at-most` counts over the whole run.

@@ -52,6 +52,16 @@ There is no leader. Each interval has five steps, and all but `samples` get thre
 The nodes share a clock, and a message arrives at once or never. Antennas and the collector don't
 crash, but can be cut off. src/worker.stet and src/division.stet have the workers' rules.
 
+An interval's *roll* is all the workers that any worker whose report arrived had heard of at the roll
+call. A worker always hears of itself. A gap's reason is the first of these that applies:
+
+| Reason | When |
+|-|-|
+| `worker W got no samples from antenna A` | A worker that holds the pair reported so. |
+| `no worker had room` | A worker that heard of the whole roll reported so. |
+| `not reported` | No report arrived, or none did from some worker on the roll. |
+| `the roll call was incomplete` | Otherwise. Workers that heard different things each left it out. |
+
 Extra feeds are chosen to leave out the fewest pairs, then to keep down the most feeds on any worker,
 and then the total. That's a heuristic, which starts from finite planes, so it can miss the best
 division. With 256 antennas and 57 workers, nobody needs more than 38 feeds, and five intervals with
@@ -67,10 +77,11 @@ Proved of the nodes together, for every script of crashes and losses:
 
 Proved of each node, whatever it hears:
 - Once a pair has a sum in an interval, the collector never adds to it or replaces it. It lists each
-  pair exactly once, with the first sum that was reported, or else as a gap with the reason that was
-  reported, if there was one.
-- A worker reports each pair that it holds. That's a gap only if it names a feed of the pair whose
-  samples didn't arrive.
+  pair exactly once, with the first sum that was reported, or else as a gap.
+- A gap's reason is the first in the table above that applies to the reports that the collector has.
+  Their order matters only to which holder's missing feed is named.
+- A worker reports just the workers that it heard of, and each pair that it holds. That's a gap only
+  if it names a feed of the pair whose samples didn't arrive.
 - A worker begins a roll call with what it really holds and receives. It then takes its own share of
   the division among just those that it heard of, and its pairs change at no other time. Workers
   that heard the same make the same division.
@@ -101,7 +112,9 @@ Only tested, mostly on random scripts of crashes and losses, with up to 48 anten
   worker with room, unless it receives both feeds. NOTES.md has the faults that leave lasting gaps.
 - If the workers can fill a finite plane, a first division covers every pair, whatever spare workers
   are added.
-- "No worker had room" is true as far as the worker that said so had heard.
+- `no worker had room` is true as far as the worker that said so had heard, and is never said of a
+  pair that a worker on the roll came into the interval holding.
+- `the roll call was incomplete` appears only if a worker that reported missed some of the roll.
 - The printed totals, workers, sums and reasons, which are compared with a model's, line by line.
 - How few feeds are used, reading scripts, what the antennas record, which messages are lost, and
   the text of `--trace`.

@@ -47,6 +47,7 @@ fn describe_line(line: Line) -> Text {
       "gap: worker {worker} got no samples from antenna {antenna}"
     :gap(:no_room) => "gap: no worker had room"
     :gap(:unreported) => "gap: not reported"
+    :gap(:incomplete_roll_call) => "gap: the roll call was incomplete"
   }
 
   "{line.pair.name()} {outcome}"

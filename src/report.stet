@@ -6,6 +6,7 @@ pub type Reading = sum(Int) | no_samples(Antenna)
 
 pub data Report {
   worker: WorkerId,
+  heard: Set<WorkerId>,          // Those that it heard of at the roll call, and itself.
   feeds: List<Antenna>,          // Those whose samples arrived, in order.
   readings: Map<Pair, Reading>,  // One for each pair that the worker holds.
   inherited: Size,               // How many of those it took on in this interval.

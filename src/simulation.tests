@@ -216,6 +216,18 @@ test "lack of room is never blamed for a pair that a worker on the roll was hold
   }
 }
 
+test "the roll call is blamed only if a worker that reported missed some of the roll" (seed: Int) {
+  script = draw_script(seed, each(Scale.all))
+  var simulation = Simulation(script)
+  for interval in 1..=script.intervals {
+    traffic = observe(edit simulation, script, interval)
+    lines = simulation.collector.lines(script.antennas)
+    if lines.any(line => line.outcome == :gap(:incomplete_roll_call)) {
+      expect traffic.informed_reports().size < traffic.reports.size
+    }
+  }
+}
+
 test "survivors keep their pairs, and orphans go first to those with both feeds" (seed: Int) {
   script = Script { ..draw_script(seed, each(Scale.all)), losses: [] }
   var simulation = Simulation(script), feeds = observe(edit simulation, script, 1).feeds

@@ -44,7 +44,7 @@ pub fn Worker.new(id: WorkerId, limits: Limits, workers: Size, antennas: Antenna
 // Does the work that a step begins with.
 pub fn Worker.begin(edit self, step: Step, now: Interval) {
   claim every antenna, _ in old @subscriptions.slots { @subscriptions.slots.has(antenna) }
-  claim if step is :roll_call { @has_heard_only_itself() }
+  claim if step is :roll_call { @has_heard_only_itself() } else { identical(@heard, old @heard) }
   claim if step is :unsubscribe {
     @has_share_of((old self).roll(), divide((old self).roll(), @antennas, now))
   } else {
@@ -245,9 +245,11 @@ fn Worker.take_share(edit self, now: Interval) {
   @unplaced = division.orphans(@antennas)
 }
 
-// The report has the right reading for each pair that it holds, from the samples that have arrived.
+// The report names those that it heard of, and has the right reading for each pair that it holds,
+// from the samples that have arrived.
 pub spec fn Worker.is_true_report(self, report: Report) -> Bool {
   report.worker == @id
+    and (every id: WorkerId { report.heard.has(id) == @heard.has(id) })
     and (every pair: Pair { report.readings.has(pair) == @share.pairs.has(pair) })
     and (every pair, reading in report.readings { is_right(reading, pair, @arrived) })
     and is_permutation(report.feeds, @arrived.keys())
@@ -259,6 +261,7 @@ fn Worker.report(self, now: Interval) -> Report {
 
   Report {
     worker: @id,
+    heard: Set.of(@heard.keys()),
     feeds: @arrived.keys().sorted(),
     readings: read_pairs(@share, @arrived),
     inherited: @share.pairs.count((_, since) => since == now),
