@@ -211,6 +211,38 @@ test "a wrong script exits with 1, and one that can't be read with 2" with scena
   })
 }
 
+test "a loss that can't happen is a mistake in the script" with scenarios {
+  (lines, place) = each(
+    ("lose samples from worker 0", "line 3"),
+    ("lose to antenna 1\nlose from worker 1 to worker 1 chance 0", "line 4"),
+    ("lose from antenna 0 to collector", "line 3"),
+  )
+  with_tool(() => {
+    result = run_command("", input: "antennas 3\nworkers 3 feeds 2\n{lines}\n")
+    expect result.exit_code == 1 and result.stdout == ""
+    expect result.stderr.starts_with("pairs: {place}: ")
+  })
+}
+
+test "a loss that merely loses nothing in this run is accepted" with scenarios {
+  script = """
+    workers 1 feeds 3
+    lose roll-call
+    lose unsubscribe from antenna 0 to worker 0
+    lose report to worker 0
+    lose samples chance 0
+    """
+  expected = """
+    interval 1: 3 sums, 0 gaps
+      worker 0: 3 pairs (3 new), 3 feeds (0 1 2)
+      0-1 = 6 from worker 0
+      0-2 = 10 from worker 0
+      1-2 = 15 from worker 0
+
+    """
+  expect_run(script, expected)
+}
+
 // The rest of this file is a model of what's printed. It goes by who holds each pair and by which
 // messages arrived, and uses neither the collector nor the sums and reasons in the reports.
 
