@@ -1,3 +1,6 @@
+import ./simulation { Simulation }
+import ./storms { write_script }
+
 const everything = """
   lose subscribe from worker 2 to antenna 3 in 2..4 chance 50 at-most 6
   antennas 4  # Lines can come in any order.
@@ -70,6 +73,39 @@ test "a mistake is named, with its line" {
 
 expect parse("workers 1 feeds 2") fails missing("antennas")
 expect parse("antennas 2") fails missing("workers")
+
+// Workers 1 and 2 miss the first roll call, so they start both feeds and then stop them. They and
+// the antennas and the collector send every kind of message that there is.
+fn busy_script() -> Script {
+  parse("antennas 2\nworkers 3 feeds 2\nintervals 2\nsamples 1\nlose roll-call in 1")
+}
+
+fn lost_messages(script: Script) -> Int {
+  var simulation = Simulation(script), count = 0
+  for interval in 1..=script.intervals {
+    simulation.run(interval, sent => {
+      if sent.fate is :lost { count += 1 }
+    })
+  }
+
+  count
+}
+
+fn each_node() -> Node? {
+  each(none, :worker(1), :worker(2), :antenna(0), :antenna(1), :collector)
+}
+
+test "a loss is accepted just if it can lose a message that the nodes really send" {
+  step: Step? = if each(true, false) { each(Step.all) } else { none }
+  var script = busy_script()
+  before = lost_messages(script)
+  script.losses.push(Loss { step, from: each_node(), to: each_node(), at_most: 1 })
+  if lost_messages(script) > before {
+    expect parse(write_script(script)) == script
+  } else {
+    expect parse(write_script(script)) fails ScriptError { line: some(9), .. }
+  }
+}
 
 test "a damaged script is read or refused, and never panics" (position: u16, new_byte: u8?) {
   var input = copy everything.bytes
