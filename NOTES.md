@@ -14,8 +14,6 @@
   just recovered and will give their pairs back. If it's at its limit of pairs and receives both of
   an orphan's feeds, the spec's rule leaves the orphan to it, and that's a gap until it hears again.
   The alternative is to pass over it, which would break that rule when it has recovered.
-- **Should a `lose` line that no message can match be refused?** Here it's accepted and loses nothing,
-  as with `lose samples from worker 0`, since only antennas send samples.
 - **Should a script that's too large be refused?** The spec gives no sizes, so here it isn't. Memory
   grows with the pairs and the samples, and a roll call's time with the cube of the workers: 400
   take under 2 seconds an interval, and 1,000 about a minute.

@@ -35,6 +35,13 @@ starts a comment. Only `antennas` and `workers` are required. The same script gi
 
 A NODE is `worker W`, `antenna A` or `collector`. A STEP is one of those below, and includes replies.
 
+A `lose` line is a mistake if its step, sender and receiver fit none of these. It's judged by the line
+alone, so one that merely loses nothing in this run is accepted, as with `chance 0`.
+- `roll-call`: from a worker to another worker.
+- `unsubscribe` and `subscribe`: between a worker and an antenna, either way.
+- `samples`: from an antenna to a worker.
+- `report`: between a worker and the collector, either way.
+
 ## What the nodes do
 
 There is no leader. Each interval has five steps, and all but `samples` get three tries.
@@ -116,6 +123,7 @@ Only tested, mostly on random scripts of crashes and losses, with up to 48 anten
   pair that a worker on the roll came into the interval holding.
 - `the roll call was incomplete` appears only if a worker that reported missed some of the roll.
 - The printed totals, workers, sums and reasons, which are compared with a model's, line by line.
+- A `lose` line is accepted just if its step, sender and receiver fit a message that's really sent.
 - How few feeds are used, reading scripts, what the antennas record, which messages are lost, and
   the text of `--trace`.
 

@@ -1,5 +1,6 @@
 // These tests run the real main on a simulated machine.
 import server/scenarios { CommandResult, run_command }
+import ./protocol { Step }
 import ./storms {
   Scale, Traffic, draw_script, has_both, holdings, observe, one_machine, write_script,
 }
@@ -243,6 +244,20 @@ test "a loss that merely loses nothing in this run is accepted" with scenarios {
   expect_run(script, expected)
 }
 
+test "a refused loss that names no step is told every step's route" with scenarios {
+  stderr = [
+    `pairs: line 3: no such message is ever sent: "roll-call" goes from a worker to another worker`,
+    `"unsubscribe" goes between a worker and an antenna`,
+    `"subscribe" goes between a worker and an antenna`,
+    `"samples" goes from an antenna to a worker`,
+    `"report" goes between a worker and the collector`,
+  ].join("; ")
+  with_tool(() => {
+    expect run_command("", input: "antennas 2\nworkers 1 feeds 2\nlose from collector to antenna 1")
+      == CommandResult { exit_code: 1, stderr: "{stderr}\n" }
+  })
+}
+
 // The rest of this file is a model of what's printed. It goes by who holds each pair and by which
 // messages arrived, and uses neither the collector nor the sums and reasons in the reports.
 
@@ -332,8 +347,15 @@ test "a drawn script prints each total, sum and reason that the model does" (
 ) with scenarios {
   script = draw_script(seed, each(Scale.all))
   expected = expected_lines(script, is_brief)
+
+  // The command refuses a loss that can't happen. The model keeps them, so they must lose nothing.
+  losses = script.losses.filter(loss => Step.all.any(step => {
+    (loss.step is none or loss.step == step) and step.has_route(loss.from, loss.to)
+  }))
+
+  input = write_script(Script { ..script, losses })
   with_tool(() => {
-    result = run_command(if is_brief { "--brief" } else { "" }, input: write_script(script))
+    result = run_command(if is_brief { "--brief" } else { "" }, input: input)
     expect result.exit_code == 0 and result.stderr == ""
     printed = result.stdout.lines()
     expect printed.size == expected.size

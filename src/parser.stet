@@ -115,6 +115,12 @@ fn read_loss(script: Script, edit words: Words) -> Loss {
     fail words.expected("a step ({step_words()}), from, to, in, chance or at-most, in that order")
   }
 
+  steps = Step.all.filter(step => loss.step is none or loss.step == step)
+  if not steps.any(step => step.has_route(loss.from, loss.to)) {
+    routes = steps.map(step => "\"{step.word}\" goes {step.route}")
+    fail words.error("no such message is ever sent: {routes.join("; ")}")
+  }
+
   loss
 }
 

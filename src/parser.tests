@@ -68,6 +68,8 @@ test "a mistake is named, with its line" {
   expect complaint("lose to antenna 3") == `4: expected an antenna from 0 to 2, but found "3"`
   expect complaint("lose in 3..2").starts_with("4: expected an interval from 1 to 4, or a rising")
   expect complaint("lose in 1 to collector").ends_with(`in that order, but found "to"`)
+  expect complaint("lose samples from worker 0")
+    == `4: no such message is ever sent: "samples" goes from an antenna to a worker`
   expect complaint("restart").starts_with("4: expected antennas, workers")
 }
 
