@@ -117,6 +117,8 @@ Only tested, mostly on random scripts of crashes and losses, with up to 48 anten
   orphans, that's among workers that heard the same roll call, whatever else was lost.
 - A worker that stops hearing roll calls, or can't stop a feed, doesn't keep an orphan from a sound
   worker with room, unless it receives both feeds. NOTES.md has the faults that leave lasting gaps.
+- In one division, an orphan that needs a new feed goes where there's room already, before it goes
+  to a worker that has no room for it until it stops a feed or gives back a pair.
 - If the workers can fill a finite plane, a first division covers every pair, whatever spare workers
   are added.
 - `no worker had room` is true as far as the worker that said so had heard, and is never said of a

@@ -65,6 +65,7 @@ data Drawn {
   held: List<(Few, Few, Few)>,
   receiving: List<Few>,
   lost: List<Few>,
+  leaving: List<Few>,
 }
 
 fn Drawn.member(self) -> Member {
@@ -77,7 +78,8 @@ fn Drawn.member(self) -> Member {
 
   receiving = @receiving.map(antenna => Antenna(antenna))
   arrived = receiving.filter(antenna => not @lost.any(lost => lost == antenna))
-  Member { id: 0, share, receiving: Set.of(receiving), arrived: Set.of(arrived) }
+  leaving = Set.of(@leaving.map(antenna => Antenna(antenna)))
+  Member { id: 0, share, receiving: Set.of(receiving), arrived: Set.of(arrived), leaving }
 }
 
 test "any roll call is divided by the rules" (drawn: List<Drawn>) {
@@ -97,6 +99,27 @@ test "any roll call is divided by the rules" (drawn: List<Drawn>) {
     if owner is some(seat) and members[seat].receives_both(pair) { continue }
     for seat, share in shares {
       if owner is none or members[seat].receives_both(pair) { expect not share.has_room(pair) }
+    }
+  }
+}
+
+// Whether the worker can hold these pairs without giving back a pair or stopping a feed.
+fn has_room_already(member: Member, pairs: [Pair]) -> Bool {
+  held = Set.of(member.share.pairs.keys() + pairs)
+  feeds = Set.of(held.keys().flat_map(pair => [pair.low, pair.high])).union(member.leaving)
+  held.size <= member.share.limits.pairs and feeds.size <= member.share.limits.feeds
+}
+
+test "an orphan waits for room to be freed only if nobody has room already" (drawn: List<Drawn>) {
+  members = seated(drawn.map(each => each.member()))
+  shares = divide(members, 6, 9).shares
+  for seat, heir in members {
+    for pair, _ in shares[seat].pairs {
+      if heir.share.pairs.has(pair) or heir.receives_both(pair) { continue }
+      if has_room_already(heir, [pair]) { continue }
+      for other, member in members {
+        expect not has_room_already(member, shares[other].pairs.keys() + [pair])
+      }
     }
   }
 }

@@ -173,6 +173,48 @@ test "a worker that nobody heard of isn't on the roll" with scenarios {
   expect_run(script, expected)
 }
 
+// In interval 3, worker 1 holds 0-2 and still can't stop feed 1, so it has no room for 1-2.
+test "an orphan goes to an idle worker, though another has more feeds than slots" with scenarios {
+  script = """
+    workers 5 feeds 2
+    intervals 3
+    lose roll-call in 1
+    lose unsubscribe from worker 1
+    lose roll-call to worker 2 in 2..3
+    """
+  expected = """
+    interval 1: 1 sum, 2 gaps, 4 duplicates dropped
+      worker 0: 1 pair (1 new), 2 feeds (0 1)
+      worker 1: 1 pair (1 new), 2 feeds (0 1)
+      worker 2: 1 pair (1 new), 2 feeds (0 1)
+      worker 3: 1 pair (1 new), 2 feeds (0 1)
+      worker 4: 1 pair (1 new), 2 feeds (0 1)
+      0-1 = 6 from worker 0
+      0-2 gap: the roll call was incomplete
+      1-2 gap: the roll call was incomplete
+    interval 2: 1 sum, 2 gaps, 1 duplicate dropped
+      worker 0: 1 pair, 2 feeds (0 1)
+      worker 1: 1 pair (1 new), 2 feeds (0 1)
+      worker 2: 1 pair, 2 feeds (0 1)
+      worker 3: 0 pairs, 0 feeds
+      worker 4: 0 pairs, 0 feeds
+      0-1 = 6 from worker 0
+      0-2 gap: worker 1 got no samples from antenna 2
+      1-2 gap: the roll call was incomplete
+    interval 3: 2 sums, 1 gap, 1 duplicate dropped
+      worker 0: 1 pair, 2 feeds (0 1)
+      worker 1: 1 pair, 2 feeds (0 1)
+      worker 2: 1 pair, 2 feeds (0 1)
+      worker 3: 1 pair (1 new), 2 feeds (1 2)
+      worker 4: 0 pairs, 0 feeds
+      0-1 = 6 from worker 0
+      0-2 gap: worker 1 got no samples from antenna 2
+      1-2 = 15 from worker 3
+
+    """
+  expect_run(script, expected)
+}
+
 test "a trace shows each message, and workers that can't hear each other count once"
     with scenarios {
   script = """
