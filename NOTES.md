@@ -1,26 +1,10 @@
 # Notes
 
 ## Open questions about the spec
-- **What is "room"?** It's taken to be two limits for each worker: the feeds that it can receive,
-  and optionally the pairs that it can multiply.
-- **May a repair move a survivor's pairs?** Here it never does. So with tight limits a pair can stay
-  a gap although dividing everything afresh would have found it a place. With `antennas 64`,
-  `workers 20 feeds 16` and `lose roll-call in 1`, 158 pairs are gaps for good. Without the loss,
-  none is.
-- **Should a worker give up pairs that it can't sum?** Here one that's cut off from an antenna or the
-  collector keeps them, and can be given more, so they're gaps until the link is back even while a
-  spare sits idle. The alternative is to hand them on after some number of gaps.
-- **Does a worker that hears no roll call have room?** The others can't tell it from one that has
-  just recovered and will give their pairs back. If it's at its limit of pairs and receives both of
-  an orphan's feeds, the spec's rule leaves the orphan to it, and that's a gap until it hears again.
-  The alternative is to pass over it, which would break that rule when it has recovered.
-- **Should a script that's too large be refused?** The spec gives no sizes, so here it isn't. Memory
-  grows with the pairs and the samples, and a roll call's time with the cube of the workers: 400
-  take under 2 seconds an interval, and 1,000 about a minute.
-- **May two workers work out the same pair?** A worker that's cut off can't be told from one that
-  has crashed, so for a while both it and an heir may hold a pair. The collector counts one sum.
-  The alternative, to wait for a majority, would stop a minority of survivors from inheriting.
-- **Is an antenna paired with itself?** No. A pair is two different antennas, in either order.
+- **Should "no worker had room" be reworded where more hardware isn't needed?** It's given just as
+  README.md's table says, which leaves two such cases. With `antennas 64`, `workers 20 feeds 16` and
+  `lose roll-call in 1`, 158 pairs have it from interval 2 on, since the room is taken by pairs that
+  never move. And if the only report is from a worker that heard nobody, it's the whole roll.
 
 ## Rules that must always hold
 1. No pair is counted twice: it contributes at most one sum to an interval.
@@ -35,6 +19,15 @@
    whole roll.
 
 ## Other rules that a user would notice
+- Room is a limit on the feeds that a worker can receive, and an optional one on its pairs.
+- No antenna is paired with itself. A pair is two different antennas, in either order.
+- Two workers may work out one pair, since one that's cut off can't be told from one that has
+  crashed. One sum counts.
+- A repair doesn't move a survivor's pairs. So with tight limits a pair can stay a gap although
+  dividing everything afresh would have found it a place.
+- A worker that hears no roll call is judged like any other, by what it tells the others. If it's at
+  its limit of pairs and receives both of an orphan's feeds, the orphan can be left to it, and is
+  then a gap until it hears again.
 - A worker that misses a whole roll call is taken for dead in that interval only. When it's heard
   again, whoever has held a pair longer keeps it, and on a tie the lower-numbered worker does.
 - A worker "already receives" a feed if its subscription is confirmed, or if that feed's samples
@@ -45,7 +38,7 @@
 - Pairs are never moved to even things out. A first division that was made during a partition can
   stay lopsided, and a worker that the first division didn't need stays idle until there are orphans.
 - A worker that answers the roll call keeps its pairs even if it can't reach an antenna or the
-  collector. They're gaps until the link is back.
+  collector, and can be given more. They're gaps until the link is back, even if a spare is idle.
 - A worker that crashes before an interval's roll call is replaced in that same interval.
 - Lost samples aren't sent again, and a report that's lost three times isn't sent later.
 - A worker's line shows the feeds whose samples arrived, and `new` counts the pairs that it took on
@@ -56,4 +49,4 @@
 - A script is refused if it repeats a setting, gives a worker two crashes or an antenna two signals,
   or names a node or an interval that doesn't exist.
 - There can be up to 65,536 antennas, 65,536 workers on a line, and 2^32 samples in an interval.
-  Memory or time is likely to run out first.
+  No size below those is refused, though memory or time is likely to run out first.

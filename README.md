@@ -71,8 +71,21 @@ call. A worker always hears of itself. A gap's reason is the first of these that
 
 Extra feeds are chosen to leave out the fewest pairs, then to keep down the most feeds on any worker,
 and then the total. That's a heuristic, which starts from finite planes, so it can miss the best
-division. With 256 antennas and 57 workers, nobody needs more than 38 feeds, and five intervals with
-two crashes take about 2 seconds on four cores. With 1,024 and 64, they take 30 seconds and 450 MB.
+division. With 256 antennas and 57 workers, nobody needs more than 38 feeds.
+
+## What large runs cost
+
+No script is refused for what it would cost. Memory grows with the pairs and the samples, and with the
+workers times the pairs that have no room. A roll call's time grows with the cube of the workers.
+These were measured on four cores.
+
+| Antennas | Workers | Run | Time | Memory |
+|-|-|-|-|-|
+| 256 | 57, with 48 feeds | five intervals, two crashes | 2 s | 50 MB |
+| 1,024 | 64, with 200 feeds | five intervals, two crashes | 45 s | 430 MB |
+| 1,024 | 64, with 16 feeds | one interval, nearly all gaps | 15 s | 1.1 GB |
+| 8 | 400, with 4 feeds | one interval | 1.5 s | 20 MB |
+| 8 | 1,000, with 4 feeds | one interval | 25 s | 90 MB |
 
 ## What's proved, and what's tested
 
