@@ -1,3 +1,5 @@
+import ./links { BadLinks }
+
 const first = Pair { low: 0, high: 1 }
 
 fn report_of(
@@ -9,7 +11,8 @@ fn report_of(
   var readings = Map<Pair, Reading>()
   if reading is some(found) { readings[first] = found }
   heard = Set.of(others + [worker])
-  Frozen.of(Report { worker, heard, feeds: [], readings, inherited: 0, unplaced })
+  bad_links = BadLinks {}
+  Frozen.of(Report { worker, heard, feeds: [], readings, inherited: 0, unplaced, bad_links })
 }
 
 test "two workers' sums for a pair count once, and a repeated report isn't a duplicate" {

@@ -1,5 +1,6 @@
 // How the pairs are divided among the workers that answered a roll call. There is no leader: each
 // worker calls `divide` on what it heard, and those that heard the same get the same answer.
+import ./links { BadLinks }
 import ./planner
 import ./share { Room, Share }
 import ./telescope { Antenna, AntennaCount, Interval, Pair, WorkerId, all_pairs }
@@ -12,6 +13,7 @@ pub data Member {
   receiving: Set<Antenna>,
   arrived: Set<Antenna>,          // Those of them whose samples reached it in the last interval.
   leaving: Set<Antenna> = Set(),  // The feeds that it has asked to stop, with no answer yet.
+  bad_links: BadLinks = BadLinks {},
 }
 
 pub fn Member.receives_both(self, pair: Pair) -> Bool {

@@ -69,10 +69,10 @@ test "a gap says why" with scenarios {
 }
 
 // Runs these lines on three antennas whose sums are 6, 10 and 15.
-fn expect_run(script: Str, expected: Str) {
+fn expect_run(script: Str, expected: Str, options: Str = "") {
   input = "antennas 3\nsamples 1\nsignal 0 2\nsignal 1 3\nsignal 2 5\n{script}"
   with_tool(() => {
-    expect run_command("", input: input) == CommandResult { stdout: expected }
+    expect run_command(options, input: input) == CommandResult { stdout: expected }
   })
 }
 
@@ -298,6 +298,37 @@ test "a refused loss that names no step is told every step's route" with scenari
     expect run_command("", input: "antennas 2\nworkers 1 feeds 2\nlose from collector to antenna 1")
       == CommandResult { exit_code: 1, stderr: "{stderr}\n" }
   })
+}
+
+test "a patience below 1 is a mistake in the script" with scenarios {
+  with_tool(() => {
+    result = run_command("", input: "antennas 3\nworkers 4 feeds 2\npatience 0\n")
+    expect result.exit_code == 1 and result.stdout == ""
+    expect result.stderr.starts_with("pairs: line 3: ")
+  })
+}
+
+test "a worker's line ends with the bad links that it named at the roll call" with scenarios {
+  script = """
+    workers 1 feeds 3
+    intervals 4
+    patience 2
+    lose samples from antenna 2 in 1..2
+    lose samples from antenna 0 in 1..2
+    lose from collector in 1..2
+    """
+  expected = """
+    interval 1: 0 sums, 3 gaps
+      worker 0: 3 pairs (3 new), 1 feed
+    interval 2: 0 sums, 3 gaps
+      worker 0: 3 pairs, 1 feed
+    interval 3: 3 sums, 0 gaps
+      worker 0: 3 pairs, 3 feeds, bad links: antenna 0, antenna 2, collector
+    interval 4: 3 sums, 0 gaps
+      worker 0: 3 pairs, 3 feeds
+
+    """
+  expect_run(script, expected, "--brief")
 }
 
 // The rest of this file is a model of what's printed. It goes by who holds each pair and by which

@@ -1,6 +1,7 @@
 // The text that the command prints.
 import ./collector { Collector, Line }
-import ./protocol { Body }
+import ./links { BadLinks }
+import ./protocol { Body, Node }
 import ./report { Report }
 import ./script { Script }
 import ./simulation { Sent }
@@ -37,7 +38,14 @@ fn describe_report(report: Report, is_brief: Bool) -> Text {
   if report.inherited > 0 { text.add(" ({report.inherited} new)") }
   text.add(", {counted(report.feeds.size, "feed")}")
   if not is_brief and report.feeds.size > 0 { text.add(" ({spaced(report.feeds)})") }
+  if not report.bad_links.is_empty() { text.add(", bad links: {describe_links(report.bad_links)}") }
   text
+}
+
+fn describe_links(links: BadLinks) -> Text {
+  var ends = links.antennas.keys().sorted().map(antenna => Node.antenna(antenna))
+  if links.collector { ends.push(:collector) }
+  ends.map(node => node.label()).join(", ")
 }
 
 fn describe_line(line: Line) -> Text {

@@ -51,6 +51,8 @@ fn read_setting(edit script: Script, edit words: Words) {
     script.samples = words.number("a count", 1, max_samples)
   } else if words.accept("seed") {
     script.seed = words.number("a seed", Int.min_value(), Int.max_value())
+  } else if words.accept("patience") {
+    script.patience = words.number("a count", 1, Int.max_value())
   } else if words.accept("workers") {
     count = words.number("a count", 1, max_workers_on_a_line)
     words.keyword("feeds")
@@ -58,7 +60,9 @@ fn read_setting(edit script: Script, edit words: Words) {
     pairs = if words.accept("pairs") { words.number("a limit", 0, max_count) } else { max_count }
     script.workers.grow_by(count, Limits { feeds, pairs })
   } else {
-    fail words.expected("antennas, workers, intervals, samples, seed, signal, crash or lose")
+    fail words.expected(
+      "antennas, workers, intervals, samples, seed, patience, signal, crash or lose"
+    )
   }
 }
 

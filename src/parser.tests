@@ -10,6 +10,7 @@ const everything = """
   intervals 9
   samples 2
   seed -7
+  patience 3
   signal 1 -32768 32767
   crash worker 0 in 3
   crash worker 2 in 9 before roll-call
@@ -25,6 +26,7 @@ test "each kind of line is read" {
     intervals: 9,
     samples: 2,
     seed: -7,
+    patience: 3,
     signals: Map.of_pairs([(1, [-32_768, 32_767])]),
     crashes: [
       Crash { worker: 0, interval: 3, step: :report },
@@ -59,6 +61,8 @@ test "a mistake is named, with its line" {
   expect complaint("\nseed 1 2") == `5: expected the end of the line, but found "2"`
   expect complaint("workers 2") == `4: expected "feeds", but found the end of the line`
   expect complaint("samples 0") == `4: expected a count from 1 to 4294967296, but found "0"`
+  expect complaint("patience {each(0, -1)}").starts_with("4: expected a count from 1 to ")
+  expect complaint("patience 2\npatience 2") == `5: "patience" is given twice`
   expect complaint("signal 0 32768")
     == `4: expected a sample from -32768 to 32767, but found "32768"`
   expect complaint("signal 0 1\nsignal 0 2") == "5: antenna 0 already has a signal"

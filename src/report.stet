@@ -1,4 +1,5 @@
 // What a worker tells the collector at the end of an interval.
+import ./links { BadLinks }
 import ./share { Share }
 import ./telescope { Antenna, Pair, Samples, WorkerId, correlate, exact_sum }
 
@@ -11,6 +12,7 @@ pub data Report {
   readings: Map<Pair, Reading>,  // One for each pair that the worker holds.
   inherited: Size,               // How many of those it took on in this interval.
   unplaced: List<Pair>,          // The pairs that it found no worker with room for.
+  bad_links: BadLinks,           // Those that it named at the roll call.
 }
 
 // Sums each of the share's pairs. A pair that lacks either feed is a gap, and never a partial sum.

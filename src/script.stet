@@ -1,4 +1,5 @@
 // What the operator asks for: the telescope, its workers, and what goes wrong.
+import ./links { Patience }
 import ./protocol { Node, Step }
 import ./share { Limits }
 import ./telescope { Antenna, AntennaCount, Interval, WorkerId, max_samples }
@@ -26,6 +27,7 @@ pub data Script {
   intervals: Interval = 1,
   samples: SampleCount = 64,  // For each antenna and interval.
   seed: Int = 0,
+  patience: Patience? = none,
   signals: Map<Antenna, Signal> = Map(),
   crashes: List<Crash> = [],
   losses: List<Loss> = [],

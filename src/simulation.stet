@@ -36,6 +36,7 @@ pub type Simulation {
       worker.id == id
         and worker.antennas == @script.antennas
         and worker.share.limits == @script.workers[id]
+        and worker.links.patience == @script.patience
     }
   }
 
@@ -61,7 +62,7 @@ pub fn Simulation.new(script: Script) -> Simulation {
     sources: List.filled_by(script.antennas, id => Source(id)),
     workers: List.filled_by(
       count,
-      id => some(Worker(id, script.workers[id], count, script.antennas)),
+      id => some(Worker(id, script.workers[id], count, script.antennas, script.patience)),
     ),
     collector: Collector(),
   }

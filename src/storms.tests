@@ -114,6 +114,7 @@ pub fn draw_faults(edit script: Script, first: Interval) -> Map<Int, Fault> {
 pub fn write_script(script: Script) -> Text {
   var text = "antennas {script.antennas}\nintervals {script.intervals}\n"
   text.add("samples {script.samples}\nseed {script.seed}\n")
+  if script.patience is some(patience) { text.add("patience {patience}\n") }
   for limits in script.workers {
     text.add("workers 1 feeds {limits.feeds} pairs {limits.pairs}\n")
   }

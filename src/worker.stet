@@ -1,6 +1,7 @@
 // The rules that each worker follows. It starts out knowing its own limits and how many workers and
 // antennas there are, and learns the rest from messages.
 import ./division { Division, Member, divide }
+import ./links { Links, Patience }
 import ./protocol { Body, Message, Node, Step }
 import ./report { Report, is_right, read_pairs }
 import ./share { Limits, Share }
@@ -13,6 +14,7 @@ pub type Worker {
   pub readonly antennas: AntennaCount,
   pub readonly share: Share,
   pub readonly subscriptions: Subscriptions,
+  pub readonly links: Links,  // As they were at the latest roll call.
 
   // The rest is about the current interval.
   heard: Map<WorkerId, Frozen<Member>> = Map(),
@@ -34,11 +36,20 @@ pub type Worker {
   // Nothing that it hears can change who it is, or the limits that the operator gave it.
   claim every method { @id == old @id and @antennas == old @antennas }
   claim every method { @share.limits == (old self).share.limits }
+  claim every method { @links.patience == (old self).links.patience }
 
-pub fn Worker.new(id: WorkerId, limits: Limits, workers: Size, antennas: AntennaCount) -> Worker {
+pub fn Worker.new(
+  id: WorkerId,
+  limits: Limits,
+  workers: Size,
+  antennas: AntennaCount,
+  patience: Patience? = none,
+) -> Worker {
   claim result.id == id and result.antennas == antennas and result.share.limits == limits
+  claim result.links.patience == patience
 
-  Worker { id, workers, antennas, share: Share(limits), subscriptions: Subscriptions(limits.feeds) }
+  subscriptions = Subscriptions(limits.feeds)
+  Worker { id, workers, antennas, share: Share(limits), subscriptions, links: Links(patience) }
 }
 
 // Does the work that a step begins with.
@@ -50,6 +61,9 @@ pub fn Worker.begin(edit self, step: Step, now: Interval) {
   } else {
     identical(@share, old @share)
   }
+
+  // Its links are judged once in each interval, by what came in the one before.
+  claim if step is :roll_call { @has_counted(old self) } else { identical(@links, old @links) }
 
   // It forgets the last interval's samples before the next ones come.
   claim if step is :samples { @arrived.is_empty() } else { identical(@arrived, old @arrived) }
@@ -120,7 +134,7 @@ pub spec fn is_sent_in(body: Body, step: Step) -> Bool {
 }
 
 pub fn Worker.receive(edit self, message: Message) {
-  claim identical(@share, old @share)
+  claim identical(@share, old @share) and identical(@links, old @links)
 
   // It gives up a slot only when that antenna says that the feed has stopped.
   claim every antenna, _ in old @subscriptions.slots {
@@ -171,11 +185,13 @@ fn Worker.message(self, to: Node, take body: Body) -> Message {
   Message { from: :worker(@id), to, body }
 }
 
-// It has forgotten the last roll call, and says truly what it holds and receives.
+// It has forgotten the last roll call, and says truly what it holds and receives, and which of its
+// links are bad.
 pub spec fn Worker.has_heard_only_itself(self) -> Bool {
   @heard.size == 1
     and @heard.get(@id) is some(own)
     and identical(own.share, @share)
+    and own.bad_links == @links.bad()
     and every antenna: Antenna {
       own.receiving.has(antenna)
           == (@subscriptions.slots.get(antenna) == :receiving or @arrived.has(antenna))
@@ -184,15 +200,22 @@ pub spec fn Worker.has_heard_only_itself(self) -> Bool {
     }
 }
 
+pub spec fn Worker.has_counted(self, before: Worker) -> Bool {
+  arrived = Set.of(before.arrived.keys())
+  @links.follows(before.links, before.share.feeds, arrived, before.unconfirmed_report is none)
+}
+
 fn Worker.answer_roll_call(edit self) {
-  claim @has_heard_only_itself()
+  claim @has_heard_only_itself() and @has_counted(old self)
 
   // A feed that it asked to stop is still received, for as long as its samples keep coming.
   receiving = Set.of(@subscriptions.that_are(:receiving) + @arrived.keys())
   arrived = Set.of(@arrived.keys())
   leaving = Set.of(@subscriptions.that_are(:leaving))
+  @links.record(@share.feeds, arrived, @unconfirmed_report is none)
+  bad_links = @links.bad()
   @heard.clear()
-  @heard[@id] = Frozen.of(Member { id: @id, share: @share, receiving, arrived, leaving })
+  @heard[@id] = Frozen.of(Member { id: @id, share: @share, receiving, arrived, leaving, bad_links })
 }
 
 // Lists just those that it has heard of, by number, whatever order it heard them in.
@@ -254,6 +277,7 @@ pub spec fn Worker.is_true_report(self, report: Report) -> Bool {
     and (every pair, reading in report.readings { is_right(reading, pair, @arrived) })
     and is_permutation(report.feeds, @arrived.keys())
     and report.unplaced == @unplaced
+    and report.bad_links == @links.bad()
 }
 
 fn Worker.report(self, now: Interval) -> Report {
@@ -266,5 +290,6 @@ fn Worker.report(self, now: Interval) -> Report {
     readings: read_pairs(@share, @arrived),
     inherited: @share.pairs.count((_, since) => since == now),
     unplaced: @unplaced,
+    bad_links: @links.bad(),
   }
 }
