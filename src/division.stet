@@ -11,8 +11,11 @@ pub data Member {
   id: WorkerId,
   share: Share,
   receiving: Set<Antenna>,
-  arrived: Set<Antenna>,          // Those of them whose samples reached it in the last interval.
-  leaving: Set<Antenna> = Set(),  // The feeds that it has asked to stop, with no answer yet.
+  arrived: Set<Antenna>,  // Those of them whose samples reached it in the last interval.
+
+  // The feeds that take up a slot though none of its pairs needs them. It has asked to stop them,
+  // with no answer yet, or it keeps them to learn when a bad link is back.
+  unneeded: Set<Antenna> = Set(),
   bad_links: BadLinks = BadLinks {},
 }
 
@@ -26,7 +29,7 @@ fn Member.got_both(self, pair: Pair) -> Bool { @arrived.has(pair.low) and @arriv
 // hear this roll call, or if an antenna doesn't confirm that a feed has stopped.
 fn Member.sure_room(self, share: Share) -> Room {
   room = share.room()
-  feeds = room.feeds.union(@share.feeds).union(@leaving)
+  feeds = room.feeds.union(@share.feeds).union(@unneeded)
   released = @share.pairs.count((pair, _) => not share.pairs.has(pair))
   more_pairs = if feeds.size > room.feed_limit { 0 } else { max(room.more_pairs - released, 0) }
   Room { ..room, feeds, more_pairs }

@@ -65,7 +65,7 @@ data Drawn {
   held: List<(Few, Few, Few)>,
   receiving: List<Few>,
   lost: List<Few>,
-  leaving: List<Few>,
+  unneeded: List<Few>,
 }
 
 fn Drawn.member(self) -> Member {
@@ -78,8 +78,8 @@ fn Drawn.member(self) -> Member {
 
   receiving = @receiving.map(antenna => Antenna(antenna))
   arrived = receiving.filter(antenna => not @lost.any(lost => lost == antenna))
-  leaving = Set.of(@leaving.map(antenna => Antenna(antenna)))
-  Member { id: 0, share, receiving: Set.of(receiving), arrived: Set.of(arrived), leaving }
+  unneeded = Set.of(@unneeded.map(antenna => Antenna(antenna)))
+  Member { id: 0, share, receiving: Set.of(receiving), arrived: Set.of(arrived), unneeded }
 }
 
 test "any roll call is divided by the rules" (drawn: List<Drawn>) {
@@ -106,7 +106,7 @@ test "any roll call is divided by the rules" (drawn: List<Drawn>) {
 // Whether the worker can hold these pairs without giving back a pair or stopping a feed.
 fn has_room_already(member: Member, pairs: [Pair]) -> Bool {
   held = Set.of(member.share.pairs.keys() + pairs)
-  feeds = Set.of(held.keys().flat_map(pair => [pair.low, pair.high])).union(member.leaving)
+  feeds = Set.of(held.keys().flat_map(pair => [pair.low, pair.high])).union(member.unneeded)
   held.size <= member.share.limits.pairs and feeds.size <= member.share.limits.feeds
 }
 

@@ -129,6 +129,27 @@ test "an orphan goes to an idle worker, and not to one whose slot is stuck on a 
   expect history(script)[4].collector.outcome(Pair { low: 1, high: 2 }) is :sum(_, 4)
 }
 
+test "a worker that no longer needs a bad link's feed still learns when it's back" {
+  script = Script {
+    antennas: 2,
+    workers: List.filled(2, Limits { feeds: 2, pairs: 1 }),
+    intervals: 5,
+    patience: 1,
+    losses: [
+      Loss { step: :roll_call, intervals: (1, 1) },
+      each(
+        Loss { step: :subscribe, from: :worker(1), to: :antenna(1), intervals: (1, 3) },
+        Loss { from: :antenna(1), to: :worker(1), intervals: (1, 3) },
+      ),
+    ],
+  }
+
+  reports = history(script).map(state => state.collector.reports[1])
+  expect reports.map(report => report.readings.size) == [1, 0, 0, 0, 0]
+  expect reports.map(report => report.bad_links.antennas.has(1)) == [false, true, true, true, false]
+  expect reports[3].feeds == [1] and reports[4].feeds.is_empty()
+}
+
 // The rest of this file tries the rules in NOTES.md on scripts that are drawn from a seed. It
 // judges by what crosses the network, and works out each sum as one machine would.
 

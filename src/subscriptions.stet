@@ -17,13 +17,17 @@ pub fn Subscriptions.that_are(self, wanted: Slot) -> List<Antenna> {
 }
 
 // Starts to leave the feeds that aren't needed. One that's needed again has to be asked for again,
-// since its antenna may have stopped it.
-pub fn Subscriptions.keep_only(edit self, needed: Set<Antenna>) {
+// since its antenna may have stopped it. Watched feeds are kept too, unless the needed ones are
+// short of slots. Then they're all left, since any stop may go unconfirmed, and `watch` asks for
+// them again.
+pub fn Subscriptions.keep_only(edit self, needed: Set<Antenna>, watched: Set<Antenna> = Set()) {
   claim every antenna: Antenna { @slots.has(antenna) == (old @slots).has(antenna) }
 
+  is_short = needed.count(antenna => not @slots.has(antenna)) > @limit - @slots.size
   for antenna in @slots.keys() {
     edit slot = @slots[antenna]
-    if not needed.has(antenna) { slot = :leaving } else if slot is :leaving { slot = :joining }
+    is_kept = needed.has(antenna) or watched.has(antenna) and not is_short
+    if not is_kept { slot = :leaving } else if slot is :leaving { slot = :joining }
   }
 }
 
@@ -33,6 +37,22 @@ pub fn Subscriptions.join(edit self, needed: Set<Antenna>) {
 
   for antenna in needed {
     if @slots.size < @limit and not @slots.has(antenna) { @slots[antenna] = :joining }
+  }
+}
+
+// Starts to join the watched feeds, lowest first, with the slots that the needed ones have left.
+pub fn Subscriptions.watch(edit self, needed: Set<Antenna>, watched: Set<Antenna>) {
+  claim every antenna, _ in old @slots { @slots.has(antenna) }
+
+  if needed.any(antenna => not @slots.has(antenna)) { return }
+  for antenna in watched.keys().sorted() {
+    can_ask = if @slots.get(antenna) is some(slot) {
+      slot is :leaving
+    } else {
+      @slots.size < @limit
+    }
+
+    if can_ask { @slots[antenna] = :joining }
   }
 }
 

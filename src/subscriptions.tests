@@ -23,3 +23,36 @@ test "a feed that was being left is asked for again" {
   feeds.keep_only(Set.of([1, 2]))
   expect feeds.that_are(:joining) == [1]
 }
+
+// Takes the two steps of an interval, in which only these antennas confirm a stop.
+fn Subscriptions.follow(edit self, needed: [Antenna], watched: [Antenna], stopped: [Antenna]) {
+  @keep_only(Set.of(needed), Set.of(watched))
+  for antenna in stopped { @confirm_stopped(antenna) }
+  @join(Set.of(needed))
+  @watch(Set.of(needed), Set.of(watched))
+}
+
+test "a watched feed is kept, or else asked for, lowest first" {
+  var feeds = receiving_one_and_two()
+  feeds.follow([], [4, 3, 2], stopped: [1, 2])
+  expect feeds.that_are(:receiving) == [2] and feeds.that_are(:joining) == [3]
+}
+
+test "a needed feed gets whichever slot is freed, and a watched one has the rest" {
+  var feeds = receiving_one_and_two()
+  (stopped, still_watched) = each((1, 2), (2, 1))
+  feeds.follow([3], [1, 2], [stopped])
+  expect feeds.that_are(:joining).sorted() == [still_watched, 3]
+}
+
+test "a watched feed gives way when an unneeded one can't be stopped" {
+  var feeds = receiving_one_and_two()
+  feeds.follow([3], [2], stopped: [2])
+  expect feeds.that_are(:joining) == [3] and feeds.that_are(:leaving) == [1]
+}
+
+test "a watched feed isn't asked for while a needed one waits for its slot" {
+  var feeds = receiving_one_and_two()
+  feeds.follow([1, 3], [2], stopped: [])
+  expect feeds.that_are(:leaving) == [2] and feeds.that_are(:joining) == []
+}

@@ -75,9 +75,14 @@ pub fn Worker.begin(edit self, step: Step, now: Interval) {
     :roll_call => @answer_roll_call()
     :unsubscribe => {
       @take_share(now)
-      @subscriptions.keep_only(@share.feeds)
+      @subscriptions.keep_only(@share.feeds, @links.bad().antennas)
     }
-    :subscribe => @subscriptions.join(@share.feeds)
+    :subscribe => {
+      @subscriptions.join(@share.feeds)
+
+      // Only samples can show that a bad link is back.
+      @subscriptions.watch(@share.feeds, @links.bad().antennas)
+    }
     :samples => @arrived.clear()
     :report => @unconfirmed_report = Frozen.of(@report(now))
   }
@@ -196,7 +201,8 @@ pub spec fn Worker.has_heard_only_itself(self) -> Bool {
       own.receiving.has(antenna)
           == (@subscriptions.slots.get(antenna) == :receiving or @arrived.has(antenna))
         and own.arrived.has(antenna) == @arrived.has(antenna)
-        and own.leaving.has(antenna) == (@subscriptions.slots.get(antenna) == :leaving)
+        and own.unneeded.has(antenna)
+          == (@subscriptions.slots.has(antenna) and not @share.feeds.has(antenna))
     }
 }
 
@@ -211,11 +217,12 @@ fn Worker.answer_roll_call(edit self) {
   // A feed that it asked to stop is still received, for as long as its samples keep coming.
   receiving = Set.of(@subscriptions.that_are(:receiving) + @arrived.keys())
   arrived = Set.of(@arrived.keys())
-  leaving = Set.of(@subscriptions.that_are(:leaving))
+  unneeded = Set.of(@subscriptions.slots.keys()).difference(@share.feeds)
   @links.record(@share.feeds, arrived, @unconfirmed_report is none)
   bad_links = @links.bad()
   @heard.clear()
-  @heard[@id] = Frozen.of(Member { id: @id, share: @share, receiving, arrived, leaving, bad_links })
+  @heard[@id] =
+    Frozen.of(Member { id: @id, share: @share, receiving, arrived, unneeded, bad_links })
 }
 
 // Lists just those that it has heard of, by number, whatever order it heard them in.
