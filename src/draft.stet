@@ -17,10 +17,31 @@ type End = Int
 data Load {
   feeds: Int,
   feed_limit: Int,
-  room: Int,         // How many more pairs the worker can take.
-  has: List<Bool>,   // By End, whether the worker has that feed.
-  gains: List<Int>,  // By End, the open pairs between that antenna and the worker's feeds.
-  gain_bound: Int,   // No gain is higher, so most searches can pass over this worker.
+  room: Int,          // How many more pairs the worker can take.
+  has: List<Bool>,    // By End, whether the worker has that feed.
+  gains: List<Int>,   // By End, the open pairs between that antenna and the worker's feeds.
+  gain_bound: Int,    // No gain is higher, so most searches can pass over this worker.
+  barred: List<End>,  // The feeds that it can't use, which it never `has`.
+}
+
+fn Load.new(room: Room, antennas: [Antenna]) -> Load {
+  barred = indexes(antennas.size).filter(end => room.barred.has(antennas[end]))
+  Load {
+    feeds: room.feeds.size,
+    feed_limit: room.feed_limit,
+    room: room.more_pairs,
+    has: antennas.map(antenna => room.feeds.has(antenna) and not room.barred.has(antenna)),
+    gains: starting_gains(antennas.size, barred),
+    gain_bound: room.feeds.size,
+    barred,
+  }
+}
+
+// A barred feed's gain starts so low that it's never above 0.
+fn starting_gains(ends: Size, barred: [End]) -> List<Int> {
+  var gains = List.filled(ends, 0)
+  for end in barred { gains[end] = -ends }
+  gains
 }
 
 pub type Draft {
@@ -41,14 +62,7 @@ pub fn Draft.new(rooms: [Room], orphans: [Pair]) -> Draft {
     orphan_count: orphans.size,
     is_open: List.filled(antennas.size, List.filled(antennas.size, false)),
     open_counts: List.filled(antennas.size, 0),
-    loads: rooms.map(room => Load {
-      feeds: room.feeds.size,
-      feed_limit: room.feed_limit,
-      room: room.more_pairs,
-      has: antennas.map(antenna => room.feeds.has(antenna)),
-      gains: List.filled(antennas.size, 0),
-      gain_bound: room.feeds.size,
-    }),
+    loads: rooms.map(room => Load(room, antennas)),
   }
 
   for pair in orphans {
@@ -98,7 +112,8 @@ pub fn Draft.feeds_to_fill(self, pattern: Pattern) -> Int? {
 // Starts idle workers off with a block each, or as much of it as they can receive.
 pub fn Draft.lay_out(edit self, pattern: Pattern) {
   for (seat, block) in @deal(pattern) {
-    for end in block.first_items(@loads[seat].feed_limit) { @add_feed(seat, end) }
+    usable = block.filter(end => not @loads[seat].barred.has(end))
+    for end in usable.first_items(@loads[seat].feed_limit) { @add_feed(seat, end) }
   }
 
   @place_covered()
@@ -111,7 +126,7 @@ fn Draft.drop_unused_feeds(edit self) {
     load.feeds = 0
     load.gain_bound = 0
     load.has = List.filled(@antennas.size, false)
-    load.gains = List.filled(@antennas.size, 0)
+    load.gains = starting_gains(@antennas.size, load.barred)
   }
 
   for move in copy @moves {
@@ -160,11 +175,28 @@ fn Load.rank(self) -> (Int, Int) { (min(@gain_bound, @room), -@feeds) }
 // When no single feed places a pair, a worker with space for two starts on the busiest antenna.
 fn Draft.fresh_start(self, cap: Int) -> (Int, End)? {
   seat = try @loads.find_max_by(load => {
-    (load.can_add(2, cap), min(load.feed_limit, cap) - load.feeds, load.room)
+    (@can_start(load, cap), min(load.feed_limit, cap) - load.feeds, load.room)
   })
 
-  if not @loads[seat].can_add(2, cap) { return none }
-  (seat, try @open_counts.find_max_by(count => count))
+  if not @can_start(@loads[seat], cap) { return none }
+  (seat, try @usable_counts(@loads[seat]).find_max_by(count => count))
+}
+
+fn Draft.can_start(self, load: Load, cap: Int) -> Bool {
+  load.can_add(2, cap) and (load.barred.is_empty() or @usable_counts(load).any(count => count > 0))
+}
+
+// By End, the open pairs that need none of this worker's barred feeds.
+fn Draft.usable_counts(self, load: Load) -> List<Int> {
+  var counts = copy @open_counts
+  for barred in load.barred {
+    for end, is_open in @is_open[barred] {
+      if is_open { counts[end] -= 1 }
+    }
+  }
+
+  for barred in load.barred { counts[barred] = 0 }
+  counts
 }
 
 // Places the open pairs whose feeds some worker has already. First come those that only one worker

@@ -1,5 +1,5 @@
 import ./share { Limits, Share }
-import ./telescope { AntennaCount, all_pairs }
+import ./telescope { Antenna, AntennaCount, all_pairs }
 
 // Makes the proposed moves, all of which have to fit, and returns how many pairs are left out.
 fn follow(edit shares: List<Share>, orphans: [Pair]) -> Int {
@@ -70,6 +70,38 @@ test "moves fit the limits, and leave no room unused, before and after a loss" (
   var shares = limits.map(((feeds, pairs)) => Share(Limits { feeds, pairs: pairs * pairs }))
   _ = follow(edit shares, all_pairs(antennas + 2))
   if shares.pop() is some(lost) { _ = follow(edit shares, lost.pairs.keys()) }
+}
+
+test "no move needs a barred feed, and no other room is left unused" (
+  antennas: Few,
+  workers: List<(Few, Few, List<Few>)>,
+  is_repair: Bool,
+) {
+  var shares = workers.map(((feeds, pairs, _)) => Share(Limits { feeds, pairs: pairs * pairs }))
+  var left = Set.of(all_pairs(antennas + 2))
+  if is_repair {
+    _ = follow(edit shares, left.keys())
+    left = Set.of(shares.pop().map(lost => lost.pairs.keys()) else [])
+  }
+
+  rooms = List.filled_by(shares.size, seat => {
+    Room { ..shares[seat].room(), barred: Set.of(workers[seat].2.map(id => Antenna(id))) }
+  })
+
+  for move in propose(rooms, left.keys()) {
+    expect left.swap_remove(move.pair)
+    expect can_use(shares[move.seat], rooms[move.seat], move.pair)
+    if not shares[move.seat].has_room(move.pair) { panic("{move} doesn't fit") }
+    shares[move.seat].add(move.pair, 1)
+  }
+
+  for seat, share in shares {
+    expect not left.any(pair => can_use(share, rooms[seat], pair))
+  }
+}
+
+fn can_use(share: Share, room: Room, pair: Pair) -> Bool {
+  share.has_room(pair) and not room.barred.has(pair.low) and not room.barred.has(pair.high)
 }
 
 // A plane of order q has q * q points and q * q + q lines of q points, if it's affine. A projective

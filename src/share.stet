@@ -5,7 +5,12 @@ import ./telescope { Antenna, Interval, Pair }
 pub data Limits { feeds: Size, pairs: Size }
 
 // What a worker can still take on: this many more pairs, with feeds that it has or can add.
-pub data Room { feeds: Set<Antenna>, feed_limit: Size, more_pairs: Size }
+pub data Room {
+  feeds: Set<Antenna>,
+  feed_limit: Size,
+  more_pairs: Size,
+  barred: Set<Antenna> = Set(),  // No new pair may need these feeds, even one that it has.
+}
 
 pub type Share {
   pub readonly limits: Limits,
