@@ -19,6 +19,14 @@ pub data Member {
   bad_links: BadLinks = BadLinks {},
 }
 
+pub fn Member.is_fit(self, pair: Pair) -> Bool {
+  not @bad_links.collector and @can_reach_both(pair)
+}
+
+fn Member.can_reach_both(self, pair: Pair) -> Bool {
+  not @bad_links.antennas.has(pair.low) and not @bad_links.antennas.has(pair.high)
+}
+
 pub fn Member.receives_both(self, pair: Pair) -> Bool {
   @receiving.has(pair.low) and @receiving.has(pair.high)
 }
@@ -72,11 +80,12 @@ pub fn divide(members: [Frozen<Member>], antennas: AntennaCount, now: Interval) 
     }
   }
 
-  // That's the one who has held it longest, and it goes on counting from when it took the pair.
+  // That's a fit one if there is one, and then the one who has held it longest. It goes on counting
+  // from when it took the pair.
   claim every seat in 0..members.size {
     every pair, since in members[seat].share.pairs {
       result.shares[seat].pairs.get(pair)
-        == if is_senior(members, seat, pair) { since } else { none }
+        == if is_keeper(members, seat, pair) { since } else { none }
     }
   }
 
@@ -133,7 +142,7 @@ pub fn divide(members: [Frozen<Member>], antennas: AntennaCount, now: Interval) 
 
   prove every seat in 0..members.size {
     every pair, _ in members[seat].share.pairs {
-      (settled.owners.get(pair) == seat) == is_senior(members, seat, pair)
+      (settled.owners.get(pair) == seat) == is_keeper(members, seat, pair)
     }
   }
 
@@ -144,13 +153,24 @@ pub spec fn is_held(members: [Frozen<Member>], pair: Pair) -> Bool {
   any seat in 0..members.size { members[seat].share.pairs.has(pair) }
 }
 
-// This member holds the pair, and any other took it later, or at the same time from a later seat.
-pub spec fn is_senior(members: [Frozen<Member>], seat: Int, pair: Pair) -> Bool {
+pub spec fn is_fit_for(member: Member, pair: Pair) -> Bool {
+  not member.bad_links.collector
+    and not member.bad_links.antennas.has(pair.low)
+    and not member.bad_links.antennas.has(pair.high)
+}
+
+// This member holds the pair, and is fit if any holder is. Any other that's just as fit took it
+// later, or at the same time from a later seat.
+pub spec fn is_keeper(members: [Frozen<Member>], seat: Int, pair: Pair) -> Bool {
   0 <= seat < members.size
     and members[seat].share.pairs.get(pair) is some(since)
     and every other in 0..members.size {
       if members[other].share.pairs.get(pair) is some(theirs) {
-        since < theirs or since == theirs and seat <= other
+        if is_fit_for(members[seat], pair) == is_fit_for(members[other], pair) {
+          since < theirs or since == theirs and seat <= other
+        } else {
+          is_fit_for(members[seat], pair)
+        }
       }
     }
 }
@@ -219,17 +239,17 @@ spec fn Division.grew_from(self, before: Division, now: Interval) -> Bool {
 }
 
 // Leaves each pair that's held with one holder. Two can hold it after one was wrongly taken for
-// dead. The one who has held it longer keeps it, so a false alarm is undone, and both reach that
-// verdict, so they never both let go.
+// dead. A fit one keeps it, and otherwise the one who has held it longer, so a false alarm is
+// undone. Both reach that verdict, so they never both let go.
 fn settle(members: [Frozen<Member>]) -> Division {
   claim result.is_for(members)
   claim every pair: Pair { result.owners.has(pair) == is_held(members, pair) }
-  claim every pair, owner in result.owners { is_senior(members, owner, pair) }
+  claim every pair, owner in result.owners { is_keeper(members, owner, pair) }
   claim every seat in 0..members.size {
     every pair, since in result.shares[seat].pairs { members[seat].share.pairs.get(pair) == since }
   }
 
-  owners = senior_holders(members)
+  owners = keepers(members)
   var shares = List<Share>()
   for seat, member in members {
     var share = member.share
@@ -240,35 +260,40 @@ fn settle(members: [Frozen<Member>]) -> Division {
   Division { shares, owners }
 }
 
-fn senior_holders(members: [Frozen<Member>]) -> Map<Pair, Seat> {
-  claim every pair, owner in result { is_senior(members, owner, pair) }
+fn keepers(members: [Frozen<Member>]) -> Map<Pair, Seat> {
+  claim every pair, owner in result { is_keeper(members, owner, pair) }
   claim every seat in 0..members.size {
     every pair, _ in members[seat].share.pairs { result.has(pair) }
   }
 
   var owners = Map<Pair, Seat>()
   for seat, member in members {
-    invariant every pair, owner in owners { is_senior(members[..seat], owner, pair) }
+    invariant every pair, owner in owners { is_keeper(members[..seat], owner, pair) }
     invariant every done in 0..seat {
       every pair, _ in members[done].share.pairs { owners.has(pair) }
     }
 
-    for pair, since in member.share.pairs {
+    for pair, _ in member.share.pairs {
       invariant every done in 0..seat {
         every held, _ in members[done].share.pairs { owners.has(held) }
       }
 
       invariant every held, _ in member.share.pairs { _rest.has(held) or owners.has(held) }
       invariant every held, owner in owners {
-        is_senior(members[..if _rest.has(held) { seat } else { seat + 1 }], owner, held)
+        is_keeper(members[..if _rest.has(held) { seat } else { seat + 1 }], owner, held)
       }
 
       edit owner = owners.get_or_insert(pair, seat)
-      if owner != seat and since < members[owner].share.pairs[pair] { owner = seat }
+      if owner != seat and member.keeps_ahead_of(members[owner], pair) { owner = seat }
     }
   }
 
   owners
+}
+
+fn Member.keeps_ahead_of(self, other: Member, pair: Pair) -> Bool {
+  if @is_fit(pair) != other.is_fit(pair) { return @is_fit(pair) }
+  @share.pairs[pair] < other.share.pairs[pair]
 }
 
 // Gives the pair to this seat, if it's still an orphan and there's room.

@@ -56,6 +56,22 @@ test "of two holders, the earlier keeps a pair, and then the lower-numbered" {
   expect outcome(2, [holder(2, 1, [(0, 1)], 4), holder(2, 1, [(0, 1)], 4)]) == ["0-1", ""]
 }
 
+fn Member.cut_from(self, antennas: [Antenna]) -> Member {
+  Member { ..self, bad_links: BadLinks { antennas: Set.of(antennas) } }
+}
+
+fn Member.cut_from_collector(self) -> Member {
+  Member { ..self, bad_links: BadLinks { collector: true } }
+}
+
+test "of two holders, a fit one keeps a pair, and if neither is fit, the earlier" {
+  (earlier, later) = (holder(2, 1, [(0, 1)], 4), holder(2, 1, [(0, 1)], 5))
+  unfit = each(earlier.cut_from([0]), earlier.cut_from([1]), earlier.cut_from_collector())
+  expect outcome(2, [unfit, later]) == ["", "0-1"]
+  expect outcome(2, [later.cut_from([0]), unfit]) == ["", "0-1"]
+  expect outcome(2, [earlier.cut_from([2]), later]) == ["0-1", ""]
+}
+
 type Few = Int where 0 <= it <= 5
 
 // Any state that lost messages could leave a worker in, on six antennas.

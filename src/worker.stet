@@ -1,5 +1,6 @@
 // The rules that each worker follows. It starts out knowing its own limits and how many workers and
 // antennas there are, and learns the rest from messages.
+import ./dead { ignore_dead_antennas }
 import ./division { Division, Member, divide }
 import ./links { Links, Patience }
 import ./protocol { Body, Message, Node, Step }
@@ -57,7 +58,7 @@ pub fn Worker.begin(edit self, step: Step, now: Interval) {
   claim every antenna, _ in old @subscriptions.slots { @subscriptions.slots.has(antenna) }
   claim if step is :roll_call { @has_heard_only_itself() } else { identical(@heard, old @heard) }
   claim if step is :unsubscribe {
-    @has_share_of((old self).roll(), divide((old self).roll(), @antennas, now))
+    @has_share_of((old self).roll(), (old self).division(now))
   } else {
     identical(@share, old @share)
   }
@@ -239,12 +240,16 @@ pub fn Worker.roll(self) -> List<Frozen<Member>> {
   @heard.values().sorted_by(member => member.id)
 }
 
+pub fn Worker.division(self, now: Interval) -> Division {
+  divide(ignore_dead_antennas(@roll()), @antennas, now)
+}
+
 // Workers that heard the same make the same division, so no two of them take the same pair.
 pub proof fn peers_agree(one: Worker, other: Worker, now: Interval) {
   require one.antennas == other.antennas
   require every id: WorkerId { identical(one.heard.get(id), other.heard.get(id)) }
   claim identical(one.roll(), other.roll())
-  claim identical(divide(one.roll(), one.antennas, now), divide(other.roll(), other.antennas, now))
+  claim identical(one.division(now), other.division(now))
 
   ids = one.roll().map(member => member.id)
   other_ids = other.roll().map(member => member.id)
@@ -266,11 +271,11 @@ pub spec fn Worker.has_share_of(self, roll: [Frozen<Member>], division: Division
 
 // Whoever wasn't heard is taken for dead, for this interval only.
 fn Worker.take_share(edit self, now: Interval) {
-  claim @has_share_of((old self).roll(), divide((old self).roll(), @antennas, now))
+  claim @has_share_of((old self).roll(), (old self).division(now))
 
   members = @roll()
   seat = members.find_where(member => member.id == @id) else panic("a worker hears itself")
-  division = divide(members, @antennas, now)
+  division = @division(now)
   @share = division.shares[seat]
   @unplaced = division.orphans(@antennas)
 }
