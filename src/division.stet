@@ -28,7 +28,7 @@ fn Member.can_reach_both(self, pair: Pair) -> Bool {
 }
 
 pub fn Member.receives_both(self, pair: Pair) -> Bool {
-  @receiving.has(pair.low) and @receiving.has(pair.high)
+  @receiving.has(pair.low) and @receiving.has(pair.high) and @can_reach_both(pair)
 }
 
 fn Member.got_both(self, pair: Pair) -> Bool { @arrived.has(pair.low) and @arrived.has(pair.high) }
@@ -41,6 +41,21 @@ fn Member.sure_room(self, share: Share) -> Room {
   released = @share.pairs.count((pair, _) => not share.pairs.has(pair))
   more_pairs = if feeds.size > room.feed_limit { 0 } else { max(room.more_pairs - released, 0) }
   Room { ..room, feeds, more_pairs }
+}
+
+// Which pairs are being placed, and who may take them.
+type Pass = orphans_to_fit | orphans_to_anyone
+
+fn Pass.allows(self, member: Member, pair: Pair) -> Bool {
+  self is :orphans_to_anyone or member.is_fit(pair)
+}
+
+// The part of a member's room that this pass may use.
+fn Pass.usable(self, member: Member, take room: Room) -> Room {
+  if self is :orphans_to_anyone { return room }
+  if member.bad_links.collector { return Room { feeds: Set(), feed_limit: 0, more_pairs: 0 } }
+  room.barred = member.bad_links.antennas
+  room
 }
 
 // A seat is a position in the list of members.
@@ -102,14 +117,12 @@ pub fn divide(members: [Frozen<Member>], antennas: AntennaCount, now: Interval) 
     if pair.high < antennas and not result.owners.has(pair) { result.has_no_room(pair) }
   }
 
-  // An orphan goes to a worker that already receives both feeds, unless none of those has room.
+  // An orphan passes over no worker with room that comes before the one that it goes to.
   claim every pair: Pair {
-    if pair.high < antennas and not is_held(members, pair) {
-      result.favors_receivers(members, pair)
-    }
+    if not is_held(members, pair) { result.is_well_placed(members, pair) }
   }
 
-  // And none of those lacks room for it because of an orphan that needed a new feed.
+  // No worker that receives both its feeds lacks room because of an orphan that needed a new feed.
   claim every pair: Pair {
     if pair.high < antennas and not is_held(members, pair) {
       result.is_with_receiver(members, pair) or every seat in 0..members.size {
@@ -122,18 +135,11 @@ pub fn divide(members: [Frozen<Member>], antennas: AntennaCount, now: Interval) 
     }
   }
 
-  // An orphan passes over a worker with room whose samples of both feeds arrived only for another
-  // whose samples did.
-  claim every pair: Pair {
-    if pair.high < antennas and not is_held(members, pair) { result.favors_arrivals(members, pair) }
-  }
-
   var division = settle(members)
   spec settled = division
-  division.give_to_receivers(members, division.orphans(antennas), now)
+  division.give_to_receivers(members, :orphans_to_anyone, antennas, now)
   spec early = division
-  division.give_by_plan(members, antennas, now)
-  division.give_to_anyone(division.orphans(antennas), now)
+  division.give_other_orphans(members, antennas, now)
   prove division.grew_from(settled, now)
   prove division.grew_from(early, now)
   prove every seat in 0..members.size {
@@ -185,23 +191,25 @@ pub spec fn Division.has_no_room(self, pair: Pair) -> Bool {
   every seat in 0..@shares.size { not @shares[seat].fits(pair) }
 }
 
-pub spec fn Division.favors_receivers(self, members: [Frozen<Member>], pair: Pair) -> Bool {
+// Those that already receive both feeds come first. Among them, and then among the rest, fit ones
+// do. Last, a receiver whose samples of both feeds arrived comes before one whose didn't.
+pub spec fn comes_before(one: Member, other: Member, pair: Pair) -> Bool {
+  if receives(one, pair) != receives(other, pair) { return receives(one, pair) }
+  if is_fit_for(one, pair) != is_fit_for(other, pair) { return is_fit_for(one, pair) }
+  got_samples(one, pair) and not got_samples(other, pair)
+}
+
+pub spec fn Division.is_well_placed(self, members: [Frozen<Member>], pair: Pair) -> Bool {
   @shares.size == members.size
-    and (@is_with_receiver(members, pair) or every seat in 0..members.size {
-      not (receives(members[seat], pair) and @shares[seat].fits(pair))
-    })
+    and if @owners.get(pair) is some(owner) {
+      every seat in 0..members.size {
+        not (comes_before(members[seat], members[owner], pair) and @shares[seat].fits(pair))
+      }
+    }
 }
 
 pub spec fn Division.is_with_receiver(self, members: [Frozen<Member>], pair: Pair) -> Bool {
   @owners.get(pair) is some(owner) and owner < members.size and receives(members[owner], pair)
-}
-
-pub spec fn Division.favors_arrivals(self, members: [Frozen<Member>], pair: Pair) -> Bool {
-  @shares.size == members.size
-    and (@owners.get(pair) is some(owner) and got_samples(members[owner], pair)
-      or every seat in 0..members.size {
-        not (got_samples(members[seat], pair) and @shares[seat].fits(pair))
-      })
 }
 
 // `part` has the limits of the member's new share, and some of its pairs. Each of those cost no new
@@ -213,7 +221,10 @@ pub spec fn is_free_part(part: Share, share: Share, member: Member) -> Bool {
 }
 
 pub spec fn receives(member: Member, pair: Pair) -> Bool {
-  member.receiving.has(pair.low) and member.receiving.has(pair.high)
+  member.receiving.has(pair.low)
+    and member.receiving.has(pair.high)
+    and not member.bad_links.antennas.has(pair.low)
+    and not member.bad_links.antennas.has(pair.high)
 }
 
 pub spec fn got_samples(member: Member, pair: Pair) -> Bool {
@@ -313,93 +324,89 @@ fn Division.offer(edit self, pair: Pair, seat: Seat, now: Interval) {
   @owners[pair] = seat
 }
 
-// Lists the seats that have room for the pair, and already receive both of its feeds.
-fn Division.receivers(self, members: [Frozen<Member>], pair: Pair) -> List<Seat> {
+// Lists the seats that may take the pair, have room for it, and already receive both of its feeds.
+fn Division.receivers(self, members: [Frozen<Member>], pass: Pass, pair: Pair) -> List<Seat> {
   require members.size == @shares.size
   claim every seat in result { seat < members.size }
   claim every seat in 0..members.size {
-    result.has(seat) == (receives(members[seat], pair) and @shares[seat].fits(pair))
+    result.has(seat) == (receives(members[seat], pair) and @is_open_to(members, pass, seat, pair))
   }
 
   var seats = List<Seat>()
   for seat, member in members {
-    if member.receives_both(pair) and @shares[seat].has_room(pair) { seats.push(seat) }
+    if member.receives_both(pair) and @can_take(members, pass, seat, pair) { seats.push(seat) }
   }
 
   seats
 }
 
-// Chooses a receiver whose samples arrived if there is one, since another's link may be down, and
-// then the one that has the fewest pairs.
-fn Division.best_receiver(self, members: [Frozen<Member>], pair: Pair) -> Seat? {
+fn Division.can_take(self, members: [Frozen<Member>], pass: Pass, seat: Seat, pair: Pair) -> Bool {
+  claim result == @is_open_to(members, pass, seat, pair)
+
+  @shares[seat].has_room(pair) and pass.allows(members[seat], pair)
+}
+
+spec fn Division.is_open_to(
+  self,
+  members: [Frozen<Member>],
+  pass: Pass,
+  seat: Int,
+  pair: Pair,
+) -> Bool {
+  0 <= seat < min(members.size, @shares.size)
+    and @shares[seat].fits(pair)
+    and (pass is :orphans_to_anyone or is_fit_for(members[seat], pair))
+}
+
+// Chooses a fit receiver if there is one. Of those, it takes one whose samples arrived, since
+// another's link may be down, and then the one that has the fewest pairs.
+fn Division.best_receiver(self, members: [Frozen<Member>], pass: Pass, pair: Pair) -> Seat? {
   require members.size == @shares.size
   claim if result is some(heir) {
-    heir < members.size and receives(members[heir], pair) and @shares[heir].fits(pair)
+    @is_open_to(members, pass, heir, pair) and receives(members[heir], pair)
   }
 
   claim every seat in 0..members.size {
-    if receives(members[seat], pair) and @shares[seat].fits(pair) {
-      result is some(heir)
-        and (got_samples(members[heir], pair) or not got_samples(members[seat], pair))
+    if receives(members[seat], pair) and @is_open_to(members, pass, seat, pair) {
+      result is some(heir) and not comes_before(members[seat], members[heir], pair)
     }
   }
 
-  seats = @receivers(members, pair)
-  live = seats.filter(seat => members[seat].got_both(pair))
-  heirs = if live.is_empty() { seats } else { live }
-  heirs.min_by(seat => @shares[seat].pairs.size)
+  seats = @receivers(members, pass, pair)
+  fit = prefer(seats, seat => members[seat].is_fit(pair))
+  live = prefer(fit, seat => members[seat].got_both(pair))
+  live.min_by(seat => @shares[seat].pairs.size)
 }
 
-// Places the orphans that cost no new feed. Those with the fewest receivers go first, so that their
+// Keeps the better seats, unless there are none.
+fn prefer(take seats: List<Seat>, is_better: fn(Seat) -> Bool) -> List<Seat> {
+  if seats.any(is_better) { seats.retain(is_better) }
+  seats
+}
+
+// Places the pairs that cost no new feed. Those with the fewest receivers go first, so that their
 // room isn't used up by pairs that had a choice.
 fn Division.give_to_receivers(
   edit self,
   members: [Frozen<Member>],
-  orphans: [Pair],
+  pass: Pass,
+  antennas: AntennaCount,
   now: Interval,
 ) {
   require members.size == @shares.size
   claim @grew_from(old self, now)
   claim every pair, owner in @owners { (old @owners).has(pair) or receives(members[owner], pair) }
-  claim every pair, _ in @owners { (old @owners).has(pair) or orphans.has(pair) }
-  claim every pair in orphans { (old @owners).has(pair) or @favors_receivers(members, pair) }
-  claim every pair, _ in @owners { (old @owners).has(pair) or @favors_arrivals(members, pair) }
 
-  order = orphans
-    .filter(pair => not @receivers(members, pair).is_empty())
-    .sorted_by(pair => @receivers(members, pair).size)
-  prove every pair in orphans { order.has(pair) or @favors_receivers(members, pair) }
-  for at, pair in order {
-    invariant every held, owner in @owners {
-      (old @owners).has(held) or receives(members[owner], held)
-    }
-
-    invariant every done in order[..at] {
-      (old @owners).has(done) or @favors_receivers(members, done)
-    }
-
-    invariant every held, _ in @owners {
-      (old @owners).has(held) or @favors_arrivals(members, held)
-    }
-
-    spec before = self
-    if @best_receiver(members, pair) is some(seat) { @offer(pair, seat, now) }
-
-    // Room only shrinks, so the earlier choices stay right.
-    prove @grew_from(before, now)
-    prove every done: Pair {
-      if before.owners.has(done) and before.favors_arrivals(members, done) {
-        @favors_arrivals(members, done)
-      }
-    }
-
-    prove before.owners.has(pair) or @favors_arrivals(members, pair)
+  order = @orphans(antennas)
+    .filter(pair => not @receivers(members, pass, pair).is_empty())
+    .sorted_by(pair => @receivers(members, pass, pair).size)
+  for pair in order {
+    if @best_receiver(members, pass, pair) is some(seat) { @offer(pair, seat, now) }
   }
 }
 
-// Places the orphans that need new feeds. Room that a worker has yet to free is used last, since a
-// lost message can keep it taken.
-fn Division.give_by_plan(
+// Places the orphans that need new feeds, with fit workers first.
+fn Division.give_other_orphans(
   edit self,
   members: [Frozen<Member>],
   antennas: AntennaCount,
@@ -407,34 +414,75 @@ fn Division.give_by_plan(
 ) {
   require members.size == @shares.size
   claim @grew_from(old self, now)
-  claim every pair, _ in @owners { (old @owners).has(pair) or pair.high < antennas }
 
-  sure = List.filled_by(members.size, seat => members[seat].sure_room(@shares[seat]))
-  if sure != @rooms() { @follow_plan(sure, antennas, now) }
-  @follow_plan(@rooms(), antennas, now)
+  if members.any(member => not member.bad_links.is_empty()) {
+    @give_to_rest(members, :orphans_to_fit, antennas, now)
+  }
+
+  @give_to_rest(members, :orphans_to_anyone, antennas, now)
 }
 
-fn Division.rooms(self) -> List<Room> { @shares.map(share => share.room()) }
+// Places the pairs that need new feeds. Room that a worker has yet to free is used last, since a
+// lost message can keep it taken.
+fn Division.give_to_rest(
+  edit self,
+  members: [Frozen<Member>],
+  pass: Pass,
+  antennas: AntennaCount,
+  now: Interval,
+) {
+  require members.size == @shares.size
+  claim @grew_from(old self, now)
+  claim every pair, _ in @owners { (old @owners).has(pair) or pair.high < antennas }
 
-// Places orphans in these rooms, where the planner says.
-fn Division.follow_plan(edit self, rooms: [Room], antennas: AntennaCount, now: Interval) {
+  sure = List.filled_by(members.size, seat => {
+    pass.usable(members[seat], members[seat].sure_room(@shares[seat]))
+  })
+
+  if sure != @rooms(members, pass) { @follow_plan(members, pass, sure, antennas, now) }
+  @follow_plan(members, pass, @rooms(members, pass), antennas, now)
+  @give_to_anyone(members, pass, antennas, now)
+}
+
+fn Division.rooms(self, members: [Frozen<Member>], pass: Pass) -> List<Room> {
+  List.filled_by(members.size, seat => pass.usable(members[seat], @shares[seat].room()))
+}
+
+// Places pairs in these rooms, where the planner says.
+fn Division.follow_plan(
+  edit self,
+  members: [Frozen<Member>],
+  pass: Pass,
+  rooms: [Room],
+  antennas: AntennaCount,
+  now: Interval,
+) {
   claim @grew_from(old self, now)
   claim every pair, _ in @owners { (old @owners).has(pair) or pair.high < antennas }
 
   for move in planner.propose(rooms, @orphans(antennas)) {
-    if move.pair.high >= antennas { panic("the planner only places the orphans that it's given") }
-    @offer(move.pair, move.seat, now)
+    if move.pair.high >= antennas { panic("the planner only places the pairs that it's given") }
+    if @can_take(members, pass, move.seat, move.pair) { @offer(move.pair, move.seat, now) }
   }
 }
 
-// Places each orphan with the first worker that has room for it. The planner shouldn't leave any
-// such, but with this last pass the rules don't depend on it.
-fn Division.give_to_anyone(edit self, orphans: [Pair], now: Interval) {
+// Places each pair with the first worker that can take it. The planner shouldn't leave any such,
+// but with this last pass the rules don't depend on it.
+fn Division.give_to_anyone(
+  edit self,
+  members: [Frozen<Member>],
+  pass: Pass,
+  antennas: AntennaCount,
+  now: Interval,
+) {
   claim @grew_from(old self, now)
-  claim every pair, _ in @owners { (old @owners).has(pair) or orphans.has(pair) }
-  claim every pair in orphans { @owners.has(pair) or @has_no_room(pair) }
+  claim every pair, _ in @owners { (old @owners).has(pair) or pair.high < antennas }
 
-  for pair in orphans {
-    if @shares.find_where(share => share.has_room(pair)) is some(seat) { @offer(pair, seat, now) }
+  for pair in @orphans(antennas) {
+    for seat in 0..members.size {
+      if not @can_take(members, pass, seat, pair) { continue }
+      @offer(pair, seat, now)
+      break
+    }
   }
 }

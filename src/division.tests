@@ -72,6 +72,32 @@ test "of two holders, a fit one keeps a pair, and if neither is fit, the earlier
   expect outcome(2, [earlier.cut_from([2]), later]) == ["0-1", ""]
 }
 
+test "an orphan goes to a receiver that can't reach the collector, ahead of a fit idle worker" {
+  receiver = Member { ..holder(2, 1, []), receiving: Set.of([0, 1]) }
+  expect outcome(2, [holder(2, 1, []), receiver.cut_from_collector()]) == ["", "0-1"]
+}
+
+test "a feed over a bad link doesn't count as received" {
+  receiver = Member { ..holder(2, 1, []), receiving: Set.of([0, 1]) }
+  expect outcome(2, [receiver.cut_from([each(0, 1)]), holder(2, 1, [])]) == ["", "0-1"]
+}
+
+test "a fit receiver comes before an unfit one, even if only that one's samples arrived" {
+  silent = Member { ..holder(2, 1, []), receiving: Set.of([0, 1]) }
+  unfit = Member { ..silent, arrived: silent.receiving }.cut_from_collector()
+  expect outcome(2, [unfit, silent]) == ["", "0-1"]
+}
+
+test "an orphan goes to a fit worker that has yet to free its room, and last to an unfit one" {
+  unfit = each(holder(2, 1, []).cut_from([1]), holder(2, 1, []).cut_from_collector())
+  expect outcome(2, [unfit, Member { ..holder(2, 1, []), unneeded: Set.of([5]) }]) == ["", "0-1"]
+  expect outcome(2, [unfit, holder(2, 0, [])]) == ["0-1", ""]
+}
+
+test "a worker with a bad link is still fit for the pairs that don't need it" {
+  expect outcome(3, [holder(3, 3, []).cut_from([0]), holder(3, 2, [])]) == ["1-2", "0-1 0-2"]
+}
+
 type Few = Int where 0 <= it <= 5
 
 // Any state that lost messages could leave a worker in, on six antennas.

@@ -331,6 +331,113 @@ test "a worker's line ends with the bad links that it named at the roll call" wi
   expect_run(script, expected, "--brief")
 }
 
+test "a dead antenna's pairs stay where they are" with scenarios {
+  script = """
+    workers 4 feeds 2
+    intervals 4
+    patience 1
+    lose samples from antenna 0 in 2..3
+    """
+  expected = """
+    interval 1: 3 sums, 0 gaps
+      worker 0: 1 pair (1 new), 2 feeds (0 1)
+      worker 1: 1 pair (1 new), 2 feeds (0 2)
+      worker 2: 1 pair (1 new), 2 feeds (1 2)
+      worker 3: 0 pairs, 0 feeds
+      0-1 = 6 from worker 0
+      0-2 = 10 from worker 1
+      1-2 = 15 from worker 2
+    interval 2: 1 sum, 2 gaps
+      worker 0: 1 pair, 1 feed (1)
+      worker 1: 1 pair, 1 feed (2)
+      worker 2: 1 pair, 2 feeds (1 2)
+      worker 3: 0 pairs, 0 feeds
+      0-1 gap: worker 0 got no samples from antenna 0
+      0-2 gap: worker 1 got no samples from antenna 0
+      1-2 = 15 from worker 2
+    interval 3: 1 sum, 2 gaps
+      worker 0: 1 pair, 1 feed (1), bad links: antenna 0
+      worker 1: 1 pair, 1 feed (2), bad links: antenna 0
+      worker 2: 1 pair, 2 feeds (1 2)
+      worker 3: 0 pairs, 0 feeds
+      0-1 gap: worker 0 got no samples from antenna 0
+      0-2 gap: worker 1 got no samples from antenna 0
+      1-2 = 15 from worker 2
+    interval 4: 3 sums, 0 gaps
+      worker 0: 1 pair, 2 feeds (0 1), bad links: antenna 0
+      worker 1: 1 pair, 2 feeds (0 2), bad links: antenna 0
+      worker 2: 1 pair, 2 feeds (1 2)
+      worker 3: 0 pairs, 0 feeds
+      0-1 = 6 from worker 0
+      0-2 = 10 from worker 1
+      1-2 = 15 from worker 2
+
+    """
+  expect_run(script, expected)
+}
+
+test "a worker that gets no receipts keeps its pair if no fit worker has room" with scenarios {
+  script = """
+    workers 4 feeds 2
+    intervals 2
+    patience 1
+    lose report to worker 0
+    crash worker 2 in 1
+    """
+  expected = """
+    interval 1: 2 sums, 1 gap
+      worker 0: 1 pair (1 new), 2 feeds (0 1)
+      worker 1: 1 pair (1 new), 2 feeds (0 2)
+      worker 2: no report
+      worker 3: 0 pairs, 0 feeds
+      0-1 = 6 from worker 0
+      0-2 = 10 from worker 1
+      1-2 gap: not reported
+    interval 2: 3 sums, 0 gaps
+      worker 0: 1 pair, 2 feeds (0 1), bad links: collector
+      worker 1: 1 pair, 2 feeds (0 2)
+      worker 2: no report
+      worker 3: 1 pair (1 new), 2 feeds (1 2)
+      0-1 = 6 from worker 0
+      0-2 = 10 from worker 1
+      1-2 = 15 from worker 3
+
+    """
+  expect_run(script, expected)
+}
+
+test "an orphan passes over an idle worker that can't reach the collector" with scenarios {
+  script = """
+    workers 5 feeds 2
+    intervals 2
+    patience 1
+    lose report from worker 3
+    crash worker 2 in 1
+    """
+  expected = """
+    interval 1: 2 sums, 1 gap
+      worker 0: 1 pair (1 new), 2 feeds (0 1)
+      worker 1: 1 pair (1 new), 2 feeds (0 2)
+      worker 2: no report
+      worker 3: no report
+      worker 4: 0 pairs, 0 feeds
+      0-1 = 6 from worker 0
+      0-2 = 10 from worker 1
+      1-2 gap: not reported
+    interval 2: 3 sums, 0 gaps
+      worker 0: 1 pair, 2 feeds (0 1)
+      worker 1: 1 pair, 2 feeds (0 2)
+      worker 2: no report
+      worker 3: no report
+      worker 4: 1 pair (1 new), 2 feeds (1 2)
+      0-1 = 6 from worker 0
+      0-2 = 10 from worker 1
+      1-2 = 15 from worker 4
+
+    """
+  expect_run(script, expected)
+}
+
 // The rest of this file is a model of what's printed. It goes by who holds each pair and by which
 // messages arrived, and uses neither the collector nor the sums and reasons in the reports.
 
