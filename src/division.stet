@@ -44,7 +44,7 @@ fn Member.sure_room(self, share: Share) -> Room {
 }
 
 // Which pairs are being placed, and who may take them.
-type Pass = orphans_to_fit | orphans_to_anyone
+type Pass = orphans_to_fit | orphans_to_anyone | stuck_to_fit
 
 fn Pass.allows(self, member: Member, pair: Pair) -> Bool {
   self is :orphans_to_anyone or member.is_fit(pair)
@@ -61,23 +61,48 @@ fn Pass.usable(self, member: Member, take room: Room) -> Room {
 // A seat is a position in the list of members.
 type Seat = Size
 
-pub type Division { pub readonly shares: List<Share>, owners: Map<Pair, Seat> }
-  // A pair is in its owner's share, and in no other.
+pub type Division {
+  pub readonly shares: List<Share>,
+  owners: Map<Pair, Seat>,
+
+  // The pairs that are with an unfit holder. Such a pair has no owner until a fit worker takes it,
+  // and only then does its holder let go, so there's always room for it to stay.
+  stuck: Map<Pair, Seat>,
+}
+  // A pair is in the share of its owner, and of the holder that it's stuck with, and in no other.
   claim every _, seat in @owners { seat < @shares.size }
+  claim every pair, seat in @stuck { seat < @shares.size and @owners.get(pair) != seat }
   claim every seat in 0..@shares.size {
-    every pair: Pair { @shares[seat].pairs.has(pair) == (@owners.get(pair) == seat) }
+    every pair: Pair {
+      @shares[seat].pairs.has(pair) == (@owners.get(pair) == seat or @stuck.get(pair) == seat)
+    }
   }
 
 // Lists the pairs that nobody holds.
 pub fn Division.orphans(self, antennas: AntennaCount) -> List<Pair> {
   claim every pair: Pair {
-    result.has(pair) == (pair.high < antennas and not @owners.has(pair))
+    result.has(pair) == (pair.high < antennas and not @has(pair))
   }
 
-  all_pairs(antennas).filter(pair => not @owners.has(pair))
+  all_pairs(antennas).filter(pair => not @has(pair))
 }
 
-// The members keep their pairs, and take on the orphans that they have room for.
+fn Division.has(self, pair: Pair) -> Bool { @owners.has(pair) or @stuck.has(pair) }
+
+// Lists the pairs that this pass has still to place.
+fn Division.waiting(self, pass: Pass, antennas: AntennaCount) -> List<Pair> {
+  claim every pair: Pair { result.has(pair) == @is_waiting(pass, antennas, pair) }
+
+  if pass is not :stuck_to_fit { return @orphans(antennas) }
+  @stuck.keys().filter(pair => @is_waiting(pass, antennas, pair)).sorted()
+}
+
+fn Division.is_waiting(self, pass: Pass, antennas: AntennaCount, pair: Pair) -> Bool {
+  pair.high < antennas and not @owners.has(pair) and @stuck.has(pair) == (pass is :stuck_to_fit)
+}
+
+// The members keep the pairs that they're fit for, take on the orphans that they have room for, and
+// hand on their other pairs to fit workers with room.
 pub fn divide(members: [Frozen<Member>], antennas: AntennaCount, now: Interval) -> Division {
   claim result.is_for(members)
 
@@ -140,6 +165,13 @@ pub fn divide(members: [Frozen<Member>], antennas: AntennaCount, now: Interval) 
   division.give_to_receivers(members, :orphans_to_anyone, antennas, now)
   spec early = division
   division.give_other_orphans(members, antennas, now)
+
+  // Handing on frees room, which is offered first to the orphans that were left out.
+  while division.hand_on(members, antennas, now) {
+    division.give_to_receivers(members, :orphans_to_anyone, antennas, now)
+    division.give_other_orphans(members, antennas, now)
+  }
+
   prove division.grew_from(settled, now)
   prove division.grew_from(early, now)
   prove every seat in 0..members.size {
@@ -260,7 +292,7 @@ fn settle(members: [Frozen<Member>]) -> Division {
     every pair, since in result.shares[seat].pairs { members[seat].share.pairs.get(pair) == since }
   }
 
-  owners = keepers(members)
+  var owners = keepers(members), stuck = Map<Pair, Seat>()
   var shares = List<Share>()
   for seat, member in members {
     var share = member.share
@@ -268,7 +300,12 @@ fn settle(members: [Frozen<Member>]) -> Division {
     shares.push(share)
   }
 
-  Division { shares, owners }
+  for pair, seat in owners {
+    if not members[seat].is_fit(pair) { stuck[pair] = seat }
+  }
+
+  owners.retain((pair, _) => not stuck.has(pair))
+  Division { shares, owners, stuck }
 }
 
 fn keepers(members: [Frozen<Member>]) -> Map<Pair, Seat> {
@@ -307,7 +344,7 @@ fn Member.keeps_ahead_of(self, other: Member, pair: Pair) -> Bool {
   @share.pairs[pair] < other.share.pairs[pair]
 }
 
-// Gives the pair to this seat, if it's still an orphan and there's room.
+// Gives the pair to this seat, if it still has no owner and there's room.
 fn Division.offer(edit self, pair: Pair, seat: Seat, now: Interval) {
   require seat < @shares.size
   claim @grew_from(old self, now)
@@ -397,7 +434,7 @@ fn Division.give_to_receivers(
   claim @grew_from(old self, now)
   claim every pair, owner in @owners { (old @owners).has(pair) or receives(members[owner], pair) }
 
-  order = @orphans(antennas)
+  order = @waiting(pass, antennas)
     .filter(pair => not @receivers(members, pass, pair).is_empty())
     .sorted_by(pair => @receivers(members, pass, pair).size)
   for pair in order {
@@ -420,6 +457,31 @@ fn Division.give_other_orphans(
   }
 
   @give_to_rest(members, :orphans_to_anyone, antennas, now)
+}
+
+// Moves the stuck pairs that fit workers have room for, and returns whether there were any.
+fn Division.hand_on(
+  edit self,
+  members: [Frozen<Member>],
+  antennas: AntennaCount,
+  now: Interval,
+) -> Bool {
+  if @stuck.is_empty() { return false }
+  @give_to_receivers(members, :stuck_to_fit, antennas, now)
+  @give_to_rest(members, :stuck_to_fit, antennas, now)
+  @release_moved()
+}
+
+// Takes the stuck pairs that now have owners from their holders, and returns whether there were
+// any.
+fn Division.release_moved(edit self) -> Bool {
+  moved = @stuck.keys().filter(pair => @owners.has(pair))
+  for seat, edit share in @shares {
+    share.release(Set.of(moved.filter(pair => @stuck[pair] == seat)))
+  }
+
+  @stuck.retain((pair, _) => not @owners.has(pair))
+  not moved.is_empty()
 }
 
 // Places the pairs that need new feeds. Room that a worker has yet to free is used last, since a
@@ -460,8 +522,11 @@ fn Division.follow_plan(
   claim @grew_from(old self, now)
   claim every pair, _ in @owners { (old @owners).has(pair) or pair.high < antennas }
 
-  for move in planner.propose(rooms, @orphans(antennas)) {
-    if move.pair.high >= antennas { panic("the planner only places the pairs that it's given") }
+  for move in planner.propose(rooms, @waiting(pass, antennas)) {
+    if not @is_waiting(pass, antennas, move.pair) {
+      panic("the planner only places the pairs that it's given, and each once")
+    }
+
     if @can_take(members, pass, move.seat, move.pair) { @offer(move.pair, move.seat, now) }
   }
 }
@@ -478,7 +543,7 @@ fn Division.give_to_anyone(
   claim @grew_from(old self, now)
   claim every pair, _ in @owners { (old @owners).has(pair) or pair.high < antennas }
 
-  for pair in @orphans(antennas) {
+  for pair in @waiting(pass, antennas) {
     for seat in 0..members.size {
       if not @can_take(members, pass, seat, pair) { continue }
       @offer(pair, seat, now)

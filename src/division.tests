@@ -98,6 +98,43 @@ test "a worker with a bad link is still fit for the pairs that don't need it" {
   expect outcome(3, [holder(3, 3, []).cut_from([0]), holder(3, 2, [])]) == ["1-2", "0-1 0-2"]
 }
 
+test "a stuck pair moves to a fit worker, and its holder's other pairs stay" {
+  unfit = holder(3, 3, [(0, 1), (0, 2), (1, 2)]).cut_from([0])
+  expect outcome(3, [unfit, holder(3, 3, [])]) == ["1-2", "0-1 0-2"]
+  expect outcome(3, [unfit, holder(3, 1, [])]) == ["0-2 1-2", "0-1"]
+  expect outcome(3, [unfit, holder(3, 3, []).cut_from_collector()]) == ["0-1 0-2 1-2", ""]
+}
+
+test "a stuck pair goes first to a fit worker that receives both feeds" {
+  unfit = holder(2, 1, [(0, 1)]).cut_from_collector()
+  expect outcome(3, [unfit, holder(3, 3, []), holder(3, 3, [(0, 2), (1, 2)])])
+    == ["", "", "0-1 0-2 1-2"]
+}
+
+test "an orphan gets the last place ahead of a stuck pair" {
+  unfit = holder(3, 2, [(0, 1), (0, 2)]).cut_from_collector()
+  expect outcome(3, [unfit, holder(3, 1, [])]) == ["0-1 0-2", "1-2"]
+}
+
+test "the room that a stuck pair leaves goes to an orphan that was left out" {
+  unfit = holder(2, 1, [(0, 1)]).cut_from([0])
+  expect outcome(4, [unfit, holder(3, 3, [(0, 3), (1, 3)]), holder(3, 2, [(0, 2), (2, 3)])])
+    == ["1-2", "0-1 0-3 1-3", "0-2 2-3"]
+}
+
+test "the room that a stuck pair leaves goes to another stuck pair" {
+  first = holder(2, 1, [(0, 1)]).cut_from([0])
+  second = holder(2, 1, [(1, 2)]).cut_from([2])
+  expect outcome(3, [second, first, holder(2, 1, []).cut_from([2]), holder(2, 1, [(0, 2)])])
+    == ["", "1-2", "0-1", "0-2"]
+}
+
+test "a stuck pair that can't move keeps its room, though another would fit there" {
+  first = holder(2, 1, [(0, 1)]).cut_from([0])
+  second = holder(2, 1, [(1, 2)]).cut_from_collector()
+  expect outcome(3, [first, second, holder(2, 1, [(0, 2)])]) == ["0-1", "1-2", "0-2"]
+}
+
 type Few = Int where 0 <= it <= 5
 
 // Any state that lost messages could leave a worker in, on six antennas.
