@@ -1,8 +1,8 @@
 // These tests run the real main on a simulated machine.
 import server/scenarios { CommandResult, run_command }
-import ./protocol { Step }
+import ./protocol { Node, Step }
 import ./storms {
-  Scale, Traffic, draw_script, has_both, holdings, observe, one_machine, write_script,
+  Past, Traffic, bad_links, draw_each_kind, has_both, holdings, observe, one_machine, write_script,
 }
 import ./telescope { Interval, Pair }
 
@@ -656,6 +656,7 @@ data Seen {
   before: List<Set<Pair>>,  // By worker, the pairs that it held before the interval.
   after: List<Set<Pair>>,
   traffic: Traffic,
+  bad_links: List<List<Node>>,
 }
 
 fn Seen.worker_line(self, worker: Int, is_brief: Bool) -> Text {
@@ -664,7 +665,9 @@ fn Seen.worker_line(self, worker: Int, is_brief: Bool) -> Text {
   feeds = @traffic.arrived[worker].keys().sorted().map(antenna => "{antenna}")
   new = if gained > 0 { " ({gained} new)" } else { "" }
   listed = if is_brief or feeds.is_empty() { "" } else { " ({feeds.join(" ")})" }
-  "{plural(@after[worker].size, "pair")}{new}, {plural(feeds.size, "feed")}{listed}"
+  links = @bad_links[worker].map(node => node.label())
+  bad = if links.is_empty() { "" } else { ", bad links: {links.join(", ")}" }
+  "{plural(@after[worker].size, "pair")}{new}, {plural(feeds.size, "feed")}{listed}{bad}"
 }
 
 // Lists the pair's holders whose reports arrived, in that order.
@@ -720,12 +723,16 @@ fn plural(count: Int, noun: Str) -> Text {
 }
 
 fn expected_lines(script: Script, is_brief: Bool) -> List<Text> {
-  var simulation = Simulation(script), lines = List<Text>()
+  var simulation = Simulation(script), lines = List<Text>(), past = List<Past>()
   for interval in 1..=script.intervals {
     before = holdings(simulation).map(pairs => Set.of(pairs))
     traffic = observe(edit simulation, script, interval)
     after = holdings(simulation).map(pairs => Set.of(pairs))
-    lines.append(Seen { interval, before, after, traffic }.lines(script, is_brief))
+    links = List.filled_by(after.size, worker => bad_links(script, past, worker))
+    lines.append(
+      Seen { interval, before, after, traffic, bad_links: links }.lines(script, is_brief)
+    )
+    past.push(Past(simulation, traffic))
   }
 
   lines
@@ -735,7 +742,7 @@ test "a drawn script prints each total, sum and reason that the model does" (
   seed: Int,
   is_brief: Bool,
 ) with scenarios {
-  script = draw_script(seed, each(Scale.all))
+  script = draw_each_kind(seed)
   expected = expected_lines(script, is_brief)
 
   // The command refuses a loss that can't happen. The model keeps them, so they must lose nothing.

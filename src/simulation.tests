@@ -1,7 +1,8 @@
 import ./script { Crash, Loss }
 import ./share { Limits }
 import ./storms {
-  Scale, Traffic, draw_faults, draw_script, has_both, holdings, observe, one_machine,
+  Scale, Traffic, draw_each_kind, draw_faults, draw_script, has_both, holdings, observe,
+  one_machine,
 }
 import ./telescope { Pair, WorkerId, all_pairs }
 
@@ -154,7 +155,7 @@ test "a worker that no longer needs a bad link's feed still learns when it's bac
 // judges by what crosses the network, and works out each sum as one machine would.
 
 test "whatever is lost, sums are exact, gaps are reported and limits are kept" (seed: Int) {
-  script = draw_script(seed, each(Scale.all))
+  script = draw_each_kind(seed)
   var simulation = Simulation(script)
   for interval in 1..=script.intervals {
     traffic = observe(edit simulation, script, interval)
@@ -179,7 +180,7 @@ fn could_take(limits: Limits, held: [Pair], pair: Pair) -> Bool {
 }
 
 test "one calm interval repairs everything that there's room for" (seed: Int) {
-  script = draw_script(seed, each(Scale.all))
+  script = draw_each_kind(seed)
   var simulation = Simulation(script)
   for interval in 1..=script.intervals {
     if not observe(edit simulation, script, interval).is_calm { continue }
@@ -203,7 +204,7 @@ fn is_agreed(simulation: Simulation, traffic: Traffic, worker: WorkerId) -> Bool
 }
 
 test "a worker says that there's no room only if that's so, as far as it has heard" (seed: Int) {
-  script = draw_script(seed, each(Scale.all))
+  script = draw_each_kind(seed)
   var simulation = Simulation(script)
   for interval in 1..=script.intervals {
     before = holdings(simulation)
@@ -226,7 +227,7 @@ test "a worker says that there's no room only if that's so, as far as it has hea
 }
 
 test "lack of room is never blamed for a pair that a worker on the roll was holding" (seed: Int) {
-  script = draw_script(seed, each(Scale.all))
+  script = draw_each_kind(seed)
   var simulation = Simulation(script)
   for interval in 1..=script.intervals {
     before = holdings(simulation)
@@ -238,7 +239,7 @@ test "lack of room is never blamed for a pair that a worker on the roll was hold
 }
 
 test "the roll call is blamed only if a worker that reported missed some of the roll" (seed: Int) {
-  script = draw_script(seed, each(Scale.all))
+  script = draw_each_kind(seed)
   var simulation = Simulation(script)
   for interval in 1..=script.intervals {
     traffic = observe(edit simulation, script, interval)

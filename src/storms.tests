@@ -71,6 +71,36 @@ pub fn draw_script(seed: Int, scale: Scale) -> Script {
   script
 }
 
+// The same, with a patience, and with links that fail for long enough to turn bad.
+pub fn draw_patient_script(seed: Int, scale: Scale) -> Script {
+  var script = draw_script(seed, scale), rng = random.stream(seed, 2)
+  script.patience = 1 + rng.below(2)
+  for _ in 0..1 + rng.below(5) {
+    worker = Node.worker(rng.below(script.workers.size))
+    antenna = Node.antenna(rng.below(min(script.antennas, 4)))
+    loss = match rng.below(6) {
+      0 => Loss { from: worker, to: :collector }
+      1 => Loss { from: :collector, to: worker }
+      2 => Loss { from: antenna, to: worker }
+      3 => Loss { step: :samples, from: antenna, to: worker }
+      4 => Loss { step: :samples, to: worker, chance: 50 }
+      else => Loss { from: antenna }
+    }
+
+    first = 1 + rng.below(3)
+    last = draw_between(edit rng, (first + 1, stormy_intervals))
+    script.losses.push(Loss { ..loss, intervals: (first, last) })
+  }
+
+  script
+}
+
+// Has a test try each scale, without a patience and with one.
+pub fn draw_each_kind(seed: Int) -> Script {
+  scale = each(Scale.all)
+  if each(false, true) { draw_patient_script(seed, scale) } else { draw_script(seed, scale) }
+}
+
 // A worker takes the others for dead and inherits from them. When it gives those pairs back, it
 // can't stop their feeds. Losses that are drawn one by one hardly ever line up like this.
 fn draw_false_alarm(edit rng: random.Rng, script: Script) -> List<Loss> {
@@ -143,6 +173,7 @@ pub data Traffic {
   feeds: List<Set<Int>>,               // The antennas that sent it samples.
   arrived: List<Set<Int>>,             // Those whose samples weren't lost.
   reports: List<Frozen<Report>> = [],  // Each worker's first that arrived, in that order.
+  receipted: Set<Int> = Set(),         // The workers that got a receipt.
   summed: Set<Pair> = Set(),           // The pairs with a sum in a report that arrived.
   is_calm: Bool = true,                // Nothing was lost, and nobody crashed after the roll call.
 }
@@ -158,6 +189,7 @@ fn Traffic.note(edit self, sent: Sent) {
       @feeds[worker].add(antenna)
       if has_arrived { @arrived[worker].add(antenna) }
     }
+    (_, :worker(worker), :receipt) if has_arrived => { @receipted.add(worker) }
     (_, _, :report(report)) if has_arrived => {
       if not @reports.any(earlier => earlier.worker == report.worker) { @reports.push(report) }
       for pair, reading in report.readings {
@@ -190,6 +222,42 @@ pub fn observe(edit simulation: Simulation, script: Script, interval: Interval) 
   }
 
   traffic
+}
+
+// An interval that has ended. The lists are by worker.
+pub data Past { needed: List<Set<Int>>, traffic: Traffic }
+
+pub fn Past.new(simulation: Simulation, traffic: Traffic) -> Past {
+  Past { needed: holdings(simulation).map(pairs => feeds_for(pairs)), traffic }
+}
+
+// Whether the link has failed for `patience` intervals in a row, with nothing over it since.
+pub fn has_bad_link(script: Script, past: [Past], worker: Int, to: Node) -> Bool {
+  patience = script.patience else return false
+  var run = 0
+  for interval in reverse past {
+    (was_needed, worked) = if to is :antenna(id) {
+      (interval.needed[worker].has(id), interval.traffic.arrived[worker].has(id))
+    } else {
+      (true, interval.traffic.receipted.has(worker))
+    }
+
+    if worked { return false }
+    run = if was_needed { run + 1 } else { 0 }
+    if run == patience { return true }
+  }
+
+  false
+}
+
+// Lists a worker's bad links, antennas first.
+pub fn bad_links(script: Script, past: [Past], worker: Int) -> List<Node> {
+  nodes = List.filled_by(script.antennas, id => Node.antenna(id)) + [Node.collector]
+  nodes.filter(node => has_bad_link(script, past, worker, node))
+}
+
+pub fn feeds_for(pairs: [Pair]) -> Set<Int> {
+  Set.of(pairs.flat_map(pair => [Int(pair.low), Int(pair.high)]))
 }
 
 // Lists each worker's pairs. A crashed worker has none.
