@@ -202,3 +202,42 @@ test "an orphan waits for room to be freed only if nobody has room already" (dra
     }
   }
 }
+
+// A drawn worker, with bad links.
+data Faulty { drawn: Drawn, bad_antennas: List<Few>, collector: Few }
+
+fn Faulty.member(self) -> Member {
+  antennas = Set.of(@bad_antennas.first_items(2).map(antenna => Antenna(antenna)))
+  Member { ..@drawn.member(), bad_links: BadLinks { antennas, collector: @collector == 5 } }
+}
+
+fn is_sound(member: Member, pair: Pair) -> Bool {
+  ends = Set.of([pair.low, pair.high])
+  not (member.bad_links.collector or member.bad_links.antennas.has_any(ends))
+}
+
+test "any roll call with bad links is divided by the rules" (drawn: List<Faulty>) {
+  members = seated(drawn.map(each => each.member()))
+  shares = divide(members, 6, 9).shares
+  for pair in all_pairs(6) {
+    expect shares.count(share => share.pairs.has(pair)) <= 1
+    holders = members.filter(member => member.share.pairs.has(pair))
+    owner = shares.find_where(share => share.pairs.has(pair)) else {
+      expect holders.is_empty() and not shares.any(share => share.has_room(pair))
+      continue
+    }
+
+    keeper =
+      holders.min_by(each => (not is_sound(each, pair), each.share.pairs[pair])) else continue
+    if owner != keeper.id {
+      expect not is_sound(keeper, pair) and is_sound(members[owner], pair)
+      expect shares[owner].pairs[pair] == 9
+      continue
+    }
+
+    expect shares[owner].pairs[pair] == keeper.share.pairs[pair]
+    for seat, share in shares {
+      expect is_sound(keeper, pair) or not (is_sound(members[seat], pair) and share.has_room(pair))
+    }
+  }
+}

@@ -1,8 +1,8 @@
 import ./script { Crash, Loss }
 import ./share { Limits }
 import ./storms {
-  Scale, Traffic, draw_each_kind, draw_faults, draw_script, has_both, holdings, observe,
-  one_machine,
+  Scale, could_take, draw_each_kind, draw_faults, draw_script, has_both, holdings, is_agreed,
+  observe, one_machine,
 }
 import ./telescope { Pair, WorkerId, all_pairs }
 
@@ -174,11 +174,6 @@ test "whatever is lost, sums are exact, gaps are reported and limits are kept" (
   }
 }
 
-fn could_take(limits: Limits, held: [Pair], pair: Pair) -> Bool {
-  feeds = Set.of((held + [pair]).flat_map(each => [each.low, each.high]))
-  held.size < limits.pairs and feeds.size <= limits.feeds
-}
-
 test "one calm interval repairs everything that there's room for" (seed: Int) {
   script = draw_each_kind(seed)
   var simulation = Simulation(script)
@@ -195,12 +190,6 @@ test "one calm interval repairs everything that there's room for" (seed: Int) {
       }
     }
   }
-}
-
-// All those that the worker heard of heard the same, and are still running.
-fn is_agreed(simulation: Simulation, traffic: Traffic, worker: WorkerId) -> Bool {
-  heard = traffic.heard[worker]
-  heard.all(peer => traffic.heard[peer] == heard and simulation.workers[peer] is not none)
 }
 
 test "a worker says that there's no room only if that's so, as far as it has heard" (seed: Int) {

@@ -274,3 +274,14 @@ pub fn one_machine(script: Script, pair: Pair, interval: Interval) -> Int {
 pub fn has_both(feeds: Set<Int>, pair: Pair) -> Bool {
   feeds.has(pair.low) and feeds.has(pair.high)
 }
+
+pub fn could_take(limits: Limits, held: [Pair], pair: Pair) -> Bool {
+  feeds = Set.of((held + [pair]).flat_map(each => [each.low, each.high]))
+  held.size < limits.pairs and feeds.size <= limits.feeds
+}
+
+// All those that the worker heard of heard the same, and are still running.
+pub fn is_agreed(simulation: Simulation, traffic: Traffic, worker: Int) -> Bool {
+  heard = traffic.heard[worker]
+  heard.all(peer => traffic.heard[peer] == heard and simulation.workers[peer] is not none)
+}
