@@ -32,7 +32,12 @@ fn dead_antennas(members: [Frozen<Member>]) -> Set<Antenna> {
   claim every antenna: Antenna { result.has(antenna) == is_dead(members, antenna) }
 
   var named = Set<Antenna>(), dead = Set<Antenna>()
-  for member in members {
+  for seat, member in members {
+    invariant every antenna: Antenna {
+      namers = members[..seat].count(each => each.bad_links.antennas.has(antenna))
+      named.has(antenna) == (namers >= 1) and dead.has(antenna) == (namers >= 2)
+    }
+
     dead.add_all(member.bad_links.antennas.intersection(named))
     named.add_all(member.bad_links.antennas)
   }

@@ -1,5 +1,7 @@
 // How the pairs are divided among the workers that answered a roll call. There is no leader: each
 // worker calls `divide` on what it heard, and those that heard the same get the same answer.
+part proofs/division
+
 import ./links { BadLinks }
 import ./planner
 import ./share { Room, Share }
@@ -84,6 +86,12 @@ pub fn Division.orphans(self, antennas: AntennaCount) -> List<Pair> {
     result.has(pair) == (pair.high < antennas and not @has(pair))
   }
 
+  claim every pair: Pair {
+    @has(pair) == any seat in 0..@shares.size { @shares[seat].pairs.has(pair) }
+  }
+
+  prove every pair, seat in @owners { @shares[seat].pairs.has(pair) }
+  prove every pair, seat in @stuck { @shares[seat].pairs.has(pair) }
   all_pairs(antennas).filter(pair => not @has(pair))
 }
 
@@ -113,47 +121,65 @@ pub fn divide(members: [Frozen<Member>], antennas: AntennaCount, now: Interval) 
     }
   }
 
-  // A pair that's held stays with one of its holders.
+  // A pair that's held is never dropped. It leaves its holders only if none of them is fit, and
+  // only for a fit worker.
   claim every pair: Pair {
     if is_held(members, pair) {
-      result.owners.get(pair) is some(owner) and members[owner].share.pairs.has(pair)
+      result.seat_of(pair) is some(seat)
+        and result.shares[seat].pairs.has(pair)
+        and (members[seat].share.pairs.has(pair)
+          or is_fit_for(members[seat], pair) and not has_fit_holder(members, pair))
     }
   }
 
-  // That's a fit one if there is one, and then the one who has held it longest. It goes on counting
-  // from when it took the pair.
-  claim every seat in 0..members.size {
-    every pair, since in members[seat].share.pairs {
-      result.shares[seat].pairs.get(pair)
-        == if is_keeper(members, seat, pair) { since } else { none }
-    }
-  }
-
-  // A worker gains only orphans that are in the array, and has held those since now.
+  // The holder that it stays with is a fit one if there is one, and then the one who has held it
+  // longest. That one goes on counting from when it took the pair. Any other pair in a share is in
+  // the array, and has been held since now.
   claim every seat in 0..members.size {
     every pair, since in result.shares[seat].pairs {
-      members[seat].share.pairs.has(pair)
-        or not is_held(members, pair) and pair.high < antennas and since == now
+      if members[seat].share.pairs.get(pair) is some(before) {
+        is_keeper(members, seat, pair) and since == before
+      } else {
+        pair.high < antennas and since == now
+      }
+    }
+  }
+
+  // It stays stuck only if no fit worker has room for it.
+  claim every seat in 0..members.size {
+    every pair, _ in result.shares[seat].pairs {
+      if pair.high < antennas and is_stuck(members, seat, pair) {
+        result.lacks_taker(members, :stuck_to_fit, pair)
+      }
     }
   }
 
   // A pair is left out only if nobody has room for it.
   claim every pair: Pair {
-    if pair.high < antennas and not result.owners.has(pair) { result.has_no_room(pair) }
+    if pair.high < antennas and result.seat_of(pair) is none { result.has_no_room(pair) }
   }
 
-  // An orphan passes over no worker with room that comes before the one that it goes to.
-  claim every pair: Pair {
-    if not is_held(members, pair) { result.is_well_placed(members, pair) }
+  // A pair that's placed passes over no worker with room that comes before the one that it goes to,
+  // and that may take it. A worker that had stuck pairs is left out, since it can gain room later.
+  claim every heir in 0..members.size {
+    every pair, _ in result.shares[heir].pairs {
+      members[heir].share.pairs.has(pair) or every seat in 0..members.size {
+        if comes_before(members[seat], members[heir], pair)
+            and (is_fit_for(members[seat], pair) or not is_held(members, pair)) {
+          not result.shares[seat].fits(pair) or any held: Pair { is_stuck(members, seat, held) }
+        }
+      }
+    }
   }
 
-  // No worker that receives both its feeds lacks room because of an orphan that needed a new feed.
+  // Any worker that receives both of an orphan's feeds is passed over only if it had no room before
+  // it handed on a pair, or took one that needed a new feed.
   claim every pair: Pair {
     if pair.high < antennas and not is_held(members, pair) {
       result.is_with_receiver(members, pair) or every seat in 0..members.size {
         if receives(members[seat], pair) {
           any part: Share {
-            is_free_part(part, result.shares[seat], members[seat]) and not part.fits(pair)
+            is_free_part(part, result.shares[seat], members, seat) and not part.fits(pair)
           }
         }
       }
@@ -162,29 +188,42 @@ pub fn divide(members: [Frozen<Member>], antennas: AntennaCount, now: Interval) 
 
   var division = settle(members)
   spec settled = division
-  division.give_to_receivers(members, :orphans_to_anyone, antennas, now)
-  spec early = division
-  division.give_other_orphans(members, antennas, now)
-
-  // Handing on frees room, which is offered first to the orphans that were left out.
-  while division.hand_on(members, antennas, now) {
-    division.give_to_receivers(members, :orphans_to_anyone, antennas, now)
-    division.give_other_orphans(members, antennas, now)
-  }
-
-  prove division.grew_from(settled, now)
-  prove division.grew_from(early, now)
-  prove every seat in 0..members.size {
-    is_free_part(early.shares[seat], division.shares[seat], members[seat])
+  division.place_orphans(members, antennas, now)
+  spec placed = division
+  division.hand_on(members, antennas, now)
+  proof rounds_add_up(settled, placed, division, members, antennas, now)
+  prove every pair: Pair {
+    if settled.stuck.has(pair) { not has_fit_holder(members, pair) }
   }
 
   prove every seat in 0..members.size {
-    every pair, _ in members[seat].share.pairs {
-      (settled.owners.get(pair) == seat) == is_keeper(members, seat, pair)
+    if settled.has_stuck_with(seat) {
+      any held: Pair { is_stuck(members, seat, held) }
+    }
+  }
+
+  prove every seat in 0..members.size {
+    every part: Share {
+      if is_early_part(part, settled.shares[seat], placed.shares[seat], members[seat]) {
+        is_free_part(part, division.shares[seat], members, seat)
+      }
     }
   }
 
   division
+}
+
+// The seat whose share has the pair.
+pub spec fn Division.seat_of(self, pair: Pair) -> Seat? { @owners.get(pair) else @stuck.get(pair) }
+
+pub spec fn has_fit_holder(members: [Frozen<Member>], pair: Pair) -> Bool {
+  any seat in 0..members.size {
+    members[seat].share.pairs.has(pair) and is_fit_for(members[seat], pair)
+  }
+}
+
+pub spec fn is_stuck(members: [Frozen<Member>], seat: Int, pair: Pair) -> Bool {
+  is_keeper(members, seat, pair) and not is_fit_for(members[seat], pair)
 }
 
 pub spec fn is_held(members: [Frozen<Member>], pair: Pair) -> Bool {
@@ -231,24 +270,18 @@ pub spec fn comes_before(one: Member, other: Member, pair: Pair) -> Bool {
   got_samples(one, pair) and not got_samples(other, pair)
 }
 
-pub spec fn Division.is_well_placed(self, members: [Frozen<Member>], pair: Pair) -> Bool {
-  @shares.size == members.size
-    and if @owners.get(pair) is some(owner) {
-      every seat in 0..members.size {
-        not (comes_before(members[seat], members[owner], pair) and @shares[seat].fits(pair))
-      }
-    }
-}
-
 pub spec fn Division.is_with_receiver(self, members: [Frozen<Member>], pair: Pair) -> Bool {
   @owners.get(pair) is some(owner) and owner < members.size and receives(members[owner], pair)
 }
 
-// `part` has the limits of the member's new share, and some of its pairs. Each of those cost no new
-// feed, since the member held it already or receives both of its feeds.
-pub spec fn is_free_part(part: Share, share: Share, member: Member) -> Bool {
-  part.limits == share.limits and every pair, _ in part.pairs {
-    share.pairs.has(pair) and (member.share.pairs.has(pair) or receives(member, pair))
+// `part` has the limits of the member's new share, and some of its pairs or of those that were
+// stuck with it. Each cost no new feed, since the member held it already or receives both of its
+// feeds.
+pub spec fn is_free_part(part: Share, share: Share, members: [Frozen<Member>], seat: Int) -> Bool {
+  0 <= seat < members.size and part.limits == share.limits and every pair, _ in part.pairs {
+    is_stuck(members, seat, pair)
+      or share.pairs.has(pair)
+        and (members[seat].share.pairs.has(pair) or receives(members[seat], pair))
   }
 }
 
@@ -263,31 +296,17 @@ pub spec fn got_samples(member: Member, pair: Pair) -> Bool {
   receives(member, pair) and member.arrived.has(pair.low) and member.arrived.has(pair.high)
 }
 
-// Pairs were only added, as of now: none has moved, no limit has changed, and no room has opened
-// up.
-spec fn Division.grew_from(self, before: Division, now: Interval) -> Bool {
-  @shares.size == before.shares.size
-    and (every pair: Pair {
-      if before.owners.has(pair) { @owners.get(pair) == before.owners.get(pair) }
-    })
-    and every seat in 0..@shares.size {
-      @shares[seat].limits == before.shares[seat].limits
-        and every pair: Pair {
-          if @shares[seat].fits(pair) { before.shares[seat].fits(pair) }
-        }
-        and every pair, since in @shares[seat].pairs {
-          since == (before.shares[seat].pairs.get(pair) else now)
-        }
-    }
-}
-
 // Leaves each pair that's held with one holder. Two can hold it after one was wrongly taken for
 // dead. A fit one keeps it, and otherwise the one who has held it longer, so a false alarm is
 // undone. Both reach that verdict, so they never both let go.
 fn settle(members: [Frozen<Member>]) -> Division {
   claim result.is_for(members)
-  claim every pair: Pair { result.owners.has(pair) == is_held(members, pair) }
-  claim every pair, owner in result.owners { is_keeper(members, owner, pair) }
+  claim every pair: Pair { result.has(pair) == is_held(members, pair) }
+  claim every pair, seat in result.stuck { is_stuck(members, seat, pair) }
+  claim every pair, owner in result.owners {
+    is_keeper(members, owner, pair) and is_fit_for(members[owner], pair)
+  }
+
   claim every seat in 0..members.size {
     every pair, since in result.shares[seat].pairs { members[seat].share.pairs.get(pair) == since }
   }
@@ -300,7 +319,22 @@ fn settle(members: [Frozen<Member>]) -> Division {
     shares.push(share)
   }
 
+  prove every seat in 0..members.size {
+    every pair: Pair { shares[seat].pairs.has(pair) == (owners.get(pair) == seat) }
+  }
+
   for pair, seat in owners {
+    invariant every done: Pair {
+      stuck.get(done)
+        == if not _rest.has(done)
+            and owners.get(done) is some(holder)
+            and not is_fit_for(members[holder], done) {
+              holder
+            } else {
+              none
+            }
+    }
+
     if not members[seat].is_fit(pair) { stuck[pair] = seat }
   }
 
@@ -347,14 +381,14 @@ fn Member.keeps_ahead_of(self, other: Member, pair: Pair) -> Bool {
 // Gives the pair to this seat, if it still has no owner and there's room.
 fn Division.offer(edit self, pair: Pair, seat: Seat, now: Interval) {
   require seat < @shares.size
+  proved require @stuck.get(pair) != seat
   claim @grew_from(old self, now)
   claim every other: Pair {
     other == pair or @owners.get(other) == (old @owners).get(other)
   }
 
-  claim if not (old @owners).has(pair) and (old @shares)[seat].fits(pair) {
-    @owners.get(pair) == seat
-  }
+  claim (old @owners).has(pair)
+    or @owners.get(pair) == if (old @shares)[seat].fits(pair) { seat } else { none }
 
   if @owners.has(pair) or not @shares[seat].has_room(pair) { return }
   @shares[seat].add(pair, now)
@@ -383,18 +417,6 @@ fn Division.can_take(self, members: [Frozen<Member>], pass: Pass, seat: Seat, pa
   @shares[seat].has_room(pair) and pass.allows(members[seat], pair)
 }
 
-spec fn Division.is_open_to(
-  self,
-  members: [Frozen<Member>],
-  pass: Pass,
-  seat: Int,
-  pair: Pair,
-) -> Bool {
-  0 <= seat < min(members.size, @shares.size)
-    and @shares[seat].fits(pair)
-    and (pass is :orphans_to_anyone or is_fit_for(members[seat], pair))
-}
-
 // Chooses a fit receiver if there is one. Of those, it takes one whose samples arrived, since
 // another's link may be down, and then the one that has the fewest pairs.
 fn Division.best_receiver(self, members: [Frozen<Member>], pass: Pass, pair: Pair) -> Seat? {
@@ -417,6 +439,13 @@ fn Division.best_receiver(self, members: [Frozen<Member>], pass: Pass, pair: Pai
 
 // Keeps the better seats, unless there are none.
 fn prefer(take seats: List<Seat>, is_better: fn(Seat) -> Bool) -> List<Seat> {
+  claim result.is_empty() == (old seats).is_empty()
+  claim every seat: Seat {
+    result.has(seat)
+      == ((old seats).has(seat)
+        and (is_better(seat) or every other in old seats { not is_better(other) }))
+  }
+
   if seats.any(is_better) { seats.retain(is_better) }
   seats
 }
@@ -430,15 +459,78 @@ fn Division.give_to_receivers(
   antennas: AntennaCount,
   now: Interval,
 ) {
-  require members.size == @shares.size
-  claim @grew_from(old self, now)
-  claim every pair, owner in @owners { (old @owners).has(pair) or receives(members[owner], pair) }
+  proved require @is_stuck_with_unfit(members)
+  claim @grew_from(old self, now) and @kept_to(old self, members, pass, antennas)
+  claim every pair: Pair {
+    if @is_waiting(pass, antennas, pair) { @lacks_receiver(members, pass, pair) }
+  }
 
-  order = @waiting(pass, antennas)
+  claim every pair, owner in @owners {
+    (old @owners).has(pair)
+      or receives(members[owner], pair) and @is_with_first(members, pass, pair)
+  }
+
+  waiting = @waiting(pass, antennas)
+  order = waiting
     .filter(pair => not @receivers(members, pass, pair).is_empty())
     .sorted_by(pair => @receivers(members, pass, pair).size)
-  for pair in order {
+  prove every pair in waiting { order.has(pair) or @lacks_receiver(members, pass, pair) }
+  for at, pair in order {
+    invariant @grew_from(old self, now) and @kept_to(old self, members, pass, antennas)
+    invariant every done in order[..at] {
+      @owners.has(done) or @lacks_receiver(members, pass, done)
+    }
+
+    invariant every held, owner in @owners {
+      (old @owners).has(held)
+        or receives(members[owner], held) and @is_with_first(members, pass, held)
+    }
+
+    spec before = self
     if @best_receiver(members, pass, pair) is some(seat) { @offer(pair, seat, now) }
+
+    // Room only shrinks, so the earlier choices stay right.
+    prove @grew_from(before, now)
+    prove every done: Pair {
+      if before.is_with_first(members, pass, done) { @is_with_first(members, pass, done) }
+    }
+
+    prove before.owners.has(pair) or not @owners.has(pair) or @is_with_first(members, pass, pair)
+  }
+}
+
+fn Division.place_orphans(
+  edit self,
+  members: [Frozen<Member>],
+  antennas: AntennaCount,
+  now: Interval,
+) {
+  proved require @is_at_rest(members)
+  claim @came_from(old self, members, antennas, now) and @is_in_order(old self, members)
+  claim @is_at_rest(members) and @has_placed_orphans(antennas)
+  claim every pair: Pair {
+    if pair.high < antennas and not (old self).has(pair) {
+      @is_with_receiver(members, pair) or every seat in 0..members.size {
+        if receives(members[seat], pair) {
+          any part: Share {
+            is_early_part(part, (old @shares)[seat], @shares[seat], members[seat])
+              and not part.fits(pair)
+          }
+        }
+      }
+    }
+  }
+
+  @give_to_receivers(members, :orphans_to_anyone, antennas, now)
+  spec early = self
+  @give_other_orphans(members, antennas, now)
+  prove @grew_from(old self, now)
+  prove every pair, _ in @owners {
+    (old @owners).has(pair) or @is_with_first(members, :orphans_to_anyone, pair)
+  }
+
+  prove every seat in 0..members.size {
+    is_early_part(early.shares[seat], (old @shares)[seat], @shares[seat], members[seat])
   }
 }
 
@@ -449,8 +541,19 @@ fn Division.give_other_orphans(
   antennas: AntennaCount,
   now: Interval,
 ) {
-  require members.size == @shares.size
-  claim @grew_from(old self, now)
+  proved require @is_stuck_with_unfit(members)
+  proved require every pair: Pair {
+    if @is_waiting(:orphans_to_anyone, antennas, pair) {
+      @lacks_receiver(members, :orphans_to_anyone, pair)
+    }
+  }
+
+  claim @grew_from(old self, now) and @kept_to(old self, members, :orphans_to_anyone, antennas)
+  claim every pair, _ in @owners {
+    (old @owners).has(pair) or @is_with_first(members, :orphans_to_anyone, pair)
+  }
+
+  claim @has_placed_orphans(antennas)
 
   if members.any(member => not member.bad_links.is_empty()) {
     @give_to_rest(members, :orphans_to_fit, antennas, now)
@@ -459,13 +562,44 @@ fn Division.give_other_orphans(
   @give_to_rest(members, :orphans_to_anyone, antennas, now)
 }
 
-// Moves the stuck pairs that fit workers have room for, and returns whether there were any.
-fn Division.hand_on(
+// Moves stuck pairs for as long as fit workers have room. Each round frees room, which is offered
+// first to the orphans that were left out.
+fn Division.hand_on(edit self, members: [Frozen<Member>], antennas: AntennaCount, now: Interval) {
+  proved require @is_at_rest(members) and @has_placed_orphans(antennas)
+  claim @came_from(old self, members, antennas, now) and @is_in_order(old self, members)
+  claim @has_placed_orphans(antennas)
+  claim every pair, _ in @stuck {
+    if pair.high < antennas { @lacks_taker(members, :stuck_to_fit, pair) }
+  }
+
+  loop {
+    invariant @came_from(old self, members, antennas, now) and @is_in_order(old self, members)
+    invariant @is_at_rest(members) and @has_placed_orphans(antennas)
+
+    spec before = self
+    has_moved = @move_stuck(members, antennas, now)
+    proof rounds_add_up(old self, before, self, members, antennas, now)
+    if not has_moved { return }
+    spec freed = self
+    @place_orphans(members, antennas, now)
+    proof rounds_add_up(old self, freed, self, members, antennas, now)
+  }
+}
+
+// Moves the stuck pairs that fit workers have room for now, and returns whether there were any.
+fn Division.move_stuck(
   edit self,
   members: [Frozen<Member>],
   antennas: AntennaCount,
   now: Interval,
 ) -> Bool {
+  proved require @is_at_rest(members) and @has_placed_orphans(antennas)
+  claim @came_from(old self, members, antennas, now) and @is_in_order(old self, members)
+  claim result or @has_placed_orphans(antennas)
+  claim result or every pair, _ in @stuck {
+    if pair.high < antennas { @lacks_taker(members, :stuck_to_fit, pair) }
+  }
+
   if @stuck.is_empty() { return false }
   @give_to_receivers(members, :stuck_to_fit, antennas, now)
   @give_to_rest(members, :stuck_to_fit, antennas, now)
@@ -475,9 +609,40 @@ fn Division.hand_on(
 // Takes the stuck pairs that now have owners from their holders, and returns whether there were
 // any.
 fn Division.release_moved(edit self) -> Bool {
+  claim identical(@owners, old @owners) and @shares.size == (old @shares).size
+  claim every pair: Pair {
+    @stuck.get(pair) == if @owners.has(pair) { none } else { (old @stuck).get(pair) }
+  }
+
+  claim every seat in 0..@shares.size {
+    @shares[seat].limits == (old @shares)[seat].limits
+      and every pair, since in @shares[seat].pairs { (old @shares)[seat].pairs.get(pair) == since }
+  }
+
+  claim every seat in 0..@shares.size {
+    (result and (old self).has_stuck_with(seat)) or identical(@shares[seat], (old @shares)[seat])
+  }
+
   moved = @stuck.keys().filter(pair => @owners.has(pair))
-  for seat, edit share in @shares {
-    share.release(Set.of(moved.filter(pair => @stuck[pair] == seat)))
+  for seat in 0..@shares.size {
+    invariant @shares.size == (old @shares).size
+    invariant every done in 0..seat {
+      @shares[done].limits == (old @shares)[done].limits and every pair: Pair {
+        @shares[done].pairs.get(pair)
+          == if @owners.has(pair) and @stuck.get(pair) == done {
+            none
+          } else {
+            (old @shares)[done].pairs.get(pair)
+          }
+      }
+    }
+
+    invariant every other in 0..@shares.size {
+      (other < seat and any pair in moved { @stuck.get(pair) == other })
+        or identical(@shares[other], (old @shares)[other])
+    }
+
+    @shares[seat].release(Set.of(moved.filter(pair => @stuck[pair] == seat)))
   }
 
   @stuck.retain((pair, _) => not @owners.has(pair))
@@ -493,9 +658,11 @@ fn Division.give_to_rest(
   antennas: AntennaCount,
   now: Interval,
 ) {
-  require members.size == @shares.size
-  claim @grew_from(old self, now)
-  claim every pair, _ in @owners { (old @owners).has(pair) or pair.high < antennas }
+  proved require @is_stuck_with_unfit(members)
+  claim @grew_from(old self, now) and @kept_to(old self, members, pass, antennas)
+  claim every pair: Pair {
+    if @is_waiting(pass, antennas, pair) { @lacks_taker(members, pass, pair) }
+  }
 
   sure = List.filled_by(members.size, seat => {
     pass.usable(members[seat], members[seat].sure_room(@shares[seat]))
@@ -519,10 +686,12 @@ fn Division.follow_plan(
   antennas: AntennaCount,
   now: Interval,
 ) {
-  claim @grew_from(old self, now)
-  claim every pair, _ in @owners { (old @owners).has(pair) or pair.high < antennas }
+  proved require @is_stuck_with_unfit(members)
+  claim @grew_from(old self, now) and @kept_to(old self, members, pass, antennas)
 
   for move in planner.propose(rooms, @waiting(pass, antennas)) {
+    invariant @grew_from(old self, now) and @kept_to(old self, members, pass, antennas)
+
     if not @is_waiting(pass, antennas, move.pair) {
       panic("the planner only places the pairs that it's given, and each once")
     }
@@ -540,14 +709,32 @@ fn Division.give_to_anyone(
   antennas: AntennaCount,
   now: Interval,
 ) {
-  claim @grew_from(old self, now)
-  claim every pair, _ in @owners { (old @owners).has(pair) or pair.high < antennas }
-
-  for pair in @waiting(pass, antennas) {
-    for seat in 0..members.size {
-      if not @can_take(members, pass, seat, pair) { continue }
-      @offer(pair, seat, now)
-      break
-    }
+  proved require @is_stuck_with_unfit(members)
+  claim @grew_from(old self, now) and @kept_to(old self, members, pass, antennas)
+  claim every pair: Pair {
+    if @is_waiting(pass, antennas, pair) { @lacks_taker(members, pass, pair) }
   }
+
+  waiting = @waiting(pass, antennas)
+  for at, pair in waiting {
+    invariant @grew_from(old self, now) and @kept_to(old self, members, pass, antennas)
+    invariant every done in waiting[..at] { @owners.has(done) or @lacks_taker(members, pass, done) }
+
+    if @first_taker(members, pass, pair) is some(seat) { @offer(pair, seat, now) }
+  }
+}
+
+fn Division.first_taker(self, members: [Frozen<Member>], pass: Pass, pair: Pair) -> Seat? {
+  require members.size == @shares.size
+  claim if result is some(seat) {
+    @is_open_to(members, pass, seat, pair)
+  } else {
+    @lacks_taker(members, pass, pair)
+  }
+
+  for seat, share in @shares {
+    if share.has_room(pair) and pass.allows(members[seat], pair) { return seat }
+  }
+
+  none
 }

@@ -61,7 +61,15 @@ pub fn Links.record(edit self, needed: Set<Antenna>, arrived: Set<Antenna>, had_
     not arrived.has(antenna) and (needed.has(antenna) or misses >= patience)
   })
 
+  spec kept = @missed_samples
   for antenna in needed {
+    invariant every id: Antenna {
+      before = kept.get(id) else 0
+      is_missed = needed.has(id) and not _rest.has(id) and not arrived.has(id)
+      (@missed_samples.get(id) else 0)
+        == if is_missed and before < patience { before + 1 } else { before }
+    }
+
     if arrived.has(antenna) { continue }
     edit misses = @missed_samples.get_or_insert(antenna, 0)
     if misses < patience { misses += 1 }

@@ -69,6 +69,8 @@ pub fn Share.release(edit self, released: Set<Pair>) {
     @pairs.get(pair) == if released.has(pair) { none } else { (old @pairs).get(pair) }
   }
 
+  claim if released.is_empty() { identical(self, old self) }
+
   if released.is_empty() { return }
   @pairs.retain((pair, _) => not released.has(pair))
   needed = feeds_of(@pairs)

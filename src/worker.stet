@@ -58,7 +58,10 @@ pub fn Worker.begin(edit self, step: Step, now: Interval) {
   claim every antenna, _ in old @subscriptions.slots { @subscriptions.slots.has(antenna) }
   claim if step is :roll_call { @has_heard_only_itself() } else { identical(@heard, old @heard) }
   claim if step is :unsubscribe {
-    @has_share_of((old self).roll(), (old self).division(now))
+    @has_share_of(
+      (old self).roll(),
+      divide(ignore_dead_antennas((old self).roll()), @antennas, now),
+    )
   } else {
     identical(@share, old @share)
   }
@@ -240,16 +243,15 @@ pub fn Worker.roll(self) -> List<Frozen<Member>> {
   @heard.values().sorted_by(member => member.id)
 }
 
-pub fn Worker.division(self, now: Interval) -> Division {
-  divide(ignore_dead_antennas(@roll()), @antennas, now)
-}
-
 // Workers that heard the same make the same division, so no two of them take the same pair.
 pub proof fn peers_agree(one: Worker, other: Worker, now: Interval) {
   require one.antennas == other.antennas
   require every id: WorkerId { identical(one.heard.get(id), other.heard.get(id)) }
   claim identical(one.roll(), other.roll())
-  claim identical(one.division(now), other.division(now))
+  claim identical(
+    divide(ignore_dead_antennas(one.roll()), one.antennas, now),
+    divide(ignore_dead_antennas(other.roll()), other.antennas, now),
+  )
 
   ids = one.roll().map(member => member.id)
   other_ids = other.roll().map(member => member.id)
@@ -271,11 +273,14 @@ pub spec fn Worker.has_share_of(self, roll: [Frozen<Member>], division: Division
 
 // Whoever wasn't heard is taken for dead, for this interval only.
 fn Worker.take_share(edit self, now: Interval) {
-  claim @has_share_of((old self).roll(), (old self).division(now))
+  claim @has_share_of(
+    (old self).roll(),
+    divide(ignore_dead_antennas((old self).roll()), @antennas, now),
+  )
 
   members = @roll()
   seat = members.find_where(member => member.id == @id) else panic("a worker hears itself")
-  division = @division(now)
+  division = divide(ignore_dead_antennas(members), @antennas, now)
   @share = division.shares[seat]
   @unplaced = division.orphans(@antennas)
 }
