@@ -573,7 +573,10 @@ fn Division.hand_on(edit self, members: [Frozen<Member>], antennas: AntennaCount
   }
 
   loop {
+    // Any number of rounds keeps the rules that one does.
     invariant @came_from(old self, members, antennas, now) and @is_in_order(old self, members)
+
+    // Each round starts with no pair half moved, and no room that an orphan could use.
     invariant @is_at_rest(members) and @has_placed_orphans(antennas)
 
     spec before = self
