@@ -29,14 +29,16 @@ starts a comment. Only `antennas` and `workers` are required. The same script gi
 | `intervals N` | How many summing intervals to run. The default is 1. |
 | `samples N` | Samples for each antenna and interval. The default is 64. |
 | `seed N` | Chooses the noise that the antennas record, and the losses by `chance`. The default is 0. |
+| `patience N` | A link is bad after it has failed in N intervals in a row, and its pairs are handed on. N is at least 1. Without this line, no link is ever bad. |
 | `signal A V V …` | Antenna A records these 16-bit values, over and over, in place of noise. |
 | `crash worker W in I [before STEP]` | W stops for good in interval I, by default just before it reports. |
 | `lose [STEP] [from NODE] [to NODE] [in I[..J]] [chance PERCENT] [at-most N]` | Loses the messages that match, in intervals I to J inclusive. What's left out matches anything. |
 
-A NODE is `worker W`, `antenna A` or `collector`. A STEP is one of those below, and includes replies.
+A NODE is `worker W`, `antenna A` or `collector`. A STEP is one of those below, and includes
+replies.
 
-A `lose` line is a mistake if its step, sender and receiver fit none of these. It's judged by the line
-alone, so one that merely loses nothing in this run is accepted, as with `chance 0`.
+A `lose` line is a mistake if its step, sender and receiver fit none of these. It's judged by the
+line alone, so one that merely loses nothing in this run is accepted, as with `chance 0`.
 - `roll-call`: from a worker to another worker.
 - `unsubscribe` and `subscribe`: between a worker and an antenna, either way.
 - `samples`: from an antenna to a worker.
@@ -46,21 +48,22 @@ alone, so one that merely loses nothing in this run is accepted, as with `chance
 
 There is no leader. Each interval has five steps, and all but `samples` get three tries.
 
-1. **`roll-call`** Each worker tells the others its limits, pairs and feeds, and passes on what it has
-   heard. Then each divides the pairs among those that it heard of, by the same rule, and takes its
-   own share. Holders keep their pairs. An orphan goes to a worker with room that already receives
-   both feeds, and failing that to one that has to add feeds.
+1. **`roll-call`** Each worker tells the others its limits, pairs and feeds, and passes on what it
+   has heard. Then each divides the pairs among those that it heard of, by the same rule, and takes
+   its own share. Holders keep their pairs, unless a link is bad (see below). An orphan goes to a
+   worker with room that already receives both feeds, and failing that to one that has to add feeds.
 2. **`unsubscribe`** Workers stop the feeds that they no longer need.
-3. **`subscribe`** Workers ask for extra feeds. A feed counts against the limit from the request until
-   its antenna confirms that it has stopped.
+3. **`subscribe`** Workers ask for extra feeds. A feed counts against the limit from the request
+   until its antenna confirms that it has stopped.
 4. **`samples`** Each antenna sends the interval's samples to its subscribers.
-5. **`report`** Workers send their sums and gaps to the collector, which keeps each pair's first sum.
+5. **`report`** Workers send their sums and gaps to the collector, which keeps each pair's first
+   sum.
 
 The nodes share a clock, and a message arrives at once or never. Antennas and the collector don't
 crash, but can be cut off. src/worker.stet and src/division.stet have the workers' rules.
 
-An interval's *roll* is all the workers that any worker whose report arrived had heard of at the roll
-call. A worker always hears of itself. A gap's reason is the first of these that applies:
+An interval's *roll* is all the workers that any worker whose report arrived had heard of at the
+roll call. A worker always hears of itself. A gap's reason is the first of these that applies:
 
 | Reason | When |
 |-|-|
@@ -69,20 +72,62 @@ call. A worker always hears of itself. A gap's reason is the first of these that
 | `not reported` | No report arrived, or none did from some worker on the roll. |
 | `the roll call was incomplete` | Otherwise. Workers that heard different things each left it out. |
 
-Extra feeds are chosen to leave out the fewest pairs, then to keep down the most feeds on any worker,
-and then the total. That's a heuristic, which starts from finite planes, so it can miss the best
-division. With 256 antennas and 57 workers, nobody needs more than 38 feeds.
+Extra feeds are chosen to leave out the fewest pairs, then to keep down the most feeds on any
+worker, and then the total. That's a heuristic, which starts from finite planes, so it can miss the
+best division. With 256 antennas and 57 workers, nobody needs more than 38 feeds.
+
+## Bad links
+
+Without `patience`, a worker keeps its pairs even if it can't get them summed. examples/patience.txt
+has one hand its pair on:
+
+    antennas 3
+    workers 4 feeds 2
+    intervals 4
+    patience 2
+    lose from worker 1 to collector in 1..3
+
+That pair is a gap in intervals 1 and 2, and worker 3 sums it from then on. A worker's line ends
+with the bad links that it named at the roll call, so that the fault isn't hidden. With `--brief`:
+
+    interval 4: 3 sums, 0 gaps
+      worker 0: 1 pair, 2 feeds
+      worker 1: 0 pairs, 0 feeds, bad links: collector
+      worker 2: 1 pair, 2 feeds
+      worker 3: 1 pair, 2 feeds
+
+A worker's link to an antenna turns *bad* after N intervals in a row in which its pairs needed that
+feed and no samples came. Its link to the collector does after N in a row with no receipt. A link
+stays bad until samples or a receipt come over it, so a worker keeps or asks for the feed over each
+bad link, unless its pairs need the slot. Workers learn of each other's bad links only at the roll
+call. A worker is *fit* for a pair if it has no bad link to either antenna or to the collector.
+
+1. Of several holders, a fit one keeps a pair ahead of an unfit one.
+2. Orphans go first to workers with room that already receive both feeds, not counting a feed over a
+   bad link. Among those, and then among the rest, fit workers come first.
+3. A pair that stayed with an unfit holder in 1 is *stuck*. It moves to a fit worker with room,
+   chosen as for an orphan. If there's none, it stays, and is tried again in each interval.
+
+The holder's other pairs stay with it, and nothing moves back just because a link is good again.
+
+An antenna is *dead* if at least two workers have a bad link to it, and no worker got its samples in
+the last interval. Each worker judges that among those that it heard of, and its division ignores
+bad links to a dead antenna. **That's a guess, and can be wrong either way.** A working antenna
+that's cut off from all of its two or more subscribers looks dead, so its pairs stay gaps although a
+spare worker might reach it. And a broken antenna with one subscriber doesn't look dead until a
+second worker's link to it has turned bad, so its pairs can be moved for nothing.
 
 ## What large runs cost
 
-No script is refused for what it would cost. Memory grows with the pairs and the samples, and with the
-workers times the pairs that have no room. A roll call's time grows with the cube of the workers.
-These were measured on four cores.
+No script is refused for what it would cost. Memory grows with the pairs and the samples, and with
+the workers times the pairs that have no room. A roll call's time grows with the cube of the
+workers. These were measured on four cores.
 
 | Antennas | Workers | Run | Time | Memory |
 |-|-|-|-|-|
 | 256 | 57, with 48 feeds | five intervals, two crashes | 2 s | 50 MB |
 | 1,024 | 64, with 200 feeds | five intervals, two crashes | 45 s | 430 MB |
+| 1,024 | 64, with 200 feeds | five intervals, `patience 1`, four lasting faults | 55 s | 480 MB |
 | 1,024 | 64, with 16 feeds | one interval, nearly all gaps | 15 s | 1.1 GB |
 | 8 | 400, with 4 feeds | one interval | 1.5 s | 20 MB |
 | 8 | 1,000, with 4 feeds | one interval | 25 s | 90 MB |
@@ -105,13 +150,22 @@ Proved of each node, whatever it hears:
 - A worker begins a roll call with what it really holds and receives. It then takes its own share of
   the division among just those that it heard of, and its pairs change at no other time. Workers
   that heard the same make the same division.
+- A worker's links turn bad and good again as described above, by the feeds that its pairs needed
+  and the samples and receipt that it had in the last interval. It names just its bad links at the
+  roll call, and the same ones in its report. Its division ignores just those to dead antennas.
 
 Proved of the division that a worker makes from one roll call:
-- No pair has two workers. A pair that's held stays with whoever has held it longest, and on a tie
-  with the lower-numbered. A worker gains only orphans.
+- No pair has two workers, and a pair that's held is never dropped. It leaves its holders only if
+  none of them is fit, and only for a fit worker within its limits. Otherwise it stays with a fit
+  holder if there is one, then with whoever has held it longest, and then with the lower-numbered.
+- A pair stays stuck only if no fit worker is left with room for it.
 - An orphan goes to a worker that already receives both feeds, unless none of those has room for it
-  even before taking any orphan that needs a new feed. A confirmed subscription counts as receiving,
-  but a worker with room that got both feeds' samples in the last interval comes first.
+  before handing on any pair, and even before taking any that needs a new feed. A confirmed
+  subscription counts as receiving, unless its link is bad.
+- An orphan passes over no worker that's left with room and comes first: a receiver, then a fit
+  worker, then a receiver that got both feeds' samples in the last interval. Nor does a stuck pair
+  pass over such a worker that's fit. This leaves out workers that had stuck pairs of their own,
+  since they can gain room after the choice is made.
 - A pair is left out only if nobody has room for it. Only a feed that one of a worker's pairs needs
   counts against that room, so a worker can be given a pair before it has a slot for the feeds.
 
@@ -119,28 +173,37 @@ The proofs say that nothing wrong is counted or sent, and not that anything gets
 with a script that has been read, end at the collector's list, and cover the calls that return.
 
 Checked as it runs, where a failure would stop the program: that the planner names only workers that
-exist and pairs in the array, that a pair's two lists of samples are the same size, and that each
-node gets only the kinds of message that are meant for it. A planned move that doesn't fit is
-skipped.
+exist and pairs that are waiting for one, that a pair's two lists of samples are the same size, and
+that each node gets only the kinds of message that are meant for it. A planned move that doesn't fit
+is skipped.
 
 Only tested, mostly on random scripts of crashes and losses, with up to 48 antennas and 32 workers:
 - The work gets done. Workers pass on what they hear and subscribe to the feeds that they need, and
   one interval without failures repairs all that there's room for.
 - The rules on holders and orphans hold between workers, judged by the messages that arrived. For
   orphans, that's among workers that heard the same roll call, whatever else was lost.
-- A worker that stops hearing roll calls, or can't stop a feed, doesn't keep an orphan from a sound
-  worker with room, unless it receives both feeds. NOTES.md has the faults that leave lasting gaps.
-- In one division, an orphan that needs a new feed goes where there's room already, before it goes
-  to a worker that has no room for it until it stops a feed or gives back a pair.
+- With `patience`, so do the rules on fit workers and stuck pairs. That no pair is dropped or left
+  stuck is among workers that heard the same roll call.
+- Where no request to an antenna or reply is lost, a worker's pairs get their feeds, and its bad
+  links get the slots that are left. Lost requests and replies are tried in a few examples.
+- Until a link turns bad, a run prints what it does without `patience`.
+- Without `patience`, a worker that stops hearing roll calls, or can't stop a feed, doesn't keep an
+  orphan from a sound worker with room, unless it receives both feeds. NOTES.md has the faults that
+  leave lasting gaps.
+- In one division with no bad links, an orphan that needs a new feed goes where there's room
+  already, before it goes to a worker that has no room for it until it stops a feed or gives back a
+  pair.
 - If the workers can fill a finite plane, a first division covers every pair, whatever spare workers
   are added.
 - `no worker had room` is true as far as the worker that said so had heard, and is never said of a
   pair that a worker on the roll came into the interval holding.
 - `the roll call was incomplete` appears only if a worker that reported missed some of the roll.
-- The printed totals, workers, sums and reasons, which are compared with a model's, line by line.
+- The printed totals, workers, bad links, sums and reasons, which are compared with a model's, line
+  by line.
 - A `lose` line is accepted just if its step, sender and receiver fit a message that's really sent.
 - How few feeds are used, reading scripts, what the antennas record, which messages are lost, and
   the text of `--trace`.
 
-The scripts in test/ run the built program, and check every sum against awk's, on 16 antennas in a
-storm of losses and on 256 with two crashes.
+The scripts in test/ run the built program. Two check every sum against awk's, on 16 antennas in a
+storm of losses and on 256 with two crashes. Another checks which pairs move and which stay gaps, on
+256 antennas with bad links.

@@ -52,7 +52,8 @@ fn Pass.allows(self, member: Member, pair: Pair) -> Bool {
   self is :orphans_to_anyone or member.is_fit(pair)
 }
 
-// The part of a member's room that this pass may use.
+// The part of a member's room that this pass may use. A worker that's fit for nothing shows no
+// feeds either, so that the planner spreads pairs as it would without that worker.
 fn Pass.usable(self, member: Member, take room: Room) -> Room {
   if self is :orphans_to_anyone { return room }
   if member.bad_links.collector { return Room { feeds: Set(), feed_limit: 0, more_pairs: 0 } }
