@@ -54,8 +54,8 @@ None.
   the same interval, first to orphans that were left out and then to other stuck pairs. An orphan
   that already has a place stays there, and two full workers don't swap their stuck pairs.
 - An orphan that goes to an unfit worker isn't stuck until the next interval.
-- If a worker's pairs need more slots than are free, it stops every feed that it only keeps for a bad
-  link, since it can't tell which stops will be confirmed. It asks for them again in the same
+- If a worker's pairs need more slots than are free, it stops every feed that it only keeps for a
+  bad link, since it can't tell which stops will be confirmed. It asks for them again in the same
   interval, lowest antenna first, as far as slots are left. A link that gets no slot stays bad.
 - A worker that crashes before an interval's roll call is replaced in that same interval.
 - Lost samples aren't sent again, and a report that's lost three times isn't sent later.
