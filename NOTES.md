@@ -1,12 +1,16 @@
 # Notes
 
 ## Open questions about the spec
-None.
+- Does a reboot end a worker's old feeds? It's taken not to, since no antenna is told of a crash or
+  a restart. So a restarted worker has to stop them itself, and if those messages are lost, rule 3
+  comes before subscribing and reporting sums in the same interval. One antenna that it can't reach
+  costs it a slot for as long as that lasts. If real feeds die with the machine, it needn't wait.
 
 ## Rules that must always hold
 1. No pair is counted twice: it contributes at most one sum to an interval.
 2. Every sum is exactly the integer that one machine would get from that interval's samples.
-3. No worker receives more feeds than its limit, or holds more pairs, whatever is lost.
+3. No worker receives more feeds than its limit, or holds more pairs, whatever is lost. Feeds that
+   are left over from before a restart count.
 4. An orphaned pair goes first to a worker with room that already receives both of its feeds. A feed
    over a bad link doesn't count as received, unless its antenna is dead.
 5. No pair goes missing silently: in each interval it has a sum, or is reported as a gap.
@@ -20,6 +24,9 @@ None.
 10. In that division, a pair stays stuck only if no fit worker is left with room for it.
 11. Without `patience`, or if no link turns bad, a run prints what it would if there were no such
     setting.
+12. In an interval with no crash and no lost message, no pair goes without a worker while a
+    restarted one has room for it.
+13. Until the first restart, a run prints what it would without its `restart` lines.
 
 ## Other rules that a user would notice
 - Room is a limit on the feeds that a worker can receive, and an optional one on its pairs.
@@ -58,6 +65,11 @@ None.
   bad link, since it can't tell which stops will be confirmed. It asks for them again in the same
   interval, lowest antenna first, as far as slots are left. A link that gets no slot stays bad.
 - A worker that crashes before an interval's roll call is replaced in that same interval.
+- A restarted worker can't know which feeds it had, so it asks every antenna to stop, in each
+  interval until that one confirms. Each that hasn't takes up a slot, and while there are more of
+  them than slots, it subscribes to nothing. Samples that still come are shown on its line and used.
+- At its first roll call, a restarted worker is like one that was idle. At later ones, the antennas
+  that haven't confirmed count as feeds that it has yet to stop.
 - Lost samples aren't sent again, and a report that's lost three times isn't sent later.
 - A worker's line shows the feeds whose samples arrived, and `new` counts the pairs that it took on
   in that interval.
@@ -65,6 +77,7 @@ None.
   the last such report's, and the lower-numbered antenna if both feeds were missing.
 - The `lose` lines are tried in order, and `at-most` counts over the whole run.
 - A script is refused if it repeats a setting, gives a worker two crashes or an antenna two signals,
-  or names a node or an interval that doesn't exist.
+  or names a node or an interval that doesn't exist. So is one that gives a worker two restarts, or
+  a restart with no crash in an earlier interval. Mistakes in other lines are reported first.
 - There can be up to 65,536 antennas, 65,536 workers on a line, and 2^32 samples in an interval.
   No size below those is refused, though memory or time is likely to run out first.
