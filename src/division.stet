@@ -16,7 +16,8 @@ pub data Member {
   arrived: Set<Antenna>,  // Those of them whose samples reached it in the last interval.
 
   // The feeds that take up a slot though none of its pairs needs them. It has asked to stop them,
-  // with no answer yet, or it keeps them to learn when a bad link is back.
+  // with no answer yet, or it keeps them to learn when a bad link is back. After a restart, they
+  // include any that may be left over.
   unneeded: Set<Antenna> = Set(),
   bad_links: BadLinks = BadLinks {},
 }

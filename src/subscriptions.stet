@@ -4,17 +4,30 @@ import ./telescope { Antenna }
 
 pub type Slot = joining | receiving | leaving
 
-pub type Subscriptions { pub readonly limit: Size, pub readonly slots: Map<Antenna, Slot> }
+pub type Subscriptions {
+  pub readonly limit: Size,
+  pub readonly slots: Map<Antenna, Slot>,
+
+  // The antennas that may still be sending from before a restart. No feed is asked for until there
+  // are few enough of them to have a slot each.
+  pub readonly leftovers: Set<Antenna>,
+}
   claim @slots.size <= @limit
+  claim @leftovers.is_empty() or @slots.is_empty()
   claim every method { @limit == old @limit }
 
-pub fn Subscriptions.new(limit: Size) -> Subscriptions { Subscriptions { limit, slots: Map() } }
+pub fn Subscriptions.new(limit: Size, take leftovers: Set<Antenna> = Set()) -> Subscriptions {
+  Subscriptions { limit, slots: Map(), leftovers }
+}
 
 pub fn Subscriptions.that_are(self, wanted: Slot) -> List<Antenna> {
   claim every antenna: Antenna { result.has(antenna) == (@slots.get(antenna) == wanted) }
 
   @slots.keys().filter(antenna => @slots[antenna] == wanted)
 }
+
+// Lists the antennas that have yet to confirm a stop.
+pub fn Subscriptions.to_stop(self) -> List<Antenna> { @that_are(:leaving) + @leftovers.keys() }
 
 // Starts to leave the feeds that aren't needed. One that's needed again has to be asked for again,
 // since its antenna may have stopped it. Watched feeds are kept too, unless the needed ones are
@@ -35,6 +48,12 @@ pub fn Subscriptions.keep_only(edit self, needed: Set<Antenna>, watched: Set<Ant
 pub fn Subscriptions.join(edit self, needed: Set<Antenna>) {
   claim every antenna, _ in old @slots { @slots.has(antenna) }
 
+  if @leftovers.size > @limit { return }
+  for antenna in @leftovers {
+    @slots[antenna] = if needed.has(antenna) { :joining } else { :leaving }
+  }
+
+  @leftovers.clear()
   for antenna in needed {
     if @slots.size < @limit and not @slots.has(antenna) { @slots[antenna] = :joining }
   }
@@ -44,7 +63,7 @@ pub fn Subscriptions.join(edit self, needed: Set<Antenna>) {
 pub fn Subscriptions.watch(edit self, needed: Set<Antenna>, watched: Set<Antenna>) {
   claim every antenna, _ in old @slots { @slots.has(antenna) }
 
-  if needed.any(antenna => not @slots.has(antenna)) { return }
+  if not @leftovers.is_empty() or needed.any(antenna => not @slots.has(antenna)) { return }
   for antenna in watched.keys().sorted() {
     can_ask = if @slots.get(antenna) is some(slot) {
       slot is :leaving
@@ -62,4 +81,5 @@ pub fn Subscriptions.confirm_started(edit self, antenna: Antenna) {
 
 pub fn Subscriptions.confirm_stopped(edit self, antenna: Antenna) {
   if @slots.get(antenna) == :leaving { @slots.swap_remove(antenna) }
+  @leftovers.swap_remove(antenna)
 }

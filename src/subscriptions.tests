@@ -56,3 +56,24 @@ test "a watched feed isn't asked for while a needed one waits for its slot" {
   feeds.follow([1, 3], [2], stopped: [])
   expect feeds.that_are(:leaving) == [2] and feeds.that_are(:joining) == []
 }
+
+test "no feed is asked for while there are more leftovers than slots" {
+  var feeds = Subscriptions(2, Set.of([0, 1, 2, 3]))
+  feeds.follow(each(List<Antenna>(), [0, 1]), [2], stopped: [0])
+  expect feeds.that_are(:joining) == [] and feeds.to_stop().sorted() == [1, 2, 3]
+}
+
+test "a leftover takes up a slot until its antenna has confirmed the stop" {
+  var feeds = Subscriptions(2, Set.of([0, 1, 2, 3]))
+  feeds.follow([0, 1], [], stopped: [0, 1, 2])
+  expect feeds.that_are(:joining) == [0] and feeds.to_stop() == [3]
+
+  feeds.follow([0, 1], [], stopped: [3])
+  expect feeds.that_are(:joining) == [0, 1] and feeds.to_stop() == []
+}
+
+test "a leftover that's needed is asked for, in the slot that it has" {
+  var feeds = Subscriptions(2, Set.of([0, 1, 2, 3]))
+  feeds.follow([0, 1], [], stopped: [2, 3])
+  expect feeds.that_are(:joining).sorted() == [0, 1] and feeds.to_stop() == []
+}

@@ -39,24 +39,33 @@ pub type Worker {
   claim every method { @share.limits == (old self).share.limits }
   claim every method { @links.patience == (old self).links.patience }
 
+// The shared clock says which interval it starts in. After the first, it may have run before, and
+// any antenna may still be sending to it.
 pub fn Worker.new(
   id: WorkerId,
   limits: Limits,
   workers: Size,
   antennas: AntennaCount,
   patience: Patience? = none,
+  start: Interval = 1,
 ) -> Worker {
   claim result.id == id and result.antennas == antennas and result.share.limits == limits
   claim result.links.patience == patience
 
-  subscriptions = Subscriptions(limits.feeds)
+  leftovers: List<Antenna> = if start > 1 { List.filled_by(antennas, at => at) } else { [] }
+  subscriptions = Subscriptions(limits.feeds, Set.of(leftovers))
   Worker { id, workers, antennas, share: Share(limits), subscriptions, links: Links(patience) }
 }
 
 // Does the work that a step begins with.
 pub fn Worker.begin(edit self, step: Step, now: Interval) {
   claim every antenna, _ in old @subscriptions.slots { @subscriptions.slots.has(antenna) }
-  claim if step is :roll_call { @has_heard_only_itself() } else { identical(@heard, old @heard) }
+  claim if step is :roll_call {
+    @has_heard_only_itself((old @heard).is_empty())
+  } else {
+    identical(@heard, old @heard)
+  }
+
   claim if step is :unsubscribe {
     @has_share_of(
       (old self).roll(),
@@ -121,8 +130,7 @@ pub fn Worker.outgoing(self, step: Step) -> List<Message> {
       peers = List.filled_by(@workers, id => id).filter(id => id != @id)
       peers.map(id => @message(:worker(id), :present(heard)))
     }
-    :unsubscribe =>
-      @subscriptions.that_are(:leaving).map(id => @message(:antenna(id), :unsubscribe))
+    :unsubscribe => @subscriptions.to_stop().map(id => @message(:antenna(id), :unsubscribe))
     :subscribe => @subscriptions.that_are(:joining).map(id => @message(:antenna(id), :subscribe))
     :samples => []
     :report => {
@@ -196,7 +204,7 @@ fn Worker.message(self, to: Node, take body: Body) -> Message {
 
 // It has forgotten the last roll call, and says truly what it holds and receives, and which of its
 // links are bad.
-pub spec fn Worker.has_heard_only_itself(self) -> Bool {
+pub spec fn Worker.has_heard_only_itself(self, is_first_roll_call: Bool) -> Bool {
   @heard.size == 1
     and @heard.get(@id) is some(own)
     and identical(own.share, @share)
@@ -206,7 +214,8 @@ pub spec fn Worker.has_heard_only_itself(self) -> Bool {
           == (@subscriptions.slots.get(antenna) == :receiving or @arrived.has(antenna))
         and own.arrived.has(antenna) == @arrived.has(antenna)
         and own.unneeded.has(antenna)
-          == (@subscriptions.slots.has(antenna) and not @share.feeds.has(antenna))
+          == (@subscriptions.slots.has(antenna) and not @share.feeds.has(antenna)
+            or @subscriptions.leftovers.has(antenna) and not is_first_roll_call)
     }
 }
 
@@ -216,12 +225,15 @@ pub spec fn Worker.has_counted(self, before: Worker) -> Bool {
 }
 
 fn Worker.answer_roll_call(edit self) {
-  claim @has_heard_only_itself() and @has_counted(old self)
+  claim @has_heard_only_itself((old @heard).is_empty()) and @has_counted(old self)
 
   // A feed that it asked to stop is still received, for as long as its samples keep coming.
   receiving = Set.of(@subscriptions.that_are(:receiving) + @arrived.keys())
   arrived = Set.of(@arrived.keys())
-  unneeded = Set.of(@subscriptions.slots.keys()).difference(@share.feeds)
+  var unneeded = Set.of(@subscriptions.slots.keys()).difference(@share.feeds)
+
+  // At its first roll call it has no feeds. Leftovers count once it has failed to stop them.
+  if not @heard.is_empty() { unneeded.add_all(@subscriptions.leftovers) }
   @links.record(@share.feeds, arrived, @unconfirmed_report is none)
   bad_links = @links.bad()
   @heard.clear()
