@@ -648,6 +648,198 @@ test "a worker that's cut off from the collector costs only as many intervals as
   })
 }
 
+test "a restarted worker takes the pair that nobody had room for" with scenarios {
+  script = """
+    workers 3 feeds 2
+    intervals 4
+    crash worker 1 in 1
+    restart worker 1 in 3
+    """
+  expected = """
+    interval 1: 2 sums, 1 gap
+      worker 0: 1 pair (1 new), 2 feeds (0 1)
+      worker 1: no report
+      worker 2: 1 pair (1 new), 2 feeds (1 2)
+      0-1 = 6 from worker 0
+      0-2 gap: not reported
+      1-2 = 15 from worker 2
+    interval 2: 2 sums, 1 gap
+      worker 0: 1 pair, 2 feeds (0 1)
+      worker 1: no report
+      worker 2: 1 pair, 2 feeds (1 2)
+      0-1 = 6 from worker 0
+      0-2 gap: no worker had room
+      1-2 = 15 from worker 2
+    interval 3: 3 sums, 0 gaps
+      worker 0: 1 pair, 2 feeds (0 1)
+      worker 1: 1 pair (1 new), 2 feeds (0 2)
+      worker 2: 1 pair, 2 feeds (1 2)
+      0-1 = 6 from worker 0
+      0-2 = 10 from worker 1
+      1-2 = 15 from worker 2
+    interval 4: 3 sums, 0 gaps
+      worker 0: 1 pair, 2 feeds (0 1)
+      worker 1: 1 pair, 2 feeds (0 2)
+      worker 2: 1 pair, 2 feeds (1 2)
+      0-1 = 6 from worker 0
+      0-2 = 10 from worker 1
+      1-2 = 15 from worker 2
+
+    """
+  expect_run(script, expected)
+}
+
+test "a restarted worker has no right to its old pair, and is idle until there's an orphan"
+    with scenarios {
+  script = """
+    workers 4 feeds 2
+    intervals 4
+    restart worker 1 in 3
+    crash worker 1 in 1 before subscribe
+    crash worker 0 in 3
+    """
+  expected = """
+    interval 1: 2 sums, 1 gap
+      worker 0: 1 pair (1 new), 2 feeds (0 1)
+      worker 1: no report
+      worker 2: 1 pair (1 new), 2 feeds (1 2)
+      worker 3: 0 pairs, 0 feeds
+      0-1 = 6 from worker 0
+      0-2 gap: not reported
+      1-2 = 15 from worker 2
+    interval 2: 3 sums, 0 gaps
+      worker 0: 1 pair, 2 feeds (0 1)
+      worker 1: no report
+      worker 2: 1 pair, 2 feeds (1 2)
+      worker 3: 1 pair (1 new), 2 feeds (0 2)
+      0-1 = 6 from worker 0
+      0-2 = 10 from worker 3
+      1-2 = 15 from worker 2
+    interval 3: 2 sums, 1 gap
+      worker 0: no report
+      worker 1: 0 pairs, 0 feeds
+      worker 2: 1 pair, 2 feeds (1 2)
+      worker 3: 1 pair, 2 feeds (0 2)
+      0-1 gap: not reported
+      0-2 = 10 from worker 3
+      1-2 = 15 from worker 2
+    interval 4: 3 sums, 0 gaps
+      worker 0: no report
+      worker 1: 1 pair (1 new), 2 feeds (0 1)
+      worker 2: 1 pair, 2 feeds (1 2)
+      worker 3: 1 pair, 2 feeds (0 2)
+      0-1 = 6 from worker 1
+      0-2 = 10 from worker 3
+      1-2 = 15 from worker 2
+
+    """
+  expect_run(script, expected)
+}
+
+test "a restarted worker is handed a stuck pair" with scenarios {
+  script = """
+    workers 4 feeds 2
+    intervals 4
+    patience 1
+    crash worker 3 in 1 before roll-call
+    restart worker 3 in 3
+    lose from worker 1 to collector in 1..3
+    """
+  expected = """
+    interval 1: 2 sums, 1 gap
+      worker 0: 1 pair (1 new), 2 feeds (0 1)
+      worker 1: no report
+      worker 2: 1 pair (1 new), 2 feeds (1 2)
+      worker 3: no report
+      0-1 = 6 from worker 0
+      0-2 gap: not reported
+      1-2 = 15 from worker 2
+    interval 2: 2 sums, 1 gap
+      worker 0: 1 pair, 2 feeds (0 1)
+      worker 1: no report
+      worker 2: 1 pair, 2 feeds (1 2)
+      worker 3: no report
+      0-1 = 6 from worker 0
+      0-2 gap: not reported
+      1-2 = 15 from worker 2
+    interval 3: 3 sums, 0 gaps
+      worker 0: 1 pair, 2 feeds (0 1)
+      worker 1: no report
+      worker 2: 1 pair, 2 feeds (1 2)
+      worker 3: 1 pair (1 new), 2 feeds (0 2)
+      0-1 = 6 from worker 0
+      0-2 = 10 from worker 3
+      1-2 = 15 from worker 2
+    interval 4: 3 sums, 0 gaps
+      worker 0: 1 pair, 2 feeds (0 1)
+      worker 1: 0 pairs, 0 feeds, bad links: collector
+      worker 2: 1 pair, 2 feeds (1 2)
+      worker 3: 1 pair, 2 feeds (0 2)
+      0-1 = 6 from worker 0
+      0-2 = 10 from worker 3
+      1-2 = 15 from worker 2
+
+    """
+  expect_run(script, expected)
+}
+
+test "a restarted worker has no bad links" with scenarios {
+  script = """
+    workers 3 feeds 2
+    intervals 4
+    patience 1
+    crash worker 1 in 3
+    restart worker 1 in 4
+    lose from collector to worker 1 in 1..3
+    """
+  expected = """
+    interval 1: 3 sums, 0 gaps
+      worker 0: 1 pair (1 new), 2 feeds (0 1)
+      worker 1: 1 pair (1 new), 2 feeds (0 2)
+      worker 2: 1 pair (1 new), 2 feeds (1 2)
+      0-1 = 6 from worker 0
+      0-2 = 10 from worker 1
+      1-2 = 15 from worker 2
+    interval 2: 3 sums, 0 gaps
+      worker 0: 1 pair, 2 feeds (0 1)
+      worker 1: 1 pair, 2 feeds (0 2), bad links: collector
+      worker 2: 1 pair, 2 feeds (1 2)
+      0-1 = 6 from worker 0
+      0-2 = 10 from worker 1
+      1-2 = 15 from worker 2
+    interval 3: 2 sums, 1 gap
+      worker 0: 1 pair, 2 feeds (0 1)
+      worker 1: no report
+      worker 2: 1 pair, 2 feeds (1 2)
+      0-1 = 6 from worker 0
+      0-2 gap: not reported
+      1-2 = 15 from worker 2
+    interval 4: 3 sums, 0 gaps
+      worker 0: 1 pair, 2 feeds (0 1)
+      worker 1: 1 pair (1 new), 2 feeds (0 2)
+      worker 2: 1 pair, 2 feeds (1 2)
+      0-1 = 6 from worker 0
+      0-2 = 10 from worker 1
+      1-2 = 15 from worker 2
+
+    """
+  expect_run(script, expected)
+}
+
+test "a wrong restart is a mistake in the script" with scenarios {
+  (lines, place) = each(
+    ("restart worker 1 in 2\ncrash worker 0 in 1", "line 4"),
+    ("restart worker 1 in 2\ncrash worker 1 in 2 before roll-call", "line 4"),
+    ("crash worker 1 in 1\nrestart worker 1 in 2\nrestart worker 1 in 3", "line 6"),
+    ("crash worker 1 in 1\nrestart worker 1 in 4", "line 5"),
+  )
+  with_tool(() => {
+    result = run_command("", input: "antennas 3\nworkers 3 feeds 2\nintervals 3\n{lines}\n")
+    expect result.exit_code == 1 and result.stdout == ""
+    expect result.stderr.starts_with("pairs: {place}: ")
+  })
+}
+
 // The rest of this file is a model of what's printed. It goes by who holds each pair and by which
 // messages arrived, and uses neither the collector nor the sums and reasons in the reports.
 

@@ -1,6 +1,6 @@
 // Reads a script. README.md describes its lines.
 import ./protocol { Node, Step }
-import ./script { Crash, Loss, Script }
+import ./script { Crash, Loss, Restart, Script }
 import ./share { Limits }
 import ./telescope { max_antennas, max_samples }
 import ./words { ScriptError, Words, split_lines }
@@ -10,12 +10,17 @@ const max_count = 1 << 56
 
 pub fn parse(text: Str) -> Script {
   var script = Script { antennas: 2, workers: [] }
-  var settings = Set<Text>(), events = List<Words>()
+  var settings = Set<Text>(), events = List<Words>(), restarts = List<Words>()
   var lines = split_lines(text)
   for edit words in lines {
     command = words.peek() else panic("blank lines are left out")
     if command is "signal" | "crash" | "lose" {
       events.push(words)
+      continue
+    }
+
+    if command == "restart" {
+      restarts.push(words)
       continue
     }
 
@@ -29,7 +34,8 @@ pub fn parse(text: Str) -> Script {
   if not settings.has("antennas") { fail missing("antennas") }
   if script.workers.is_empty() { fail missing("workers") }
 
-  // These are read last, since they're checked against the settings.
+  // These are read last, since they're checked against the settings, and restarts against crashes.
+  events.append(restarts)
   for edit words in events {
     read_event(edit script, edit words)
     words.finish()
@@ -61,7 +67,7 @@ fn read_setting(edit script: Script, edit words: Words) {
     script.workers.grow_by(count, Limits { feeds, pairs })
   } else {
     fail words.expected(
-      "antennas, workers, intervals, samples, seed, patience, signal, crash or lose"
+      "antennas, workers, intervals, samples, seed, patience, signal, crash, restart or lose"
     )
   }
 }
@@ -71,6 +77,8 @@ fn read_event(edit script: Script, edit words: Words) {
     read_signal(edit script, edit words)
   } else if words.accept("crash") {
     read_crash(edit script, edit words)
+  } else if words.accept("restart") {
+    read_restart(edit script, edit words)
   } else {
     words.keyword("lose")
     script.losses.push(read_loss(script, edit words))
@@ -103,6 +111,22 @@ fn read_crash(edit script: Script, edit words: Words) {
   }
 
   script.crashes.push(Crash { worker, interval, step })
+}
+
+fn read_restart(edit script: Script, edit words: Words) {
+  words.keyword("worker")
+  worker = words.number("a worker", 0, script.workers.size - 1)
+  if script.restarts.any(restart => restart.worker == worker) {
+    fail words.error("worker {worker} already has a restart")
+  }
+
+  words.keyword("in")
+  interval = words.number("an interval", 1, script.intervals)
+  if not script.crashes.any(crash => crash.worker == worker and crash.interval < interval) {
+    fail words.error("worker {worker} has no crash before interval {interval}")
+  }
+
+  script.restarts.push(Restart { worker, interval })
 }
 
 fn read_loss(script: Script, edit words: Words) -> Loss {

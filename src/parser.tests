@@ -12,6 +12,7 @@ const everything = """
   seed -7
   patience 3
   signal 1 -32768 32767
+  restart worker 0 in 4
   crash worker 0 in 3
   crash worker 2 in 9 before roll-call
   lose to collector in 5
@@ -32,6 +33,7 @@ test "each kind of line is read" {
       Crash { worker: 0, interval: 3, step: :report },
       Crash { worker: 2, interval: 9, step: :roll_call },
     ],
+    restarts: [Restart { worker: 0, interval: 4 }],
     losses: [
       Loss {
         step: :subscribe,
@@ -74,7 +76,30 @@ test "a mistake is named, with its line" {
   expect complaint("lose in 1 to collector").ends_with(`in that order, but found "to"`)
   expect complaint("lose samples from worker 0")
     == `4: no such message is ever sent: "samples" goes from an antenna to a worker`
-  expect complaint("restart").starts_with("4: expected antennas, workers")
+  expect complaint("reboot").starts_with("4: expected antennas, workers")
+}
+
+test "a mistake in a restart is named at its line, wherever the crash is" {
+  crash = "crash worker 1 in 2"
+  for (line, message) in [
+    ("restart", `expected "worker", but found the end of the line`),
+    ("restart worker 2 in 3", `expected a worker from 0 to 1, but found "2"`),
+    ("restart worker 1 in 5", `expected an interval from 1 to 4, but found "5"`),
+    ("restart worker 1 in 3 before report", `expected the end of the line, but found "before"`),
+    ("restart worker 0 in 3", "worker 0 has no crash before interval 3"),
+    ("restart worker 1 in 1", "worker 1 has no crash before interval 1"),
+    ("restart worker 1 in 2", "worker 1 has no crash before interval 2"),
+  ] {
+    expect complaint("{line}\n{crash}") == "4: {message}"
+    expect complaint("{crash}\n{line}") == "5: {message}"
+  }
+}
+
+test "a worker restarts at most once, and doesn't crash again" {
+  lines = "restart worker 1 in 3\ncrash worker 1 in 1"
+  expect complaint("{lines}\nrestart worker 1 in {each(2..5)}")
+    == "6: worker 1 already has a restart"
+  expect complaint("{lines}\ncrash worker 1 in 4") == "6: worker 1 already has a crash"
 }
 
 expect parse("workers 1 feeds 2") fails missing("antennas")

@@ -8,8 +8,11 @@ pub type SampleCount = Int where 1 <= it <= max_samples
 pub type Percent = Int where 0 <= it <= 100
 pub type Signal = List<i16> where it.size > 0
 
-// The worker stops for good, just before this step.
+// The worker stops just before this step.
 pub data Crash { worker: WorkerId, interval: Interval, step: Step }
+
+// The worker starts again at the very beginning of this interval, and remembers nothing.
+pub data Restart { worker: WorkerId, interval: Interval }
 
 // Describes messages to lose. A field that's none matches anything.
 pub data Loss {
@@ -30,5 +33,6 @@ pub data Script {
   patience: Patience? = none,
   signals: Map<Antenna, Signal> = Map(),
   crashes: List<Crash> = [],
+  restarts: List<Restart> = [],
   losses: List<Loss> = [],
 }

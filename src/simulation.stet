@@ -1,5 +1,5 @@
-// Runs the nodes in step, carries their messages and crashes them on cue. It makes none of their
-// decisions, and no node is told of a crash or a loss.
+// Runs the nodes in step, carries their messages, and crashes and restarts them on cue. It makes
+// none of their decisions, and no node is told of a crash, a restart or a loss.
 part proofs/simulation
 
 import ./antenna { Source }
@@ -25,7 +25,7 @@ pub type Simulation {
   script: Script,
   network: Network,
   sources: List<Source>,
-  pub readonly workers: List<Worker?>,  // A worker that has crashed is none.
+  pub readonly workers: List<Worker?>,  // A worker that has crashed is none, until it restarts.
   pub readonly collector: Collector,    // Holds the latest interval's results.
   now: Interval = 1,
 }
@@ -55,17 +55,17 @@ spec fn can_receive(workers: [Worker?], id: WorkerId, antenna: Antenna) -> Bool 
 pub fn Simulation.new(script: Script) -> Simulation {
   claim identical(result.script, script)
 
-  count = script.workers.size
   Simulation {
     script,
     network: Network(script.losses, script.seed),
     sources: List.filled_by(script.antennas, id => Source(id)),
-    workers: List.filled_by(
-      count,
-      id => some(Worker(id, script.workers[id], count, script.antennas, script.patience)),
-    ),
+    workers: List.filled_by(script.workers.size, id => some(start_worker(script, id, 1))),
     collector: Collector(),
   }
+}
+
+fn start_worker(script: Script, id: WorkerId, now: Interval) -> Worker {
+  Worker(id, script.workers[id], script.workers.size, script.antennas, script.patience, now)
 }
 
 // Runs one interval, and shows `watch` each message. Intervals have to be run in order, from 1.
@@ -77,6 +77,7 @@ pub fn Simulation.run(edit self, interval: Interval, watch: fn(Sent)) {
 
   @now = interval
   @collector = Collector()
+  @restart_workers()
   for at, step in Step.all {
     // The collector starts out empty, and no step gives it a wrong sum.
     invariant @now == interval and @has_exact_sums()
@@ -92,6 +93,15 @@ pub fn Simulation.run(edit self, interval: Interval, watch: fn(Sent)) {
 // The sum is of all that the pair's two antennas recorded in this interval.
 pub spec fn is_exact(sum: Int, pair: Pair, script: Script, interval: Interval) -> Bool {
   sum == exact_sum(sky.record(script, pair.low, interval), sky.record(script, pair.high, interval))
+}
+
+// Starts afresh the workers that are due to restart.
+fn Simulation.restart_workers(edit self) {
+  for restart in @script.restarts {
+    if restart.interval == @now {
+      @workers[restart.worker] = start_worker(@script, restart.worker, @now)
+    }
+  }
 }
 
 // Crashes the workers that are due to, and has the others begin the step.
