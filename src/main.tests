@@ -826,6 +826,61 @@ test "a restarted worker has no bad links" with scenarios {
   expect_run(script, expected)
 }
 
+test "an idle restarted worker stops its old feeds, which come until it does" with scenarios {
+  script = """
+    workers 4 feeds 2
+    intervals 4
+    crash worker 1 in 1
+    restart worker 1 in 3
+    lose unsubscribe to antenna 2 in 3
+    """
+  expected = """
+    interval 1: 2 sums, 1 gap
+      worker 0: 1 pair (1 new), 2 feeds
+      worker 1: no report
+      worker 2: 1 pair (1 new), 2 feeds
+      worker 3: 0 pairs, 0 feeds
+    interval 2: 3 sums, 0 gaps
+      worker 0: 1 pair, 2 feeds
+      worker 1: no report
+      worker 2: 1 pair, 2 feeds
+      worker 3: 1 pair (1 new), 2 feeds
+    interval 3: 3 sums, 0 gaps
+      worker 0: 1 pair, 2 feeds
+      worker 1: 0 pairs, 1 feed
+      worker 2: 1 pair, 2 feeds
+      worker 3: 1 pair, 2 feeds
+    interval 4: 3 sums, 0 gaps
+      worker 0: 1 pair, 2 feeds
+      worker 1: 0 pairs, 0 feeds
+      worker 2: 1 pair, 2 feeds
+      worker 3: 1 pair, 2 feeds
+
+    """
+  expect_run(script, expected, "--brief")
+}
+
+test "two restarts close the gaps that two crashes left" with scenarios {
+  input = """
+    antennas 64
+    workers 13 feeds 22
+    intervals 4
+    crash worker 1 in 1
+    crash worker 5 in 1
+    restart worker 1 in 3
+    restart worker 5 in 4
+    """
+  with_tool(() => {
+    printed = run_command("--brief", input: input).stdout
+    expect printed.lines().filter(line => line.starts_with("interval")).join("\n") == """
+      interval 1: 1705 sums, 311 gaps
+      interval 2: 1899 sums, 117 gaps
+      interval 3: 1975 sums, 41 gaps
+      interval 4: 2016 sums, 0 gaps
+      """
+  })
+}
+
 test "a wrong restart is a mistake in the script" with scenarios {
   (lines, place) = each(
     ("restart worker 1 in 2\ncrash worker 0 in 1", "line 4"),

@@ -1,4 +1,5 @@
-import ./script { Crash, Loss }
+import ./protocol { Node }
+import ./script { Crash, Loss, Restart }
 import ./share { Limits }
 import ./storms {
   Scale, could_take, draw_each_kind, draw_faults, draw_script, has_both, holdings, is_agreed,
@@ -149,6 +150,59 @@ test "a worker that no longer needs a bad link's feed still learns when it's bac
   expect reports.map(report => report.readings.size) == [1, 0, 0, 0, 0]
   expect reports.map(report => report.bad_links.antennas.has(1)) == [false, true, true, true, false]
   expect reports[3].feeds == [1] and reports[4].feeds.is_empty()
+}
+
+// Worker 1 has 0-2 until it crashes, and worker 3 takes that over. Worker 1 is back in interval 3,
+// just as worker 0 leaves 0-1. Any more workers are spares.
+fn with_restart(losses: List<Loss>, workers: Size = 4) -> Script {
+  Script {
+    antennas: 3,
+    workers: List.filled(workers, Limits { feeds: 2, pairs: 1 }),
+    intervals: 5,
+    crashes: [
+      Crash { worker: 1, interval: 1, step: :report },
+      Crash { worker: 0, interval: 3, step: :roll_call },
+    ],
+    restarts: [Restart { worker: 1, interval: 3 }],
+    losses,
+  }
+}
+
+test "a restarted worker swaps its old feeds for new ones at once, and comes before a later spare" {
+  state = history(with_restart([], workers: each(4, 5)))[2]
+  expect state.collector.reports[1].feeds == [0, 1]
+  expect state.collector.outcome(Pair { low: 0, high: 1 }) is :sum(_, 1)
+}
+
+test "a restarted worker that can't stop its old feeds waits, and keeps to its limit" {
+  to: Node? = each(none, :antenna(2))
+  states = history(with_restart([Loss { step: :unsubscribe, to, intervals: (3, 4) }]))
+  for state in states[2..4] {
+    expect state.collector.reports[1].feeds == [0, 2]
+    expect state.collector.outcome(Pair { low: 0, high: 1 }) == :gap(:no_samples(1, 1))
+  }
+
+  expect states[4].collector.reports[1].feeds == [0, 1]
+}
+
+test "a restarted worker sums from old feeds that it can't stop" {
+  script = Script {
+    ..seven([Crash { worker: 2, interval: 1, step: :report }], [Loss { step: :unsubscribe }], 3),
+    restarts: [Restart { worker: 2, interval: 3 }],
+  }
+
+  expect gaps(script) == [3, 3, 0, 0]
+}
+
+test "an orphan goes to an idle worker, and not to one that has failed to stop its old feeds" {
+  var script = with_restart([Loss { step: :unsubscribe }], workers: 5)
+  script.crashes[1].interval = 4
+  expect history(script)[3].collector.outcome(Pair { low: 0, high: 1 }) is :sum(_, 4)
+}
+
+test "a restarted worker that can't stop its old feeds hands its pair on, with patience" {
+  script = Script { ..with_restart([Loss { step: :unsubscribe }], workers: 5), patience: 1 }
+  expect history(script)[3].collector.outcome(Pair { low: 0, high: 1 }) is :sum(_, 4)
 }
 
 // The rest of this file tries the rules in NOTES.md on scripts that are drawn from a seed. It
