@@ -68,8 +68,9 @@
 - A restarted worker can't know which feeds it had, so it asks every antenna to stop, in each
   interval until that one confirms. Each that hasn't takes up a slot, and while there are more of
   them than slots, it subscribes to nothing. Samples that still come are shown on its line and used.
-- At its first roll call, a restarted worker is like one that was idle. At later ones, the antennas
-  that haven't confirmed count as feeds that it has yet to stop.
+- At its first roll call, a restarted worker is like one that was idle. So it can be given pairs
+  that it then gets no slots for, which are gaps until its stops are confirmed or they're handed on.
+  At later roll calls, the antennas that haven't confirmed count as feeds that it has yet to stop.
 - Lost samples aren't sent again, and a report that's lost three times isn't sent later.
 - A worker's line shows the feeds whose samples arrived, and `new` counts the pairs that it took on
   in that interval.

@@ -28,9 +28,10 @@ fn watch_run(script: Script, check: fn(Seen, Int)) {
   for interval in 1..=script.intervals {
     traffic = observe(edit simulation, script, interval)
     after = holdings(simulation)
-    if past.last() is some(last) {
+    if past.last() is some(ended) {
+      last = ended.traffic.remembered(script, interval)
       bad = List.filled_by(after.size, worker => bad_links(script, past, worker))
-      seen = Seen { script, simulation, last: last.traffic, traffic, bad, since, after }
+      seen = Seen { script, simulation, last, traffic, bad, since, after }
       for worker, slot in simulation.workers {
         if slot is not none { check(seen, worker) }
       }

@@ -3,7 +3,7 @@ import ./script { Crash, Loss, Restart }
 import ./share { Limits }
 import ./storms {
   Scale, could_take, draw_each_kind, draw_faults, draw_script, has_both, holdings, is_agreed,
-  observe, one_machine,
+  observe, one_machine, start_of,
 }
 import ./telescope { Pair, WorkerId, all_pairs }
 
@@ -205,6 +205,15 @@ test "a restarted worker that can't stop its old feeds hands its pair on, with p
   expect history(script)[3].collector.outcome(Pair { low: 0, high: 1 }) is :sum(_, 4)
 }
 
+test "an orphan that's left to a restarted worker that hears nobody is a gap for one interval" {
+  var script = with_restart([Loss { step: :roll_call, to: :worker(1), intervals: (3, 5) }], 5)
+  script.crashes[1].worker = 2
+  orphan = Pair { low: 1, high: 2 }
+  states = history(script)
+  expect states[2].collector.outcome(orphan) == :gap(:incomplete_roll_call)
+  expect states[3].collector.outcome(orphan) is :sum(_, 4)
+}
+
 // The rest of this file tries the rules in NOTES.md on scripts that are drawn from a seed. It
 // judges by what crosses the network, and works out each sum as one machine would.
 
@@ -295,8 +304,9 @@ test "the roll call is blamed only if a worker that reported missed some of the 
 
 test "survivors keep their pairs, and orphans go first to those with both feeds" (seed: Int) {
   script = Script { ..draw_script(seed, each(Scale.all)), losses: [] }
-  var simulation = Simulation(script), feeds = observe(edit simulation, script, 1).feeds
+  var simulation = Simulation(script), last = observe(edit simulation, script, 1)
   for interval in 2..=script.intervals {
+    feeds = last.remembered(script, interval).feeds
     before = holdings(simulation)
     traffic = observe(edit simulation, script, interval)
     after = holdings(simulation)
@@ -313,7 +323,7 @@ test "survivors keep their pairs, and orphans go first to those with both feeds"
       }
     }
 
-    feeds = traffic.feeds
+    last = traffic
   }
 }
 
@@ -346,6 +356,7 @@ test "whatever is lost, orphans go first to those that got both feeds" (seed: In
   script = draw_script(seed, each(Scale.all))
   var simulation = Simulation(script), last = observe(edit simulation, script, 1)
   for interval in 2..=script.intervals {
+    last = last.remembered(script, interval)
     before = holdings(simulation)
     traffic = observe(edit simulation, script, interval)
     after = holdings(simulation)
@@ -379,9 +390,14 @@ test "others' lasting faults don't keep an orphan from a sound worker with room"
     before = holdings(simulation)
     traffic = observe(edit simulation, script, interval)
     after = holdings(simulation)
-    arrived = replace(edit last, traffic).arrived
+    arrived = replace(edit last, traffic).remembered(script, interval).arrived
     crashes = script.crashes.filter(crash => crash.interval == interval)
-    if interval == first or crashes.any(crash => crash.step is not :roll_call) { continue }
+    if crashes.any(crash => crash.step is not :roll_call) { continue }
+
+    // A fault doesn't show at the first roll call that it affects, or at the first after a restart.
+    if interval == first or faults.any((id, _) => start_of(script, id, interval) == interval) {
+      continue
+    }
 
     running = List.filled_by(after.size, id => id).filter(id => simulation.workers[id] is not none)
     held = Set.of(running.flat_map(worker => before[worker]))

@@ -1,8 +1,8 @@
-// Helpers that draw scripts of crashes and losses from a seed, and watch them run.
+// Helpers that draw scripts of crashes, restarts and losses from a seed, and watch them run.
 import random
 import ./protocol { Node, Step }
 import ./report { Report }
-import ./script { Crash, Loss, Script }
+import ./script { Crash, Loss, Restart, Script }
 import ./share { Limits }
 import ./simulation { Sent, Simulation }
 import ./sky
@@ -31,7 +31,8 @@ fn draw_node(edit rng: random.Rng, script: Script) -> Node? {
 
 fn draw_step(edit rng: random.Rng) -> Step { Step.all[rng.below(Step.all.size)] }
 
-// Crashes come at any time, and losses only in the stormy intervals, which three calm ones follow.
+// Crashes and restarts come at any time, and losses only in the stormy intervals, which three calm
+// ones follow.
 pub fn draw_script(seed: Int, scale: Scale) -> Script {
   var rng = random.new(seed)
   antennas = draw_between(edit rng, scale.antennas)
@@ -68,7 +69,27 @@ pub fn draw_script(seed: Int, scale: Scale) -> Script {
     script.losses.push(Loss { step: :samples, intervals, chance: 20 })
   }
 
+  if rng.below(2) == 0 { draw_restarts(edit rng, edit script) }
   script
+}
+
+// Restarts most of the crashed workers. Some then have trouble stopping their old feeds.
+fn draw_restarts(edit rng: random.Rng, edit script: Script) {
+  for crash in script.crashes {
+    if crash.interval == script.intervals or rng.below(4) == 0 { continue }
+    interval = min(crash.interval + 1 + rng.below(3), script.intervals)
+    script.restarts.push(Restart { worker: crash.worker, interval })
+    if interval > stormy_intervals or rng.below(2) == 0 { continue }
+    worker = Node.worker(crash.worker)
+    loss = if rng.below(2) == 0 { Loss { from: worker } } else { Loss { to: worker } }
+    intervals = (interval, draw_between(edit rng, (interval, stormy_intervals)))
+    script.losses.push(Loss {
+      ..loss,
+      step: :unsubscribe,
+      intervals,
+      chance: 40 + 30 * rng.below(3),
+    })
+  }
 }
 
 // The same, with a patience, and with links that fail for long enough to turn bad.
@@ -153,6 +174,10 @@ pub fn write_script(script: Script) -> Text {
     text.add("crash worker {crash.worker} in {crash.interval} before {crash.step.word}\n")
   }
 
+  for restart in script.restarts {
+    text.add("restart worker {restart.worker} in {restart.interval}\n")
+  }
+
   for loss in script.losses {
     text.add("lose")
     if loss.step is some(step) { text.add(" {step.word}") }
@@ -211,6 +236,17 @@ pub fn Traffic.informed_reports(self) -> List<Frozen<Report>> {
   @reports.filter(report => @heard[report.worker].has_all(roll))
 }
 
+// What the workers remember of this traffic in the next interval, `now`. One that restarts then has
+// no feeds, whatever was sent to it.
+pub fn Traffic.remembered(take self, script: Script, now: Interval) -> Traffic {
+  for restart in script.restarts.filter(restart => restart.interval == now) {
+    @feeds[restart.worker].clear()
+    @arrived[restart.worker].clear()
+  }
+
+  self
+}
+
 // Runs one interval.
 pub fn observe(edit simulation: Simulation, script: Script, interval: Interval) -> Traffic {
   empty = List.filled(script.workers.size, Set<Int>())
@@ -231,11 +267,18 @@ pub fn Past.new(simulation: Simulation, traffic: Traffic) -> Past {
   Past { needed: holdings(simulation).map(pairs => feeds_for(pairs)), traffic }
 }
 
-// Whether the link has failed for `patience` intervals in a row, with nothing over it since.
+// The interval that the worker last started in, as of `now`.
+pub fn start_of(script: Script, worker: Int, now: Interval) -> Interval {
+  restart = script.restarts.first_where(restart => restart.worker == worker) else return 1
+  if restart.interval <= now { restart.interval } else { 1 }
+}
+
+// Whether the link has failed for `patience` intervals in a row, with nothing over it since, and no
+// restart.
 pub fn has_bad_link(script: Script, past: [Past], worker: Int, to: Node) -> Bool {
   patience = script.patience else return false
   var run = 0
-  for interval in reverse past {
+  for interval in reverse past[start_of(script, worker, past.size + 1) - 1..] {
     (was_needed, worked) = if to is :antenna(id) {
       (interval.needed[worker].has(id), interval.traffic.arrived[worker].has(id))
     } else {
