@@ -12,7 +12,7 @@ pub type Signal = List<i16> where it.size > 0
 pub data Crash { worker: WorkerId, interval: Interval, step: Step }
 
 // The worker starts again at the very beginning of this interval, and remembers nothing.
-pub data Restart { worker: WorkerId, interval: Interval }
+pub data Restart { worker: WorkerId, interval: Interval } where interval > 1
 
 // Describes messages to lose. A field that's none matches anything.
 pub data Loss {

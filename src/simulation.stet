@@ -9,6 +9,7 @@ import ./protocol { Body, Message, Step }
 import ./report { Report }
 import ./script { Script }
 import ./sky
+import ./subscriptions { Subscriptions }
 import ./telescope { Antenna, Interval, Pair, WorkerId, exact_sum }
 import ./worker { Worker }
 
@@ -30,7 +31,7 @@ pub type Simulation {
   now: Interval = 1,
 }
   claim every id, source in @sources { source.id == id }
-  claim @workers.size == @script.workers.size
+  claim @sources.size == @script.antennas and @workers.size == @script.workers.size
   claim every id, slot in @workers {
     if slot is some(worker) {
       worker.id == id
@@ -40,16 +41,33 @@ pub type Simulation {
     }
   }
 
-  // An antenna sends only to a worker that has a slot for it, whatever was lost.
+  // An antenna sends only to a worker that has a slot for it, whatever was lost, or to a restarted
+  // one that has yet to stop it.
   claim every source in @sources {
     every id in source.subscribers { can_receive(@workers, id, source.id) }
   }
 
+  claim every id, slot in @workers {
+    if slot is some(worker) {
+      worker.subscriptions.leftovers.is_empty() or has_restart(@script, id)
+    }
+  }
+
+  // No more antennas send to a worker than its limit, even while it's down and after it restarts.
+  claim every id, limits in @script.workers { feeds_to(@sources, id) <= limits.feeds }
   claim every method { identical(@script, old @script) }
 
-// The worker has a slot for this feed, or else it has crashed and receives nothing.
+// The worker allows for this feed, or else it has crashed and receives nothing.
 spec fn can_receive(workers: [Worker?], id: WorkerId, antenna: Antenna) -> Bool {
-  if workers.get(id) is some(some(worker)) { worker.subscriptions.slots.has(antenna) } else { true }
+  if workers.get(id) is some(some(worker)) { worker.subscriptions.expects(antenna) } else { true }
+}
+
+spec fn has_restart(script: Script, id: WorkerId) -> Bool {
+  any restart in script.restarts { restart.worker == id }
+}
+
+spec fn feeds_to(sources: [Source], id: WorkerId) -> Int {
+  sources.count(source => source.subscribers.has(id))
 }
 
 pub fn Simulation.new(script: Script) -> Simulation {
@@ -97,6 +115,16 @@ pub spec fn is_exact(sum: Int, pair: Pair, script: Script, interval: Interval) -
 
 // Starts afresh the workers that are due to restart.
 fn Simulation.restart_workers(edit self) {
+  // They remember nothing, and no other node is touched.
+  claim identical(self, Simulation { ..old self, workers: @workers })
+  claim every id, slot in @workers {
+    if @script.restarts.any(restart => restart.worker == id and restart.interval == @now) {
+      slot is some(worker) and worker.is_fresh()
+    } else {
+      identical(slot, (old @workers)[id])
+    }
+  }
+
   for restart in @script.restarts {
     if restart.interval == @now {
       @workers[restart.worker] = start_worker(@script, restart.worker, @now)
@@ -146,8 +174,6 @@ fn Simulation.outgoing(self, step: Step) -> List<Message> {
     if step is :samples and slot is not none {
       result.count(message => message.to == :worker(id)) <= @script.workers[id].feeds
     }
-  } by {
-    if slot is not none { feeds_fit(self, id) }
   }
 
   var messages = List<Message>()
@@ -202,7 +228,22 @@ fn Simulation.deliver(edit self, message: Message, step: ProofOnly<Step>) -> Bod
   }
 
   match message.to {
-    :antenna(id) => @sources[id].receive(message)
+    :antenna(id) => {
+      reply = @sources[id].receive(message)
+      prove every worker, limits in @script.workers {
+        feeds_to(@sources, worker) <= limits.feeds
+      } by {
+        if message.from == :worker(worker)
+            and message.body is :subscribe
+            and @workers[worker] is some(asker) {
+          feeds_fit(@sources, worker, asker.subscriptions)
+        } else {
+          count_with(old @sources, id, @sources[id], source => source.subscribers.has(worker))
+        }
+      }
+
+      reply
+    }
     :worker(id) => {
       edit worker = @workers[id] else panic("nothing is delivered to a crashed worker")
       worker.receive(message)

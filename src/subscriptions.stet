@@ -15,6 +15,14 @@ pub type Subscriptions {
   claim @slots.size <= @limit
   claim @leftovers.is_empty() or @slots.is_empty()
   claim every method { @limit == old @limit }
+  claim every method {
+    if (old @leftovers).is_empty() { @leftovers.is_empty() }
+  }
+
+// The worker allows for this feed to be flowing.
+pub spec fn Subscriptions.expects(self, antenna: Antenna) -> Bool {
+  @slots.has(antenna) or @leftovers.has(antenna)
+}
 
 pub fn Subscriptions.new(limit: Size, take leftovers: Set<Antenna> = Set()) -> Subscriptions {
   Subscriptions { limit, slots: Map(), leftovers }
@@ -35,6 +43,7 @@ pub fn Subscriptions.to_stop(self) -> List<Antenna> { @that_are(:leaving) + @lef
 // them again.
 pub fn Subscriptions.keep_only(edit self, needed: Set<Antenna>, watched: Set<Antenna> = Set()) {
   claim every antenna: Antenna { @slots.has(antenna) == (old @slots).has(antenna) }
+  claim identical(@leftovers, old @leftovers)
 
   is_short = needed.count(antenna => not @slots.has(antenna)) > @limit - @slots.size
   for antenna in @slots.keys() {
@@ -47,6 +56,7 @@ pub fn Subscriptions.keep_only(edit self, needed: Set<Antenna>, watched: Set<Ant
 // Starts to join the needed feeds, as far as there are free slots.
 pub fn Subscriptions.join(edit self, needed: Set<Antenna>) {
   claim every antenna, _ in old @slots { @slots.has(antenna) }
+  claim every antenna in old @leftovers { @expects(antenna) }
 
   if @leftovers.size > @limit { return }
   for antenna in @leftovers {
@@ -62,6 +72,7 @@ pub fn Subscriptions.join(edit self, needed: Set<Antenna>) {
 // Starts to join the watched feeds, lowest first, with the slots that the needed ones have left.
 pub fn Subscriptions.watch(edit self, needed: Set<Antenna>, watched: Set<Antenna>) {
   claim every antenna, _ in old @slots { @slots.has(antenna) }
+  claim identical(@leftovers, old @leftovers)
 
   if not @leftovers.is_empty() or needed.any(antenna => not @slots.has(antenna)) { return }
   for antenna in watched.keys().sorted() {

@@ -38,6 +38,9 @@ pub type Worker {
   claim every method { @id == old @id and @antennas == old @antennas }
   claim every method { @share.limits == (old self).share.limits }
   claim every method { @links.patience == (old self).links.patience }
+  claim every method {
+    if (old self).subscriptions.leftovers.is_empty() { @subscriptions.leftovers.is_empty() }
+  }
 
 // The shared clock says which interval it starts in. After the first, it may have run before, and
 // any antenna may still be sending to it.
@@ -51,15 +54,30 @@ pub fn Worker.new(
 ) -> Worker {
   claim result.id == id and result.antennas == antennas and result.share.limits == limits
   claim result.links.patience == patience
+  claim result.is_fresh()
+  claim every antenna: Antenna {
+    result.subscriptions.leftovers.has(antenna) == (start > 1 and antenna < antennas)
+  }
 
   leftovers: List<Antenna> = if start > 1 { List.filled_by(antennas, at => at) } else { [] }
   subscriptions = Subscriptions(limits.feeds, Set.of(leftovers))
   Worker { id, workers, antennas, share: Share(limits), subscriptions, links: Links(patience) }
 }
 
+// It has no pairs, no feeds and no bad links, and has heard nothing.
+pub spec fn Worker.is_fresh(self) -> Bool {
+  @share.pairs.is_empty()
+    and @subscriptions.slots.is_empty()
+    and @arrived.is_empty()
+    and @heard.is_empty()
+    and @unconfirmed_report is none
+    and every link: Antenna? { @links.misses(link) == 0 }
+}
+
 // Does the work that a step begins with.
 pub fn Worker.begin(edit self, step: Step, now: Interval) {
   claim every antenna, _ in old @subscriptions.slots { @subscriptions.slots.has(antenna) }
+  claim every antenna in old @subscriptions.leftovers { @subscriptions.expects(antenna) }
   claim if step is :roll_call {
     @has_heard_only_itself((old @heard).is_empty())
   } else {
@@ -153,9 +171,14 @@ pub spec fn is_sent_in(body: Body, step: Step) -> Bool {
 pub fn Worker.receive(edit self, message: Message) {
   claim identical(@share, old @share) and identical(@links, old @links)
 
-  // It gives up a slot only when that antenna says that the feed has stopped.
+  // It gives up a slot or a leftover only when that antenna says that the feed has stopped.
   claim every antenna, _ in old @subscriptions.slots {
     @subscriptions.slots.has(antenna)
+      or message.from == :antenna(antenna) and message.body is :unsubscribed
+  }
+
+  claim every antenna in old @subscriptions.leftovers {
+    @subscriptions.leftovers.has(antenna)
       or message.from == :antenna(antenna) and message.body is :unsubscribed
   }
 

@@ -40,11 +40,15 @@ spec fn Simulation.is_ready_for(self, step: Step) -> Bool {
     and if step is :report { @has_exact_reports() }
 }
 
+spec fn has_slot(workers: [Worker?], id: WorkerId, antenna: Antenna) -> Bool {
+  workers.get(id) is some(some(worker)) and worker.subscriptions.slots.has(antenna)
+}
+
 // What's true of a message for as long as it's on its way.
 spec fn Simulation.may_carry(self, message: Message, step: Step) -> Bool {
   match (message.from, message.to, message.body) {
     (:worker(id), :antenna(antenna), :subscribe) =>
-      step is :subscribe and can_receive(@workers, id, antenna)
+      step is :subscribe and has_slot(@workers, id, antenna)
     (:antenna(antenna), :worker(id), :samples(_)) =>
       step is :samples and can_receive(@workers, id, antenna)
     (:antenna(antenna), :worker(id), :unsubscribed) =>
@@ -63,23 +67,25 @@ spec fn is_faithful(message: Message, script: Script, now: Interval) -> Bool {
   }
 }
 
-// No worker that's running has given up a slot.
+// No worker that's running has given up a slot or a leftover.
 spec fn Simulation.keeps_slots_of(self, before: Simulation) -> Bool {
   every id: WorkerId {
     every antenna: Antenna {
-      if can_receive(before.workers, id, antenna) { can_receive(@workers, id, antenna) }
+      (if can_receive(before.workers, id, antenna) { can_receive(@workers, id, antenna) })
+        and if has_slot(before.workers, id, antenna) { has_slot(@workers, id, antenna) }
     }
   }
 }
 
 // Each antenna that sends to a worker takes up a different one of its slots.
-proof fn feeds_fit(simulation: Simulation, id: WorkerId) {
-  require simulation.workers.get(id) is some(some(_))
-  claim simulation.sources.count(source => source.subscribers.has(id))
-    <= simulation.script.workers[id].feeds
-
-  if simulation.workers[id] is some(worker) {
-    sending = simulation.sources.filter(source => source.subscribers.has(id))
-    pigeonhole(sending, source => source.id, worker.subscriptions.slots.keys())
+proof fn feeds_fit(sources: [Source], id: WorkerId, subscriptions: Subscriptions) {
+  require every at, source in sources { source.id == at }
+  require every source in sources {
+    if source.subscribers.has(id) { subscriptions.slots.has(source.id) }
   }
+
+  claim feeds_to(sources, id) <= subscriptions.limit
+
+  sending = sources.filter(source => source.subscribers.has(id))
+  pigeonhole(sending, source => source.id, subscriptions.slots.keys())
 }
