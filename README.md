@@ -31,7 +31,8 @@ starts a comment. Only `antennas` and `workers` are required. The same script gi
 | `seed N` | Chooses the noise that the antennas record, and the losses by `chance`. The default is 0. |
 | `patience N` | A link is bad after it has failed in N intervals in a row, and its pairs are handed on. N is at least 1. Without this line, no link is ever bad. |
 | `signal A V V …` | Antenna A records these 16-bit values, over and over, in place of noise. |
-| `crash worker W in I [before STEP]` | W stops for good in interval I, by default just before it reports. |
+| `crash worker W in I [before STEP]` | W stops in interval I, by default just before it reports. A worker crashes at most once. |
+| `restart worker W in I` | W starts again at the very beginning of interval I, and remembers nothing. It has to have a crash in an earlier interval, and restarts at most once. |
 | `lose [STEP] [from NODE] [to NODE] [in I[..J]] [chance PERCENT] [at-most N]` | Loses the messages that match, in intervals I to J inclusive. What's left out matches anything. |
 
 A NODE is `worker W`, `antenna A` or `collector`. A STEP is one of those below, and includes
@@ -117,6 +118,17 @@ that's cut off from all of its two or more subscribers looks dead, so its pairs 
 spare worker might reach it. And a broken antenna with one subscriber doesn't look dead until a
 second worker's link to it has turned bad, so its pairs can be moved for nothing.
 
+## Restarts
+
+A restarted worker answers that interval's roll call with no pairs, no feeds and no bad links. From
+then on it's like any other, and has no right to its old pairs. In examples/restart.txt, two crashes
+leave 117 gaps. Restarting one worker leaves 41, and restarting the other leaves none.
+
+No other node is told, so the antennas are still sending the worker's old feeds, and it doesn't know
+which those are. It asks every antenna to stop, and then subscribes and sums in the same interval.
+**If those requests or their replies are lost, it waits rather than risk its feed limit.** Each
+antenna that hasn't confirmed takes up a slot, even one that was never sending to it.
+
 ## What large runs cost
 
 No script is refused for what it would cost. Memory grows with the pairs and the samples, and with
@@ -127,6 +139,7 @@ workers. These were measured on four cores.
 |-|-|-|-|-|
 | 256 | 57, with 48 feeds | five intervals, two crashes | 2 s | 50 MB |
 | 1,024 | 64, with 200 feeds | five intervals, two crashes | 45 s | 430 MB |
+| 1,024 | 64, with 200 feeds | five intervals, two crashes and two restarts | 50 s | 430 MB |
 | 1,024 | 64, with 200 feeds | five intervals, `patience 1`, four lasting faults | 55 s | 480 MB |
 | 1,024 | 64, with 16 feeds | one interval, nearly all gaps | 15 s | 1.1 GB |
 | 8 | 400, with 4 feeds | one interval | 1.5 s | 20 MB |
@@ -134,10 +147,13 @@ workers. These were measured on four cores.
 
 ## What's proved, and what's tested
 
-Proved of the nodes together, for every script of crashes and losses:
+Proved of the nodes together, for every script of crashes, restarts and losses:
 - Every sum that the collector has at the end of an interval is the exact integer that one machine
   would get from what the two antennas recorded in that interval. It never overflows.
-- No running worker is sent a feed that it has no slot for, or more feeds than the script allows it.
+- No worker is sent more feeds than the script allows it, counting those from before a restart.
+- No running worker is sent a feed that it has no slot for, unless it has restarted and has yet to
+  hear that this antenna has stopped.
+- Restarting a worker leaves it with no pairs, feeds or bad links, and changes no other node.
 - No worker holds more pairs than the script allows it, or a pair that's outside the array.
 
 Proved of each node, whatever it hears:
@@ -177,7 +193,8 @@ exist and pairs that are waiting for one, that a pair's two lists of samples are
 that each node gets only the kinds of message that are meant for it. A planned move that doesn't fit
 is skipped.
 
-Only tested, mostly on random scripts of crashes and losses, with up to 48 antennas and 32 workers:
+Only tested, mostly on random scripts of crashes, restarts and losses, with up to 48 antennas and 32
+workers:
 - The work gets done. Workers pass on what they hear and subscribe to the feeds that they need, and
   one interval without failures repairs all that there's room for.
 - The rules on holders and orphans hold between workers, judged by the messages that arrived. For
@@ -187,9 +204,11 @@ Only tested, mostly on random scripts of crashes and losses, with up to 48 anten
 - Where no request to an antenna or reply is lost, a worker's pairs get their feeds, and its bad
   links get the slots that are left. Lost requests and replies are tried in a few examples.
 - Until a link turns bad, a run prints what it does without `patience`.
+- In an interval with no crash or loss, a restarted worker sums all of its pairs, and no pair that
+  it has room for is a gap. Until the first restart, a run prints what it does with none.
 - Without `patience`, a worker that stops hearing roll calls, or can't stop a feed, doesn't keep an
-  orphan from a sound worker with room, unless it receives both feeds. NOTES.md has the faults that
-  leave lasting gaps.
+  orphan from a sound worker with room, unless it receives both feeds, or it has only just restarted
+  or gone wrong. NOTES.md has the faults that leave lasting gaps.
 - In one division with no bad links, an orphan that needs a new feed goes where there's room
   already, before it goes to a worker that has no room for it until it stops a feed or gives back a
   pair.
@@ -206,4 +225,4 @@ Only tested, mostly on random scripts of crashes and losses, with up to 48 anten
 
 The scripts in test/ run the built program. Two check every sum against awk's, on 16 antennas in a
 storm of losses and on 256 with two crashes. Another checks which pairs move and which stay gaps, on
-256 antennas with bad links.
+256 antennas with bad links, and the last checks the gaps and feeds on 256 with restarts.
