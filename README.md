@@ -163,9 +163,9 @@ Proved of each node, whatever it hears:
   Their order matters only to which holder's missing feed is named.
 - A worker reports just the workers that it heard of, and each pair that it holds. That's a gap only
   if it names a feed of the pair whose samples didn't arrive.
-- A worker begins a roll call with what it really holds and receives. It then takes its own share of
-  the division among just those that it heard of, and its pairs change at no other time. Workers
-  that heard the same make the same division.
+- A worker begins a roll call with what it really holds and receives, which just after a restart is
+  nothing. It then takes its own share of the division among just those that it heard of, and its
+  pairs change at no other time while it runs. Workers that heard the same make the same division.
 - A worker's links turn bad and good again as described above, by the feeds that its pairs needed
   and the samples and receipt that it had in the last interval. It names just its bad links at the
   roll call, and the same ones in its report. Its division ignores just those to dead antennas.
