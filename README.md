@@ -54,8 +54,8 @@ There is no leader. Each interval has five steps, and all but `samples` get thre
    its own share. Holders keep their pairs, unless a link is bad (see below). An orphan goes to a
    worker with room that already receives both feeds, and failing that to one that has to add feeds.
 2. **`unsubscribe`** Workers stop the feeds that they no longer need.
-3. **`subscribe`** Workers ask for extra feeds. A feed counts against the limit from the request
-   until its antenna confirms that it has stopped.
+3. **`subscribe`** Workers ask for extra feeds. A feed takes up a *slot*, which counts against the
+   limit, from the request until its antenna confirms that it has stopped.
 4. **`samples`** Each antenna sends the interval's samples to its subscribers.
 5. **`report`** Workers send their sums and gaps to the collector, which keeps each pair's first
    sum.
@@ -147,13 +147,18 @@ workers. These were measured on four cores.
 
 ## What's proved, and what's tested
 
+The proofs say that nothing wrong is counted or sent, and not that anything gets through. They begin
+with a script that has been read, and end at the collector's list of pairs. They don't rule out a
+panic, or a run that never ends.
+
 Proved of the nodes together, for every script of crashes, restarts and losses:
 - Every sum that the collector has at the end of an interval is the exact integer that one machine
   would get from what the two antennas recorded in that interval. It never overflows.
 - No worker is sent more feeds than the script allows it, counting those from before a restart.
-- No running worker is sent a feed that it has no slot for, unless it has restarted and has yet to
-  hear that this antenna has stopped.
-- Restarting a worker leaves it with no pairs, feeds or bad links, and changes no other node.
+- A running worker is sent only feeds that it has set a slot aside for. The exception is an old feed
+  that a restarted worker is still trying to stop.
+- A restart makes a worker forget its pairs, feeds and bad links, and changes no other node. So the
+  antennas go on sending its old feeds.
 - No worker holds more pairs than the script allows it, or a pair that's outside the array.
 
 Proved of each node, whatever it hears:
@@ -161,32 +166,38 @@ Proved of each node, whatever it hears:
   pair exactly once, with the first sum that was reported, or else as a gap.
 - A gap's reason is the first in the table above that applies to the reports that the collector has.
   Their order matters only to which holder's missing feed is named.
-- A worker reports just the workers that it heard of, and each pair that it holds. That's a gap only
-  if it names a feed of the pair whose samples didn't arrive.
-- A worker begins a roll call with what it really holds and receives, which just after a restart is
-  nothing. It then takes its own share of the division among just those that it heard of, and its
+- A worker's report lists the workers that it heard of, its bad links, and every pair that it holds.
+  Each pair has its sum, or else names one of its two feeds whose samples didn't arrive.
+- A worker's own entry in a roll call has the pairs that it holds, its bad links, and the feeds that
+  it believes it receives. That this belief is right, and that it sends the entry to the others, is
+  only tested.
+- A worker divides the pairs among just the workers that it heard of, and takes its own share. Its
   pairs change at no other time while it runs. Workers that heard the same make the same division.
-- A worker's links turn bad and good again as described above, by the feeds that its pairs needed
-  and the samples and receipt that it had in the last interval. It names just its bad links at the
-  roll call, and the same ones in its report. Its division ignores just those to dead antennas.
+- A worker's links turn bad and good again as described above. Its division ignores the bad links to
+  antennas that look dead, and no others.
 
-Proved of the division that a worker makes from one roll call:
-- No pair has two workers, and a pair that's held is never dropped. It leaves its holders only if
-  none of them is fit, and only for a fit worker within its limits. Otherwise it stays with a fit
-  holder if there is one, then with whoever has held it longest, and then with the lower-numbered.
-- A pair stays stuck only if no fit worker is left with room for it.
-- An orphan goes to a worker that already receives both feeds, unless none of those has room for it
-  before handing on any pair, and even before taking any that needs a new feed. A confirmed
-  subscription counts as receiving, unless its link is bad.
-- An orphan passes over no worker that's left with room and comes first: a receiver, then a fit
-  worker, then a receiver that got both feeds' samples in the last interval. Nor does a stuck pair
-  pass over such a worker that's fit. This leaves out workers that had stuck pairs of their own,
-  since they can gain room after the choice is made.
-- A pair is left out only if nobody has room for it. Only a feed that one of a worker's pairs needs
-  counts against that room, so a worker can be given a pair before it has a slot for the feeds.
+Proved of the division that one worker makes from one roll call:
+- No pair has two workers, and a pair that's held is never dropped.
+- A pair leaves its holders only if none of them is fit, and only for a fit worker within its
+  limits. Otherwise it stays with a fit holder if there is one, then with whoever has held it
+  longest, and then with the lower-numbered.
+- An orphan goes to a *receiver*, a worker that already receives both of its feeds, if one has room.
+  Pairs that need a new feed can't take that room first. A confirmed subscription counts as
+  receiving, unless its link is bad.
+- An orphan passes over no worker that's left with room and comes first. Receivers come first, then
+  fit workers, and then receivers that got both feeds' samples in the last interval. A stuck pair
+  follows the same order, among fit workers.
+- A pair is left out only if nobody is left with room for it, and stays stuck only if no fit worker
+  is.
 
-The proofs say that nothing wrong is counted or sent, and not that anything gets through. They begin
-with a script that has been read, end at the collector's list, and cover the calls that return.
+Those rules on a division have these gaps:
+- **Room is what's left once the other pairs are placed.** A better placement might have covered a
+  pair that's left out, even after every crashed worker has restarted. REVIEWS.md has examples.
+- Only the feeds that a worker's pairs need count against its room. So it can be given a pair while
+  a feed that it can't stop takes up the slot, and that pair is then a gap.
+- The two rules on orphans' order don't cover room that a worker gains by handing on stuck pairs.
+- Workers that heard different things make different divisions. Between them, they can work out a
+  pair twice, in which case one sum counts, or leave it as a gap.
 
 Checked as it runs, where a failure would stop the program: that the planner names only workers that
 exist and pairs that are waiting for one, that a pair's two lists of samples are the same size, and
@@ -196,7 +207,7 @@ is skipped.
 Only tested, mostly on random scripts of crashes, restarts and losses, with up to 48 antennas and 32
 workers:
 - The work gets done. Workers pass on what they hear and subscribe to the feeds that they need, and
-  one interval without failures repairs all that there's room for.
+  after one interval without failures, a pair is a gap only if no worker is left with room for it.
 - The rules on holders and orphans hold between workers, judged by the messages that arrived. For
   orphans, that's among workers that heard the same roll call, whatever else was lost.
 - With `patience`, so do the rules on fit workers and stuck pairs. That no pair is dropped or left
@@ -213,15 +224,16 @@ workers:
   already, before it goes to a worker that has no room for it until it stops a feed or gives back a
   pair.
 - If the workers can fill a finite plane, a first division covers every pair, whatever spare workers
-  are added.
+  are added. That's tested on planes of up to 57 workers. **It fails on those of more than 133**, as
+  REVIEWS.md shows.
 - `no worker had room` is true as far as the worker that said so had heard, and is never said of a
   pair that a worker on the roll came into the interval holding.
 - `the roll call was incomplete` appears only if a worker that reported missed some of the roll.
 - The printed totals, workers, bad links, sums and reasons, which are compared with a model's, line
   by line.
 - A `lose` line is accepted just if its step, sender and receiver fit a message that's really sent.
-- How few feeds are used, reading scripts, what the antennas record, which messages are lost, and
-  the text of `--trace`.
+- How few feeds are used, reading scripts, what the antennas record, that crashes, restarts and
+  losses happen when the script says, and the text of `--trace`.
 
 The scripts in test/ run the built program. Two check every sum against awk's, on 16 antennas in a
 storm of losses and on 256 with two crashes. Another checks which pairs move and which stay gaps, on
