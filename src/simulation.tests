@@ -302,6 +302,25 @@ test "the roll call is blamed only if a worker that reported missed some of the 
   }
 }
 
+test "a link to an antenna is blamed only if a message over it was lost" (seed: Int) {
+  script = draw_each_kind(seed)
+  var simulation = Simulation(script), ever_lossy = List.filled(script.workers.size, Set<Int>())
+  for interval in 1..=script.intervals {
+    traffic = observe(edit simulation, script, interval)
+    for line in simulation.collector.lines(script.antennas) {
+      if line.outcome is :gap(:no_samples(antenna, worker)) {
+        expect traffic.lossy[worker].has(antenna)
+      }
+    }
+
+    for worker, report in simulation.collector.reports {
+      expect report.bad_links.antennas.all(antenna => ever_lossy[worker].has(antenna))
+    }
+
+    for worker, edit antennas in ever_lossy { antennas.add_all(traffic.lossy[worker]) }
+  }
+}
+
 test "survivors keep their pairs, and orphans go first to those with both feeds" (seed: Int) {
   script = Script { ..draw_script(seed, each(Scale.all)), losses: [] }
   var simulation = Simulation(script), last = observe(edit simulation, script, 1)

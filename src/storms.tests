@@ -8,10 +8,12 @@ import ./simulation { Sent, Simulation }
 import ./sky
 import ./telescope { Interval, Pair }
 
-// In a small array, the failures often meet. A large one reaches the larger finite planes.
-pub table Scale | antennas: (Int, Int) | workers: (Int, Int) {
-  small         | (2, 10)              | (1, 8)
-  large         | (11, 48)             | (9, 32)
+// In a small array, the failures often meet. A large one reaches the larger finite planes. In a
+// cramped one, a feed that can't be stopped soon takes a slot that's needed.
+pub table Scale | antennas: (Int, Int) | workers: (Int, Int) | most_feeds: Int {
+  small         | (2, 10)              | (1, 8)              | 10
+  large         | (11, 48)             | (9, 32)             | 48
+  cramped       | (4, 7)               | (6, 14)             | 4
 }
 
 const stormy_intervals = 6
@@ -37,7 +39,7 @@ pub fn draw_script(seed: Int, scale: Scale) -> Script {
   var rng = random.new(seed)
   antennas = draw_between(edit rng, scale.antennas)
   workers = List.filled_by(draw_between(edit rng, scale.workers), _ => Limits {
-    feeds: 2 + rng.below(antennas - 1),
+    feeds: 2 + rng.below(min(antennas, scale.most_feeds) - 1),
     pairs: if rng.below(2) == 0 { antennas * antennas } else { rng.below(2 * antennas) },
   })
 
@@ -197,6 +199,7 @@ pub data Traffic {
   heard: List<Set<Int>>,               // The workers that it heard of, and itself.
   feeds: List<Set<Int>>,               // The antennas that sent it samples.
   arrived: List<Set<Int>>,             // Those whose samples weren't lost.
+  lossy: List<Set<Int>>,               // Those that it lost a message to or from.
   reports: List<Frozen<Report>> = [],  // Each worker's first that arrived, in that order.
   receipted: Set<Int> = Set(),         // The workers that got a receipt.
   summed: Set<Pair> = Set(),           // The pairs with a sum in a report that arrived.
@@ -204,7 +207,16 @@ pub data Traffic {
 }
 
 fn Traffic.note(edit self, sent: Sent) {
-  if sent.fate is :lost { @is_calm = false }
+  if sent.fate is :lost {
+    @is_calm = false
+    match (sent.message.from, sent.message.to) {
+      (:worker(worker), :antenna(antenna)) | (:antenna(antenna), :worker(worker)) => {
+        @lossy[worker].add(antenna)
+      }
+      else => {}
+    }
+  }
+
   has_arrived = sent.fate is :delivered
   match (sent.message.from, sent.message.to, sent.message.body) {
     (_, :worker(worker), :present(members)) if has_arrived => for member in members.value {
@@ -251,7 +263,7 @@ pub fn Traffic.remembered(take self, script: Script, now: Interval) -> Traffic {
 pub fn observe(edit simulation: Simulation, script: Script, interval: Interval) -> Traffic {
   empty = List.filled(script.workers.size, Set<Int>())
   heard = List.filled_by(script.workers.size, worker => Set.of([worker]))
-  var traffic = Traffic { heard, feeds: empty, arrived: empty }
+  var traffic = Traffic { heard, feeds: empty, arrived: empty, lossy: empty }
   simulation.run(interval, sent => traffic.note(sent))
   if script.crashes.any(crash => crash.interval == interval and crash.step is not :roll_call) {
     traffic.is_calm = false
