@@ -1,10 +1,7 @@
 # Notes
 
 ## Open questions about the spec
-- Does a reboot end a worker's old feeds? It's taken not to, since no antenna is told of a crash or
-  a restart. So a restarted worker has to stop them itself, and if those messages are lost, rule 3
-  comes before subscribing and reporting sums in the same interval. One antenna that it can't reach
-  costs it a slot for as long as that lasts. If real feeds die with the machine, it needn't wait.
+None.
 
 ## Rules that must always hold
 1. No pair is counted twice: it contributes at most one sum to an interval.
@@ -27,6 +24,8 @@
 12. In an interval with no crash and no lost message, no pair goes without a worker while a
     restarted one has room for it.
 13. Until the first restart, a run prints what it would without its `restart` lines.
+14. A link to an antenna is blamed, by `got no samples` or as bad, only if some message over it has
+    been lost.
 
 ## Other rules that a user would notice
 - Room is a limit on the feeds that a worker can receive, and an optional one on its pairs.
@@ -55,8 +54,11 @@
   or stuck pairs.
 - Without `patience`, a worker that answers the roll call keeps its pairs even if it can't reach an
   antenna or the collector, and can be given more. They're gaps until the link is back, even if a
-  spare is idle.
-- Until a link is bad, an interval in which no pair needed its feed starts its count again.
+  spare is idle. Only a lack of slots then makes it unfit.
+- Until a link is bad, an interval in which no pair needed its feed starts its count again. So does
+  one in which the worker lacked a slot for that feed.
+- A lack of slots makes a worker unfit at the next roll call only, even for a dead antenna's feed.
+  Once it has handed those pairs on, it's fit again, though the slot may still be taken.
 - A stuck pair takes up its holder's room until it has moved. The room that it leaves is offered in
   the same interval, first to orphans that were left out and then to other stuck pairs. An orphan
   that already has a place stays there, and two full workers don't swap their stuck pairs.
@@ -65,6 +67,7 @@
   bad link, since it can't tell which stops will be confirmed. It asks for them again in the same
   interval, lowest antenna first, as far as slots are left. A link that gets no slot stays bad.
 - A worker that crashes before an interval's roll call is replaced in that same interval.
+- A reboot doesn't end a worker's old feeds, and rule 3 comes before subscribing to new ones.
 - A restarted worker can't know which feeds it had, so it asks every antenna to stop, in each
   interval until that one confirms. Each that hasn't takes up a slot, and while there are more of
   them than slots, it subscribes to nothing. Samples that still come are shown on its line and used.

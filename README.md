@@ -51,7 +51,7 @@ There is no leader. Each interval has five steps, and all but `samples` get thre
 
 1. **`roll-call`** Each worker tells the others its limits, pairs and feeds, and passes on what it
    has heard. Then each divides the pairs among those that it heard of, by the same rule, and takes
-   its own share. Holders keep their pairs, unless a link is bad (see below). An orphan goes to a
+   its own share. Holders keep their pairs, unless they're unfit (see below). An orphan goes to a
    worker with room that already receives both feeds, and failing that to one that has to add feeds.
 2. **`unsubscribe`** Workers stop the feeds that they no longer need.
 3. **`subscribe`** Workers ask for extra feeds. A feed takes up a *slot*, which counts against the
@@ -63,12 +63,17 @@ There is no leader. Each interval has five steps, and all but `samples` get thre
 The nodes share a clock, and a message arrives at once or never. Antennas and the collector don't
 crash, but can be cut off. src/worker.stet and src/division.stet have the workers' rules.
 
+A worker *lacks a slot* for a feed in an interval if its pairs need it, its limit keeps it from
+asking, and no samples come. That happens while feeds that it can't stop take up its slots. It isn't
+a fault of that feed's link, so it doesn't count toward a bad one. But at the next roll call, with
+or without `patience`, the worker is unfit for the pairs that need the feed, and they're handed on.
+
 An interval's *roll* is all the workers that any worker whose report arrived had heard of at the
 roll call. A worker always hears of itself. A gap's reason is the first of these that applies:
 
 | Reason | When |
 |-|-|
-| `worker W got no samples from antenna A` | A worker that holds the pair reported so. |
+| `worker W got no samples from antenna A`, or `worker W had no slot for antenna A` | A worker that holds the pair reported so. |
 | `no worker had room` | A worker that heard of the whole roll reported so. |
 | `not reported` | No report arrived, or none did from some worker on the roll. |
 | `the roll call was incomplete` | Otherwise. Workers that heard different things each left it out. |
@@ -79,8 +84,8 @@ best division. With 256 antennas and 57 workers, nobody needs more than 38 feeds
 
 ## Bad links
 
-Without `patience`, a worker keeps its pairs even if it can't get them summed. examples/patience.txt
-has one hand its pair on:
+Without `patience`, a worker keeps its pairs even if a failed link keeps them from being summed.
+examples/patience.txt has one hand its pair on:
 
     antennas 3
     workers 4 feeds 2
@@ -98,10 +103,11 @@ with the bad links that it named at the roll call, so that the fault isn't hidde
       worker 3: 1 pair, 2 feeds
 
 A worker's link to an antenna turns *bad* after N intervals in a row in which its pairs needed that
-feed and no samples came. Its link to the collector does after N in a row with no receipt. A link
-stays bad until samples or a receipt come over it, so a worker keeps or asks for the feed over each
-bad link, unless its pairs need the slot. Workers learn of each other's bad links only at the roll
-call. A worker is *fit* for a pair if it has no bad link to either antenna or to the collector.
+feed, it had a slot for it, and no samples came. Its link to the collector does after N in a row
+with no receipt. A link stays bad until samples or a receipt come over it, so a worker keeps or asks
+for the feed over each bad link, unless its pairs need the slot. Workers learn of each other's bad
+links only at the roll call. A worker is *fit* for a pair if it has no bad link to either antenna or
+to the collector, and lacked a slot for neither feed in the last interval.
 
 1. Of several holders, a fit one keeps a pair ahead of an unfit one.
 2. Orphans go first to workers with room that already receive both feeds, not counting a feed over a
@@ -167,10 +173,11 @@ Proved of each node, whatever it hears:
 - A gap's reason is the first in the table above that applies to the reports that the collector has.
   Their order matters only to which holder's missing feed is named.
 - A worker's report lists the workers that it heard of, its bad links, and every pair that it holds.
-  Each pair has its sum, or else names one of its two feeds whose samples didn't arrive.
-- A worker's own entry in a roll call has the pairs that it holds, its bad links, and the feeds that
-  it believes it receives. That this belief is right, and that it sends the entry to the others, is
-  only tested.
+  Each pair has its sum, or else names one of its two feeds whose samples didn't arrive. It says
+  `had no slot` just if it has none for that feed.
+- A worker's own entry in a roll call has the pairs that it holds, its bad links, the feeds that it
+  lacked a slot for, and those that it believes it receives. That this belief is right, and that it
+  sends the entry to the others, is only tested.
 - A worker divides the pairs among just the workers that it heard of, and takes its own share. Its
   pairs change at no other time while it runs. Workers that heard the same make the same division.
 - A worker's links turn bad and good again as described above. Its division ignores the bad links to
@@ -194,7 +201,7 @@ Those rules on a division have these gaps:
 - **Room is what's left once the other pairs are placed.** A better placement might have covered a
   pair that's left out, even after every crashed worker has restarted. REVIEWS.md has examples.
 - Only the feeds that a worker's pairs need count against its room. So it can be given a pair while
-  a feed that it can't stop takes up the slot, and that pair is then a gap.
+  a feed that it can't stop takes up the slot, and that pair is then a gap until it's handed on.
 - The two rules on orphans' order don't cover room that a worker gains by handing on stuck pairs.
 - Workers that heard different things make different divisions. Between them, they can work out a
   pair twice, in which case one sum counts, or leave it as a gap.
@@ -210,10 +217,11 @@ workers:
   after one interval without failures, a pair is a gap only if no worker is left with room for it.
 - The rules on holders and orphans hold between workers, judged by the messages that arrived. For
   orphans, that's among workers that heard the same roll call, whatever else was lost.
-- With `patience`, so do the rules on fit workers and stuck pairs. That no pair is dropped or left
-  stuck is among workers that heard the same roll call.
+- So do the rules on fit workers and stuck pairs, with or without `patience`. That no pair is
+  dropped or left stuck is among workers that heard the same roll call.
 - Where no request to an antenna or reply is lost, a worker's pairs get their feeds, and its bad
   links get the slots that are left. Lost requests and replies are tried in a few examples.
+- A link to an antenna is blamed, by `got no samples` or as bad, only if a message over it was lost.
 - Until a link turns bad, a run prints what it does without `patience`.
 - In an interval with no crash or loss, a restarted worker sums all of its pairs, and no pair that
   it has room for is a gap. Until the first restart, a run prints what it does with none.

@@ -6,9 +6,12 @@ pub type Outcome = sum(value: Int, worker: WorkerId) | gap(Gap)
 
 pub type Gap =
   | no_samples(antenna: Antenna, worker: WorkerId)
+  | no_slot(antenna: Antenna, worker: WorkerId)
   | no_room
   | unreported            // A report is missing, which may have had the pair.
   | incomplete_roll_call  // Everyone reported, but they had divided the pairs differently.
+
+pub spec fn Gap.names_feed(self) -> Bool { self is :no_samples(_, _) | :no_slot(_, _) }
 
 pub data Line { pair: Pair, outcome: Outcome }
 
@@ -24,7 +27,9 @@ pub type Collector {
   silent: Set<WorkerId> = Set(),  // Those of them that haven't reported.
   unplaced: Set<Pair> = Set(),    // Left out by a worker that heard of the whole roll.
 }
-  claim every _, outcome in @outcomes { outcome is :sum(_, _) | :gap(:no_samples(_, _)) }
+  claim every _, outcome in @outcomes {
+    if outcome is :gap(gap) { gap.names_feed() }
+  }
   claim every id: WorkerId { @roll.has(id) == is_on_roll(@reports, id) }
   claim every id: WorkerId { @silent.has(id) == (@roll.has(id) and not @reports.has(id)) }
   claim every pair: Pair { @unplaced.has(pair) == had_no_room(@reports, pair) }
@@ -57,7 +62,7 @@ pub fn Collector.new() -> Collector {
 pub fn Collector.outcome(self, pair: Pair) -> Outcome {
   // Where no holder gave a reason, it depends on which reports came, and not on their order.
   claim match result {
-    :sum(_, _) | :gap(:no_samples(_, _)) => true
+    :sum(_, _) | :gap(:no_samples(_, _) | :no_slot(_, _)) => true
     :gap(:no_room) => had_no_room(@reports, pair)
     :gap(:unreported) => not had_no_room(@reports, pair) and lacks_report(@reports)
     :gap(:incomplete_roll_call) => not had_no_room(@reports, pair) and not lacks_report(@reports)
@@ -94,8 +99,10 @@ pub fn Collector.accept(edit self, report: Frozen<Report>) {
         after == before
       } else if report.readings.get(pair) is some(:no_samples(antenna)) {
         after == :no_samples(antenna, report.worker)
+      } else if report.readings.get(pair) is some(:no_slot(antenna)) {
+        after == :no_slot(antenna, report.worker)
       } else {
-        after == before or before is not :no_samples(_, _) and after is not :no_samples(_, _)
+        after == before or not before.names_feed() and not after.names_feed()
       }
     }
   }
@@ -143,6 +150,7 @@ fn Collector.record(edit self, pair: Pair, reading: Reading, worker: WorkerId) {
   @outcomes[pair] = match reading {
     :sum(value) => :sum(value, worker)
     :no_samples(antenna) => :gap(:no_samples(antenna, worker))
+    :no_slot(antenna) => :gap(:no_slot(antenna, worker))
   }
 }
 

@@ -26,3 +26,9 @@ test "an antenna whose samples reached anyone isn't dead" {
 test "the collector is never taken for dead" {
   expect ignore_dead_antennas([member([1]), member([1])]).all(each => each.bad_links.collector)
 }
+
+test "a lack of slots makes no antenna dead, and still counts where one is" {
+  short = Frozen.of(Member { ..member([]).value, slotless: Set.of([1]) })
+  expect links_that_count([member([1]), short, short]) == [[1], [], []]
+  expect ignore_dead_antennas([member([1]), member([1]), short])[2].slotless.has(1)
+}

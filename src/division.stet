@@ -19,12 +19,18 @@ pub data Member {
   // with no answer yet, or it keeps them to learn when a bad link is back. After a restart, they
   // include any that may be left over.
   unneeded: Set<Antenna> = Set(),
+  slotless: Set<Antenna> = Set(),  // The feeds that it lacked a slot for in the last interval.
   bad_links: BadLinks = BadLinks {},
 }
 
 pub fn Member.is_fit(self, pair: Pair) -> Bool {
-  not @bad_links.collector and @can_reach_both(pair)
+  not @bad_links.collector
+    and @can_reach_both(pair)
+    and not @slotless.has(pair.low)
+    and not @slotless.has(pair.high)
 }
+
+fn Member.is_fit_for_all(self) -> Bool { @bad_links.is_empty() and @slotless.is_empty() }
 
 fn Member.can_reach_both(self, pair: Pair) -> Bool {
   not @bad_links.antennas.has(pair.low) and not @bad_links.antennas.has(pair.high)
@@ -58,7 +64,7 @@ fn Pass.allows(self, member: Member, pair: Pair) -> Bool {
 fn Pass.usable(self, member: Member, take room: Room) -> Room {
   if self is :orphans_to_anyone { return room }
   if member.bad_links.collector { return Room { feeds: Set(), feed_limit: 0, more_pairs: 0 } }
-  room.barred = member.bad_links.antennas
+  room.barred = member.bad_links.antennas.union(member.slotless)
   room
 }
 
@@ -236,6 +242,8 @@ pub spec fn is_fit_for(member: Member, pair: Pair) -> Bool {
   not member.bad_links.collector
     and not member.bad_links.antennas.has(pair.low)
     and not member.bad_links.antennas.has(pair.high)
+    and not member.slotless.has(pair.low)
+    and not member.slotless.has(pair.high)
 }
 
 // This member holds the pair, and is fit if any holder is. Any other that's just as fit took it
@@ -557,7 +565,7 @@ fn Division.give_other_orphans(
 
   claim @has_placed_orphans(antennas)
 
-  if members.any(member => not member.bad_links.is_empty()) {
+  if members.any(member => not member.is_fit_for_all()) {
     @give_to_rest(members, :orphans_to_fit, antennas, now)
   }
 

@@ -64,6 +64,17 @@ fn Member.cut_from_collector(self) -> Member {
   Member { ..self, bad_links: BadLinks { collector: true } }
 }
 
+fn Member.without_slot_for(self, antenna: Antenna) -> Member {
+  Member { ..self, slotless: Set.of([antenna]) }
+}
+
+test "a worker that lacked a slot is unfit for just the pairs that need that feed" {
+  unfit = holder(3, 3, [(0, 1), (0, 2), (1, 2)]).without_slot_for(0)
+  expect outcome(3, [unfit, holder(3, 3, [])]) == ["1-2", "0-1 0-2"]
+  expect outcome(3, [unfit, holder(3, 3, []).without_slot_for(2)]) == ["0-2 1-2", "0-1"]
+  expect outcome(3, [holder(3, 3, []).without_slot_for(0), holder(3, 2, [])]) == ["1-2", "0-1 0-2"]
+}
+
 test "of two holders, a fit one keeps a pair, and if neither is fit, the earlier" {
   (earlier, later) = (holder(2, 1, [(0, 1)], 4), holder(2, 1, [(0, 1)], 5))
   unfit = each(earlier.cut_from([0]), earlier.cut_from([1]), earlier.cut_from_collector())
@@ -203,17 +214,22 @@ test "an orphan waits for room to be freed only if nobody has room already" (dra
   }
 }
 
-// A drawn worker, with bad links.
-data Faulty { drawn: Drawn, bad_antennas: List<Few>, collector: Few }
+// A drawn worker, with bad links or a feed that it lacked a slot for.
+data Faulty { drawn: Drawn, bad_antennas: List<Few>, collector: Few, slotless: Few? }
 
 fn Faulty.member(self) -> Member {
   antennas = Set.of(@bad_antennas.first_items(2).map(antenna => Antenna(antenna)))
-  Member { ..@drawn.member(), bad_links: BadLinks { antennas, collector: @collector == 5 } }
+  member = Member {
+    ..@drawn.member(),
+    bad_links: BadLinks { antennas, collector: @collector == 5 },
+  }
+
+  if @slotless is some(antenna) { member.without_slot_for(antenna) } else { member }
 }
 
 fn is_sound(member: Member, pair: Pair) -> Bool {
   ends = Set.of([pair.low, pair.high])
-  not (member.bad_links.collector or member.bad_links.antennas.has_any(ends))
+  not (member.bad_links.collector or member.bad_links.antennas.union(member.slotless).has_any(ends))
 }
 
 test "any roll call with bad links is divided by the rules" (drawn: List<Faulty>) {

@@ -2,7 +2,8 @@
 import server/scenarios { CommandResult, run_command }
 import ./protocol { Node, Step }
 import ./storms {
-  Past, Traffic, bad_links, draw_each_kind, has_both, holdings, observe, one_machine, write_script,
+  Past, Traffic, bad_links, draw_each_kind, has_both, holdings, observe, one_machine, slotless,
+  write_script,
 }
 import ./telescope { Interval, Pair }
 
@@ -1096,6 +1097,7 @@ data Seen {
   after: List<Set<Pair>>,
   traffic: Traffic,
   bad_links: List<List<Node>>,
+  slotless: List<Set<Int>>,
 }
 
 fn Seen.worker_line(self, worker: Int, is_brief: Bool) -> Text {
@@ -1125,6 +1127,10 @@ fn Seen.pair_line(self, script: Script, pair: Pair, unplaced: Set<Pair>) -> Text
 
   if @reporters(pair).last() is some(worker) {
     antenna = if @traffic.arrived[worker].has(pair.low) { pair.high } else { pair.low }
+    if @slotless[worker].has(antenna) {
+      return "gap: worker {worker} had no slot for antenna {antenna}"
+    }
+
     return "gap: worker {worker} got no samples from antenna {antenna}"
   }
 
@@ -1168,10 +1174,17 @@ fn expected_lines(script: Script, is_brief: Bool) -> List<Text> {
     traffic = observe(edit simulation, script, interval)
     after = holdings(simulation).map(pairs => Set.of(pairs))
     links = List.filled_by(after.size, worker => bad_links(script, past, worker))
-    lines.append(
-      Seen { interval, before, after, traffic, bad_links: links }.lines(script, is_brief)
-    )
     past.push(Past(simulation, traffic))
+    seen = Seen {
+      interval,
+      before,
+      after,
+      traffic,
+      bad_links: links,
+      slotless: slotless(script, past),
+    }
+
+    lines.append(seen.lines(script, is_brief))
   }
 
   lines

@@ -53,6 +53,7 @@ fn describe_line(line: Line) -> Text {
     :sum(value, worker) => "= {value} from worker {worker}"
     :gap(:no_samples(antenna, worker)) =>
       "gap: worker {worker} got no samples from antenna {antenna}"
+    :gap(:no_slot(antenna, worker)) => "gap: worker {worker} had no slot for antenna {antenna}"
     :gap(:no_room) => "gap: no worker had room"
     :gap(:unreported) => "gap: not reported"
     :gap(:incomplete_roll_call) => "gap: the roll call was incomplete"

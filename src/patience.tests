@@ -1,12 +1,12 @@
-// Tries the rules for bad links on scripts that are drawn from a seed. It works out which links are
-// bad, and who is fit, from the messages that arrived.
+// Tries the rules for bad links and lack of slots on scripts that are drawn from a seed. It works
+// out which links are bad, and who is fit, from the messages that were sent.
 import ./output
 import ./protocol { Node }
 import ./script { Script }
 import ./simulation { Simulation }
 import ./storms {
-  Past, Scale, Traffic, bad_links, could_take, draw_patient_script, draw_script, feeds_for,
-  has_both, holdings, is_agreed, observe,
+  Past, Scale, Traffic, bad_links, could_take, draw_each_kind, draw_patient_script, draw_script,
+  feeds_for, has_both, has_either, holdings, is_agreed, observe, slotless,
 }
 import ./telescope { Interval, Pair, all_pairs }
 
@@ -17,6 +17,7 @@ data Seen {
   last: Traffic,
   traffic: Traffic,
   bad: List<List<Node>>,
+  slotless: List<Set<Int>>,
   since: List<Map<Pair, Interval>>,  // What it held before, and when it took each pair on.
   after: List<List<Pair>>,
 }
@@ -31,7 +32,17 @@ fn watch_run(script: Script, check: fn(Seen, Int)) {
     if past.last() is some(ended) {
       last = ended.traffic.remembered(script, interval)
       bad = List.filled_by(after.size, worker => bad_links(script, past, worker))
-      seen = Seen { script, simulation, last, traffic, bad, since, after }
+      seen = Seen {
+        script,
+        simulation,
+        last,
+        traffic,
+        bad,
+        slotless: slotless(script, past),
+        since,
+        after,
+      }
+
       for worker, slot in simulation.workers {
         if slot is not none { check(seen, worker) }
       }
@@ -54,6 +65,7 @@ fn Seen.is_cut(self, heard: [Int], worker: Int, antenna: Int) -> Bool {
 
 fn Seen.is_fit(self, heard: [Int], worker: Int, pair: Pair) -> Bool {
   not @bad[worker].has(:collector)
+    and not has_either(@slotless[worker], pair)
     and not @is_cut(heard, worker, pair.low)
     and not @is_cut(heard, worker, pair.high)
 }
@@ -65,7 +77,7 @@ fn Seen.keeper(self, heard: [Int], pair: Pair) -> Int? {
 }
 
 test "whatever is lost, a pair moves only from unfit holders to a fit worker" (seed: Int) {
-  watch_run(draw_patient_script(seed, each(Scale.all)), (seen, worker) => {
+  watch_run(draw_each_kind(seed), (seen, worker) => {
     heard = seen.traffic.heard[worker].keys()
     held = Set.of(seen.after[worker])
     for pair in all_pairs(seen.script.antennas) {
@@ -80,7 +92,7 @@ test "whatever is lost, a pair moves only from unfit holders to a fit worker" (s
 }
 
 test "workers that heard the same drop no pair, and leave none stuck that could move" (seed: Int) {
-  watch_run(draw_patient_script(seed, each(Scale.all)), (seen, worker) => {
+  watch_run(draw_each_kind(seed), (seen, worker) => {
     if not is_agreed(seen.simulation, seen.traffic, worker) { return }
     heard = seen.traffic.heard[worker].keys()
     for pair, _ in seen.since[worker] {
@@ -95,7 +107,7 @@ test "workers that heard the same drop no pair, and leave none stuck that could 
 }
 
 test "an orphan goes first to a worker that got both feeds, and then to a fit one" (seed: Int) {
-  watch_run(draw_patient_script(seed, each(Scale.all)), (seen, worker) => {
+  watch_run(draw_each_kind(seed), (seen, worker) => {
     if not is_agreed(seen.simulation, seen.traffic, worker) { return }
     heard = seen.traffic.heard[worker].keys()
     for pair in seen.after[worker] {

@@ -3,7 +3,7 @@ import ./links { BadLinks }
 import ./share { Share }
 import ./telescope { Antenna, Pair, Samples, WorkerId, correlate, exact_sum }
 
-pub type Reading = sum(Int) | no_samples(Antenna)
+pub type Reading = sum(Int) | no_samples(Antenna) | no_slot(Antenna)
 
 pub data Report {
   worker: WorkerId,
@@ -16,29 +16,48 @@ pub data Report {
 }
 
 // Sums each of the share's pairs. A pair that lacks either feed is a gap, and never a partial sum.
-pub fn read_pairs(share: Share, arrived: Map<Antenna, Frozen<Samples>>) -> Map<Pair, Reading> {
+// The `slotless` feeds are those that the worker's limit kept it from asking for.
+pub fn read_pairs(
+  share: Share,
+  arrived: Map<Antenna, Frozen<Samples>>,
+  slotless: Set<Antenna>,
+) -> Map<Pair, Reading> {
   claim every pair: Pair { result.has(pair) == share.pairs.has(pair) }
-  claim every pair, reading in result { is_right(reading, pair, arrived) }
+  claim every pair, reading in result { is_right(reading, pair, arrived, slotless) }
 
   var readings = Map<Pair, Reading>()
-  for pair, _ in share.pairs { readings[pair] = read_pair(pair, arrived) }
+  for pair, _ in share.pairs { readings[pair] = read_pair(pair, arrived, slotless) }
   readings
 }
 
-fn read_pair(pair: Pair, arrived: Map<Antenna, Frozen<Samples>>) -> Reading {
-  claim is_right(result, pair, arrived)
+fn read_pair(
+  pair: Pair,
+  arrived: Map<Antenna, Frozen<Samples>>,
+  slotless: Set<Antenna>,
+) -> Reading {
+  claim is_right(result, pair, arrived, slotless)
 
-  low = arrived.get(pair.low) else return :no_samples(pair.low)
-  high = arrived.get(pair.high) else return :no_samples(pair.high)
+  low = arrived.get(pair.low) else return missing(pair.low, slotless)
+  high = arrived.get(pair.high) else return missing(pair.high, slotless)
   :sum(correlate(low.value, high.value))
 }
 
-pub spec fn is_right(reading: Reading, pair: Pair, arrived: Map<Antenna, Frozen<Samples>>) -> Bool {
+fn missing(antenna: Antenna, slotless: Set<Antenna>) -> Reading {
+  if slotless.has(antenna) { :no_slot(antenna) } else { :no_samples(antenna) }
+}
+
+pub spec fn is_right(
+  reading: Reading,
+  pair: Pair,
+  arrived: Map<Antenna, Frozen<Samples>>,
+  slotless: Set<Antenna>,
+) -> Bool {
   match reading {
     :sum(sum) => arrived.get(pair.low) is some(low)
       and arrived.get(pair.high) is some(high)
       and sum == exact_sum(low.value, high.value)
-    :no_samples(antenna) =>
-      (antenna == pair.low or antenna == pair.high) and not arrived.has(antenna)
+    :no_samples(antenna) | :no_slot(antenna) => (antenna == pair.low or antenna == pair.high)
+      and not arrived.has(antenna)
+      and (reading is :no_slot(_)) == slotless.has(antenna)
   }
 }

@@ -2,8 +2,8 @@ import ./protocol { Node }
 import ./script { Crash, Loss, Restart }
 import ./share { Limits }
 import ./storms {
-  Scale, could_take, draw_each_kind, draw_faults, draw_script, has_both, holdings, is_agreed,
-  observe, one_machine, start_of,
+  Past, Scale, could_take, draw_each_kind, draw_faults, draw_script, has_both, has_either, holdings,
+  is_agreed, observe, one_machine, slotless, start_of,
 }
 import ./telescope { Pair, WorkerId, all_pairs }
 
@@ -179,7 +179,7 @@ test "a restarted worker that can't stop its old feeds waits, and keeps to its l
   states = history(with_restart([Loss { step: :unsubscribe, to, intervals: (3, 4) }]))
   for state in states[2..4] {
     expect state.collector.reports[1].feeds == [0, 2]
-    expect state.collector.outcome(Pair { low: 0, high: 1 }) == :gap(:no_samples(1, 1))
+    expect state.collector.outcome(Pair { low: 0, high: 1 }) == :gap(:no_slot(1, 1))
   }
 
   expect states[4].collector.reports[1].feeds == [0, 1]
@@ -200,8 +200,9 @@ test "an orphan goes to an idle worker, and not to one that has failed to stop i
   expect history(script)[3].collector.outcome(Pair { low: 0, high: 1 }) is :sum(_, 4)
 }
 
-test "a restarted worker that can't stop its old feeds hands its pair on, with patience" {
-  script = Script { ..with_restart([Loss { step: :unsubscribe }], workers: 5), patience: 1 }
+test "a restarted worker that can't stop its old feeds hands its pair on" {
+  var script = with_restart([Loss { step: :unsubscribe }], workers: 5)
+  script.patience = each(none, 1, 3)
   expect history(script)[3].collector.outcome(Pair { low: 0, high: 1 }) is :sum(_, 4)
 }
 
@@ -351,14 +352,18 @@ test "whatever is lost, a pair stays with the longest holder of those that hear 
 ) {
   script = draw_script(seed, each(Scale.all))
   var simulation = Simulation(script), since = List.filled(script.workers.size, Map<Pair, Int>())
+  var past = List<Past>()
   for interval in 1..=script.intervals {
+    lacked = slotless(script, past)
     traffic = observe(edit simulation, script, interval)
+    past.push(Past(simulation, traffic))
     after = holdings(simulation)
     for worker, slot in simulation.workers {
       if slot is none { continue }
       heard = traffic.heard[worker].keys()
       for pair in all_pairs(script.antennas) {
-        holders = heard.filter(peer => since[peer].has(pair))
+        // A holder that lacked a slot is unfit. patience.tests has the rules for those.
+        holders = heard.filter(peer => since[peer].has(pair) and not has_either(lacked[peer], pair))
         if holders.min_by(peer => (since[peer][pair], peer)) is some(senior) {
           expect after[worker].has(pair) == (worker == senior)
         }

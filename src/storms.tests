@@ -200,6 +200,7 @@ pub data Traffic {
   feeds: List<Set<Int>>,               // The antennas that sent it samples.
   arrived: List<Set<Int>>,             // Those whose samples weren't lost.
   lossy: List<Set<Int>>,               // Those that it lost a message to or from.
+  requests: List<Map<Int, Bool>>,      // By antenna, whether its latest request was to subscribe.
   reports: List<Frozen<Report>> = [],  // Each worker's first that arrived, in that order.
   receipted: Set<Int> = Set(),         // The workers that got a receipt.
   summed: Set<Pair> = Set(),           // The pairs with a sum in a report that arrived.
@@ -226,6 +227,7 @@ fn Traffic.note(edit self, sent: Sent) {
       @feeds[worker].add(antenna)
       if has_arrived { @arrived[worker].add(antenna) }
     }
+    (:worker(worker), :antenna(antenna), body) => @requests[worker][antenna] = body is :subscribe
     (_, :worker(worker), :receipt) if has_arrived => { @receipted.add(worker) }
     (_, _, :report(report)) if has_arrived => {
       if not @reports.any(earlier => earlier.worker == report.worker) { @reports.push(report) }
@@ -263,7 +265,8 @@ pub fn Traffic.remembered(take self, script: Script, now: Interval) -> Traffic {
 pub fn observe(edit simulation: Simulation, script: Script, interval: Interval) -> Traffic {
   empty = List.filled(script.workers.size, Set<Int>())
   heard = List.filled_by(script.workers.size, worker => Set.of([worker]))
-  var traffic = Traffic { heard, feeds: empty, arrived: empty, lossy: empty }
+  requests = List.filled(script.workers.size, Map<Int, Bool>())
+  var traffic = Traffic { heard, feeds: empty, arrived: empty, lossy: empty, requests }
   simulation.run(interval, sent => traffic.note(sent))
   if script.crashes.any(crash => crash.interval == interval and crash.step is not :roll_call) {
     traffic.is_calm = false
@@ -285,14 +288,41 @@ pub fn start_of(script: Script, worker: Int, now: Interval) -> Interval {
   if restart.interval <= now { restart.interval } else { 1 }
 }
 
+// In the last of these intervals, the worker's pairs needed the feed, no request for it stood, and
+// no samples came.
+fn lacked_slot(past: [Past], worker: Int, antenna: Int) -> Bool {
+  last = past.last() else return false
+  if not last.needed[worker].has(antenna) or last.traffic.arrived[worker].has(antenna) {
+    return false
+  }
+
+  for interval in reverse past {
+    if interval.traffic.requests[worker].get(antenna) is some(wants) { return not wants }
+  }
+
+  true
+}
+
+// By worker, the feeds that it lacked a slot for in the last of these intervals.
+pub fn slotless(script: Script, past: [Past]) -> List<Set<Int>> {
+  antennas = List.filled_by(script.antennas, id => id)
+  List.filled_by(script.workers.size, worker => {
+    Set.of(antennas.filter(antenna => lacked_slot(past, worker, antenna)))
+  })
+}
+
 // Whether the link has failed for `patience` intervals in a row, with nothing over it since, and no
 // restart.
 pub fn has_bad_link(script: Script, past: [Past], worker: Int, to: Node) -> Bool {
   patience = script.patience else return false
   var run = 0
-  for interval in reverse past[start_of(script, worker, past.size + 1) - 1..] {
+  for at in reverse start_of(script, worker, past.size + 1) - 1..past.size {
+    interval = past[at]
     (was_needed, worked) = if to is :antenna(id) {
-      (interval.needed[worker].has(id), interval.traffic.arrived[worker].has(id))
+      (
+        interval.needed[worker].has(id) and not lacked_slot(past[..at + 1], worker, id),
+        interval.traffic.arrived[worker].has(id),
+      )
     } else {
       (true, interval.traffic.receipted.has(worker))
     }
@@ -328,6 +358,10 @@ pub fn one_machine(script: Script, pair: Pair, interval: Interval) -> Int {
 
 pub fn has_both(feeds: Set<Int>, pair: Pair) -> Bool {
   feeds.has(pair.low) and feeds.has(pair.high)
+}
+
+pub fn has_either(feeds: Set<Int>, pair: Pair) -> Bool {
+  feeds.has(pair.low) or feeds.has(pair.high)
 }
 
 pub fn could_take(limits: Limits, held: [Pair], pair: Pair) -> Bool {

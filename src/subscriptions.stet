@@ -58,6 +58,11 @@ pub fn Subscriptions.join(edit self, needed: Set<Antenna>) {
   claim every antenna, _ in old @slots { @slots.has(antenna) }
   claim every antenna in old @leftovers { @expects(antenna) }
 
+  // Only the limit keeps a needed feed from getting a slot.
+  claim every antenna in needed {
+    @slots.has(antenna) or @slots.size == @limit or @leftovers.size > @limit
+  }
+
   if @leftovers.size > @limit { return }
   for antenna in @leftovers {
     @slots[antenna] = if needed.has(antenna) { :joining } else { :leaving }

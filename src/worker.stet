@@ -225,8 +225,21 @@ fn Worker.message(self, to: Node, take body: Body) -> Message {
   Message { from: :worker(@id), to, body }
 }
 
-// It has forgotten the last roll call, and says truly what it holds and receives, and which of its
-// links are bad.
+// The feeds that it lacked a slot for, when the latest samples were sent. Its pairs needed them,
+// its limit kept it from asking, and none came, which says nothing about their links.
+pub fn Worker.slotless(self) -> Set<Antenna> {
+  claim every antenna: Antenna {
+    result.has(antenna)
+      == (@share.feeds.has(antenna)
+        and not @subscriptions.slots.has(antenna)
+        and not @arrived.has(antenna))
+  }
+
+  @share.feeds.filter(antenna => not (@subscriptions.slots.has(antenna) or @arrived.has(antenna)))
+}
+
+// It has forgotten the last roll call, and says truly what it holds, receives and lacked a slot
+// for, and which of its links are bad.
 pub spec fn Worker.has_heard_only_itself(self, is_first_roll_call: Bool) -> Bool {
   @heard.size == 1
     and @heard.get(@id) is some(own)
@@ -236,6 +249,7 @@ pub spec fn Worker.has_heard_only_itself(self, is_first_roll_call: Bool) -> Bool
       own.receiving.has(antenna)
           == (@subscriptions.slots.get(antenna) == :receiving or @arrived.has(antenna))
         and own.arrived.has(antenna) == @arrived.has(antenna)
+        and own.slotless.has(antenna) == @slotless().has(antenna)
         and own.unneeded.has(antenna)
           == (@subscriptions.slots.has(antenna) and not @share.feeds.has(antenna)
             or @subscriptions.leftovers.has(antenna) and not is_first_roll_call)
@@ -244,7 +258,8 @@ pub spec fn Worker.has_heard_only_itself(self, is_first_roll_call: Bool) -> Bool
 
 pub spec fn Worker.has_counted(self, before: Worker) -> Bool {
   arrived = Set.of(before.arrived.keys())
-  @links.follows(before.links, before.share.feeds, arrived, before.unconfirmed_report is none)
+  needed = before.share.feeds.difference(before.slotless())
+  @links.follows(before.links, needed, arrived, before.unconfirmed_report is none)
 }
 
 fn Worker.answer_roll_call(edit self) {
@@ -257,11 +272,12 @@ fn Worker.answer_roll_call(edit self) {
 
   // At its first roll call it has no feeds. Leftovers count once it has failed to stop them.
   if not @heard.is_empty() { unneeded.add_all(@subscriptions.leftovers) }
-  @links.record(@share.feeds, arrived, @unconfirmed_report is none)
+  slotless = @slotless()
+  @links.record(@share.feeds.difference(slotless), arrived, @unconfirmed_report is none)
   bad_links = @links.bad()
   @heard.clear()
   @heard[@id] =
-    Frozen.of(Member { id: @id, share: @share, receiving, arrived, unneeded, bad_links })
+    Frozen.of(Member { id: @id, share: @share, receiving, arrived, unneeded, slotless, bad_links })
 }
 
 // Lists just those that it has heard of, by number, whatever order it heard them in.
@@ -326,7 +342,7 @@ pub spec fn Worker.is_true_report(self, report: Report) -> Bool {
   report.worker == @id
     and (every id: WorkerId { report.heard.has(id) == @heard.has(id) })
     and (every pair: Pair { report.readings.has(pair) == @share.pairs.has(pair) })
-    and (every pair, reading in report.readings { is_right(reading, pair, @arrived) })
+    and (every pair, reading in report.readings { is_right(reading, pair, @arrived, @slotless()) })
     and is_permutation(report.feeds, @arrived.keys())
     and report.unplaced == @unplaced
     and report.bad_links == @links.bad()
@@ -339,7 +355,7 @@ fn Worker.report(self, now: Interval) -> Report {
     worker: @id,
     heard: Set.of(@heard.keys()),
     feeds: @arrived.keys().sorted(),
-    readings: read_pairs(@share, @arrived),
+    readings: read_pairs(@share, @arrived, @slotless()),
     inherited: @share.pairs.count((_, since) => since == now),
     unplaced: @unplaced,
     bad_links: @links.bad(),
