@@ -882,6 +882,66 @@ test "two restarts close the gaps that two crashes left" with scenarios {
   })
 }
 
+test "restarting every crashed worker at once closes the gaps" with scenarios {
+  (array, crashed, sums) = each(
+    ("antennas 16\nworkers 4 feeds 10", List.filled_by(2, at => at + 2), 120),
+    ("antennas 64\nworkers 13 feeds 20", List.filled_by(3, at => 3 * at + 1), 2016),
+  )
+  reboots = crashed.map(id => "crash worker {id} in 1\nrestart worker {id} in 2\n").join("")
+  with_tool(() => {
+    lines = run_command("--brief", input: "{array}\nintervals 4\n{reboots}").stdout.lines()
+    for interval in 2..=4 { expect lines.has("interval {interval}: {sums} sums, 0 gaps") }
+  })
+}
+
+test "three restarted workers fill a plane again, and no survivor's pair moves" with scenarios {
+  input = """
+    antennas 13
+    workers 13 feeds 4
+    intervals 2
+    crash worker 0 in 1
+    restart worker 0 in 2
+    crash worker 1 in 1
+    restart worker 1 in 2
+    crash worker 12 in 1
+    restart worker 12 in 2
+    """
+  expected = """
+    interval 1: 60 sums, 18 gaps
+      worker 0: no report
+      worker 1: no report
+      worker 2: 6 pairs (6 new), 4 feeds
+      worker 3: 6 pairs (6 new), 4 feeds
+      worker 4: 6 pairs (6 new), 4 feeds
+      worker 5: 6 pairs (6 new), 4 feeds
+      worker 6: 6 pairs (6 new), 4 feeds
+      worker 7: 6 pairs (6 new), 4 feeds
+      worker 8: 6 pairs (6 new), 4 feeds
+      worker 9: 6 pairs (6 new), 4 feeds
+      worker 10: 6 pairs (6 new), 4 feeds
+      worker 11: 6 pairs (6 new), 4 feeds
+      worker 12: no report
+    interval 2: 78 sums, 0 gaps
+      worker 0: 6 pairs (6 new), 4 feeds
+      worker 1: 6 pairs (6 new), 4 feeds
+      worker 2: 6 pairs, 4 feeds
+      worker 3: 6 pairs, 4 feeds
+      worker 4: 6 pairs, 4 feeds
+      worker 5: 6 pairs, 4 feeds
+      worker 6: 6 pairs, 4 feeds
+      worker 7: 6 pairs, 4 feeds
+      worker 8: 6 pairs, 4 feeds
+      worker 9: 6 pairs, 4 feeds
+      worker 10: 6 pairs, 4 feeds
+      worker 11: 6 pairs, 4 feeds
+      worker 12: 6 pairs (6 new), 4 feeds
+
+    """
+  with_tool(() => {
+    expect run_command("--brief", input: input) == CommandResult { stdout: expected }
+  })
+}
+
 test "a wrong restart is a mistake in the script" with scenarios {
   (lines, place) = each(
     ("restart worker 1 in 2\ncrash worker 0 in 1", "line 4"),
