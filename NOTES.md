@@ -26,6 +26,9 @@ None.
 13. Until the first restart, a run prints what it would without its `restart` lines.
 14. A link to an antenna is blamed, by `got no samples` or as bad, only if some message over it has
     been lost.
+15. If nothing is lost, and a first division among all the workers covered every pair, then
+    restarting all the crashed workers in one interval covers every pair again. No survivor's pair
+    moves.
 
 ## Other rules that a user would notice
 - Room is a limit on the feeds that a worker can receive, and an optional one on its pairs.
@@ -71,9 +74,12 @@ None.
 - A restarted worker can't know which feeds it had, so it asks every antenna to stop, in each
   interval until that one confirms. Each that hasn't takes up a slot, and while there are more of
   them than slots, it subscribes to nothing. Samples that still come are shown on its line and used.
-- At its first roll call, a restarted worker is like one that was idle. So it can be given pairs
-  that it then gets no slots for, which are gaps until its stops are confirmed or they're handed on.
-  At later roll calls, the antennas that haven't confirmed count as feeds that it has yet to stop.
+- Restarted workers get back their pairs of the first division only if that places every orphan, and
+  the usual plan doesn't.
+- At its first roll call, a restarted worker has the room of one that was idle. So it can be given
+  pairs that it then gets no slots for, which are gaps until its stops are confirmed or they're
+  handed on. At later roll calls, the antennas that haven't confirmed count as feeds that it has yet
+  to stop.
 - Lost samples aren't sent again, and a report that's lost three times isn't sent later.
 - A worker's line shows the feeds whose samples arrived, and `new` counts the pairs that it took on
   in that interval.

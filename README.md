@@ -130,10 +130,16 @@ A restarted worker answers that interval's roll call with no pairs, no feeds and
 then on it's like any other, and has no right to its old pairs. In examples/restart.txt, two crashes
 leave 117 gaps. Restarting one worker leaves 41, and restarting the other leaves none.
 
-No other node is told, so the antennas are still sending the worker's old feeds, and it doesn't know
-which those are. It asks every antenna to stop, and then subscribes and sums in the same interval.
-**If those requests or their replies are lost, it waits rather than risk its feed limit.** Each
-antenna that hasn't confirmed takes up a slot, even one that was never sending to it.
+**Restart crashed workers together.** If nothing is lost, and a first division among all the workers
+covered every pair, then restarting all the crashed ones in one interval covers every pair again,
+and no survivor's pair moves. Restarts in different intervals needn't manage that. The first worker
+back takes whatever pairs it can, and the rest may then not fit the others. Nor is it promised after
+a crash before the first roll call, which leaves that worker out of the first division.
+
+No antenna is told of a restart, so they're still sending the worker's old feeds, and it doesn't
+know which those are. It asks every antenna to stop, and then subscribes and sums in the same
+interval. **If those requests or their replies are lost, it waits rather than risk its feed limit.**
+Each antenna that hasn't confirmed takes up a slot, even one that was never sending to it.
 
 ## What large runs cost
 
@@ -199,7 +205,7 @@ Proved of the division that one worker makes from one roll call:
 
 Those rules on a division have these gaps:
 - **Room is what's left once the other pairs are placed.** A better placement might have covered a
-  pair that's left out, even after every crashed worker has restarted. REVIEWS.md has examples.
+  pair that's left out. REVIEWS.md has examples.
 - Only the feeds that a worker's pairs need count against its room. So it can be given a pair while
   a feed that it can't stop takes up the slot, and that pair is then a gap until it's handed on.
 - The two rules on orphans' order don't cover room that a worker gains by handing on stuck pairs.
@@ -225,6 +231,7 @@ workers:
 - Until a link turns bad, a run prints what it does without `patience`.
 - In an interval with no crash or loss, a restarted worker sums all of its pairs, and no pair that
   it has room for is a gap. Until the first restart, a run prints what it does with none.
+- Restarting all the crashed workers together covers every pair again, on the terms above.
 - Without `patience`, a worker that stops hearing roll calls, or can't stop a feed, doesn't keep an
   orphan from a sound worker with room, unless it receives both feeds, or it has only just restarted
   or gone wrong. NOTES.md has the faults that leave lasting gaps.

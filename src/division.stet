@@ -2,8 +2,10 @@
 // worker calls `divide` on what it heard, and those that heard the same get the same answer.
 part proofs/division
 
+import ./draft { Move }
 import ./links { BadLinks }
 import ./planner
+import ./restarts
 import ./share { Room, Share }
 import ./telescope { Antenna, AntennaCount, Interval, Pair, WorkerId, all_pairs }
 
@@ -21,6 +23,7 @@ pub data Member {
   unneeded: Set<Antenna> = Set(),
   slotless: Set<Antenna> = Set(),  // The feeds that it lacked a slot for in the last interval.
   bad_links: BadLinks = BadLinks {},
+  has_just_restarted: Bool = false,
 }
 
 pub fn Member.is_fit(self, pair: Pair) -> Bool {
@@ -690,6 +693,19 @@ fn Division.rooms(self, members: [Frozen<Member>], pass: Pass) -> List<Room> {
   List.filled_by(members.size, seat => pass.usable(members[seat], @shares[seat].room()))
 }
 
+fn Division.plan(
+  self,
+  members: [Frozen<Member>],
+  pass: Pass,
+  rooms: [Room],
+  antennas: AntennaCount,
+) -> List<Move> {
+  waiting = @waiting(pass, antennas)
+  moves = planner.propose(rooms, waiting)
+  if moves.size == waiting.size or pass is :stuck_to_fit { return moves }
+  restarts.as_at_first(members, rooms, waiting, antennas) else moves
+}
+
 // Places pairs in these rooms, where the planner says.
 fn Division.follow_plan(
   edit self,
@@ -702,7 +718,7 @@ fn Division.follow_plan(
   proved require @is_stuck_with_unfit(members)
   claim @grew_from(old self, now) and @kept_to(old self, members, pass, antennas)
 
-  for move in planner.propose(rooms, @waiting(pass, antennas)) {
+  for move in @plan(members, pass, rooms, antennas) {
     invariant @grew_from(old self, now) and @kept_to(old self, members, pass, antennas)
 
     if not @is_waiting(pass, antennas, move.pair) {

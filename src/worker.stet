@@ -245,6 +245,7 @@ pub spec fn Worker.has_heard_only_itself(self, is_first_roll_call: Bool) -> Bool
     and @heard.get(@id) is some(own)
     and identical(own.share, @share)
     and own.bad_links == @links.bad()
+    and own.has_just_restarted == (is_first_roll_call and not @subscriptions.leftovers.is_empty())
     and every antenna: Antenna {
       own.receiving.has(antenna)
           == (@subscriptions.slots.get(antenna) == :receiving or @arrived.has(antenna))
@@ -275,9 +276,18 @@ fn Worker.answer_roll_call(edit self) {
   slotless = @slotless()
   @links.record(@share.feeds.difference(slotless), arrived, @unconfirmed_report is none)
   bad_links = @links.bad()
+  has_just_restarted = @heard.is_empty() and not @subscriptions.leftovers.is_empty()
   @heard.clear()
-  @heard[@id] =
-    Frozen.of(Member { id: @id, share: @share, receiving, arrived, unneeded, slotless, bad_links })
+  @heard[@id] = Frozen.of(Member {
+    id: @id,
+    share: @share,
+    receiving,
+    arrived,
+    unneeded,
+    slotless,
+    bad_links,
+    has_just_restarted,
+  })
 }
 
 // Lists just those that it has heard of, by number, whatever order it heard them in.

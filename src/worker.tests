@@ -42,11 +42,16 @@ test "only a worker that starts after the first interval asks every antenna to s
 test "a late starter names no feeds at first, and then those that it has failed to stop" {
   var worker = Worker(0, Limits { feeds: 2, pairs: 1 }, 1, 4, start: 2)
   for step in [Step.roll_call, Step.unsubscribe] { worker.begin(step, 2) }
-  expect worker.heard[0].value
-    == Member { id: 0, share: Share(worker.share.limits), receiving: Set(), arrived: Set() }
+  expect worker.heard[0].value == Member {
+    id: 0,
+    share: Share(worker.share.limits),
+    receiving: Set(),
+    arrived: Set(),
+    has_just_restarted: true,
+  }
 
   worker.receive(Message { from: :antenna(2), to: :worker(0), body: :unsubscribed })
   worker.begin(:subscribe, 2)
   worker.begin(:roll_call, 3)
-  expect worker.heard[0].unneeded == Set.of([0, 1, 3])
+  expect worker.heard[0].unneeded == Set.of([0, 1, 3]) and not worker.heard[0].has_just_restarted
 }
