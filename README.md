@@ -154,6 +154,7 @@ workers. These were measured on four cores.
 | 1,024 | 64, with 200 feeds | five intervals, two crashes and two restarts | 50 s | 430 MB |
 | 1,024 | 64, with 200 feeds | five intervals, `patience 1`, four lasting faults | 55 s | 480 MB |
 | 1,024 | 64, with 16 feeds | one interval, nearly all gaps | 15 s | 1.1 GB |
+| 512 | 13, with 256 feeds and 10,063 pairs | two intervals, `patience 1`, 5% of samples lost | 1 s | 120 MB |
 | 8 | 400, with 4 feeds | one interval | 1.5 s | 20 MB |
 | 8 | 1,000, with 4 feeds | one interval | 25 s | 90 MB |
 
@@ -235,7 +236,7 @@ workers:
 - Without `patience`, a worker that stops hearing roll calls, or can't stop a feed, doesn't keep an
   orphan from a sound worker with room, unless it receives both feeds, or it has only just restarted
   or gone wrong. NOTES.md has the faults that leave lasting gaps.
-- In one division with no bad links, an orphan that needs a new feed goes where there's room
+- In one division with no unfit worker, an orphan that needs a new feed goes where there's room
   already, before it goes to a worker that has no room for it until it stops a feed or gives back a
   pair.
 - If the workers can fill a finite plane, a first division covers every pair, whatever spare workers
@@ -252,4 +253,5 @@ workers:
 
 The scripts in test/ run the built program. Two check every sum against awk's, on 16 antennas in a
 storm of losses and on 256 with two crashes. Another checks which pairs move and which stay gaps, on
-256 antennas with bad links, and the last checks the gaps and feeds on 256 with restarts.
+256 antennas with bad links, and one checks the gaps and feeds on 256 with restarts. The last checks
+that tight pair limits don't make handing on slow.

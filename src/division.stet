@@ -1,6 +1,6 @@
 // How the pairs are divided among the workers that answered a roll call. There is no leader: each
 // worker calls `divide` on what it heard, and those that heard the same get the same answer.
-part proofs/division
+part relay, proofs/division
 
 import ./draft { Move }
 import ./links { BadLinks }
@@ -599,6 +599,15 @@ fn Division.hand_on(edit self, members: [Frozen<Member>], antennas: AntennaCount
     spec freed = self
     @place_orphans(members, antennas, now)
     proof rounds_add_up(old self, freed, self, members, antennas, now)
+    if not @needs_relay() { continue }
+    spec filled = self
+    @relay(members, antennas, now)
+    proof rounds_add_up(old self, filled, self, members, antennas, now)
+
+    // The relay shouldn't leave room for an orphan, but with this the rules don't depend on it.
+    spec relayed = self
+    @place_orphans(members, antennas, now)
+    proof rounds_add_up(old self, relayed, self, members, antennas, now)
   }
 }
 

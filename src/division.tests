@@ -140,6 +140,20 @@ test "the room that a stuck pair leaves goes to another stuck pair" {
     == ["", "1-2", "0-1", "0-2"]
 }
 
+// The first worker has room only for 1-2, and the second then only for 3-4, which frees the third.
+test "room that opens far down a chain of moves still goes first to an orphan" {
+  chain = [
+    holder(3, 3, [(0, 1), (0, 2)]),
+    holder(4, 3, [(1, 2), (1, 3), (2, 4)]).cut_from([2]),
+    holder(2, 1, [(3, 4)]).cut_from([4]),
+    holder(2, 1, [(2, 3)]).cut_from_collector(),
+  ]
+  expect outcome(5, chain + [holder(3, 2, [(0, 4), (1, 4)])])
+    == ["0-1 0-2 1-2", "1-3 2-4 3-4", "0-3", "2-3", "0-4 1-4"]
+  expect outcome(5, chain + [holder(4, 3, [(0, 3), (0, 4), (1, 4)])])
+    == ["0-1 0-2 1-2", "1-3 2-4 3-4", "2-3", "", "0-3 0-4 1-4"]
+}
+
 test "a stuck pair that can't move keeps its room, though another would fit there" {
   first = holder(2, 1, [(0, 1)]).cut_from([0])
   second = holder(2, 1, [(1, 2)]).cut_from_collector()

@@ -2,7 +2,8 @@
 // out which links are bad, and who is fit, from the messages that were sent.
 import ./output
 import ./protocol { Node }
-import ./script { Script }
+import ./script { Loss, Script }
+import ./share { Limits }
 import ./simulation { Simulation }
 import ./storms {
   Past, Scale, Traffic, bad_links, could_take, draw_each_kind, draw_patient_script, draw_script,
@@ -76,33 +77,61 @@ fn Seen.keeper(self, heard: [Int], pair: Pair) -> Int? {
   holders.min_by(peer => (not @is_fit(heard, peer, pair), @since[peer][pair], peer))
 }
 
-test "whatever is lost, a pair moves only from unfit holders to a fit worker" (seed: Int) {
-  watch_run(draw_each_kind(seed), (seen, worker) => {
-    heard = seen.traffic.heard[worker].keys()
-    held = Set.of(seen.after[worker])
-    for pair in all_pairs(seen.script.antennas) {
-      keeper = seen.keeper(heard, pair) else continue
-      if seen.is_fit(heard, keeper, pair) {
-        expect held.has(pair) == (worker == keeper)
-      } else if held.has(pair) {
-        expect worker == keeper or seen.is_fit(heard, worker, pair)
-      }
+fn Seen.expect_only_stuck_pairs_move(self, worker: Int) {
+  heard = @traffic.heard[worker].keys()
+  held = Set.of(@after[worker])
+  for pair in all_pairs(@script.antennas) {
+    keeper = @keeper(heard, pair) else continue
+    if @is_fit(heard, keeper, pair) {
+      expect held.has(pair) == (worker == keeper)
+    } else if held.has(pair) {
+      expect worker == keeper or @is_fit(heard, worker, pair)
     }
-  })
+  }
+}
+
+test "whatever is lost, a pair moves only from unfit holders to a fit worker" (seed: Int) {
+  watch_run(draw_each_kind(seed), (seen, worker) => seen.expect_only_stuck_pairs_move(worker))
+}
+
+fn Seen.expect_none_left_stuck(self, worker: Int) {
+  if not is_agreed(@simulation, @traffic, worker) { return }
+  heard = @traffic.heard[worker].keys()
+  for pair, _ in @since[worker] {
+    holders = heard.filter(peer => @after[peer].has(pair))
+    expect holders.size == 1
+    if holders.any(holder => @is_fit(heard, holder, pair)) { continue }
+    for peer in heard.filter(peer => @is_fit(heard, peer, pair)) {
+      expect not could_take(@script.workers[peer], @after[peer], pair)
+    }
+  }
 }
 
 test "workers that heard the same drop no pair, and leave none stuck that could move" (seed: Int) {
-  watch_run(draw_each_kind(seed), (seen, worker) => {
-    if not is_agreed(seen.simulation, seen.traffic, worker) { return }
-    heard = seen.traffic.heard[worker].keys()
-    for pair, _ in seen.since[worker] {
-      holders = heard.filter(peer => seen.after[peer].has(pair))
-      expect holders.size == 1
-      if holders.any(holder => seen.is_fit(heard, holder, pair)) { continue }
-      for peer in heard.filter(peer => seen.is_fit(heard, peer, pair)) {
-        expect not could_take(seen.script.workers[peer], seen.after[peer], pair)
-      }
-    }
+  watch_run(draw_each_kind(seed), (seen, worker) => seen.expect_none_left_stuck(worker))
+}
+
+test "those rules hold where pair limits leave room for only a few moves at a time" (seed: Int) {
+  antennas = 8 + seed.floor_mod(13)
+  workers = 3 + seed.floor_mod(5)
+  limits = Limits {
+    feeds: antennas - each(0, 2, 4),
+    pairs: (antennas * (antennas - 1) / 2 + 1).ceil_div(workers),
+  }
+
+  var script = Script {
+    antennas,
+    workers: List.filled(workers, limits),
+    intervals: 4,
+    samples: 1,
+    seed,
+    patience: 1,
+  }
+
+  script.losses.push(Loss { step: :samples, chance: 15 })
+  watch_run(script, (seen, worker) => {
+    seen.expect_only_stuck_pairs_move(worker)
+    seen.expect_none_left_stuck(worker)
   })
 }
 

@@ -3,7 +3,7 @@
 import ./draft { Draft, Move }
 import ./patterns { Pattern }
 import ./share { Room }
-import ./telescope { Pair }
+import ./telescope { Pair, max_antennas }
 
 pub fn propose(rooms: [Room], orphans: [Pair]) -> List<Move> {
   widest = rooms.map(room => room.feed_limit).max() else return []
@@ -23,6 +23,13 @@ pub fn propose(rooms: [Room], orphans: [Pair]) -> List<Move> {
   }
 
   best.moves
+}
+
+// Puts pairs in the order in which one worker should take them, to need few feeds however many it
+// gets to.
+pub fn rank(room: Room, pairs: [Pair]) -> List<Pair> {
+  boundless = Room { ..room, feed_limit: max_antennas, more_pairs: pairs.size }
+  grown(Draft([boundless], pairs), max_antennas).moves.map(move => move.pair)
 }
 
 fn try_pattern(edit best: Draft, take start: Draft, pattern: Pattern, widest: Int) {

@@ -61,6 +61,12 @@ test "a plan that was capped goes on to use the real limits" {
   expect follow(edit shares, all_pairs(9)) == 23
 }
 
+test "a ranking starts with the pairs that cost no feed, and then the feed that brings the most" {
+  room = Room { feeds: Set.of([2, 3]), feed_limit: 2, more_pairs: 1 }
+  pairs = [(0, 2), (1, 2), (1, 3), (2, 3), (4, 5)].map(((low, high)) => Pair { low, high })
+  expect rank(room, pairs).map(pair => pair.name()) == ["2-3", "1-2", "1-3", "0-2", "4-5"]
+}
+
 type Few = Int where 0 <= it <= 12
 
 test "moves fit the limits, and leave no room unused, before and after a loss" (

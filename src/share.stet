@@ -77,6 +77,34 @@ pub fn Share.release(edit self, released: Set<Pair>) {
   @feeds.retain(antenna => needed.has(antenna))
 }
 
+// Gives up one pair in the same way, without going through all the others.
+pub fn Share.release_one(edit self, released: Pair) {
+  claim @limits == old @limits
+  claim every pair: Pair {
+    @pairs.get(pair) == if pair == released { none } else { (old @pairs).get(pair) }
+  }
+
+  needs_low = @has_other_pair(released.low, released)
+  needs_high = @has_other_pair(released.high, released)
+  @pairs.swap_remove(released)
+  if not needs_low { @feeds.swap_remove(released.low) }
+  if not needs_high { @feeds.swap_remove(released.high) }
+}
+
+fn Share.has_other_pair(self, antenna: Antenna, besides: Pair) -> Bool {
+  claim result == any pair, _ in @pairs {
+    pair != besides and (pair.low == antenna or pair.high == antenna)
+  }
+
+  for other in @feeds {
+    if other == antenna { continue }
+    pair = Pair { low: min(antenna, other), high: max(antenna, other) }
+    if pair != besides and @pairs.has(pair) { return true }
+  }
+
+  false
+}
+
 fn feeds_of(pairs: Map<Pair, Interval>) -> Set<Antenna> {
   claim every pair, _ in pairs { result.has(pair.low) and result.has(pair.high) }
   claim every antenna in result {

@@ -14,7 +14,12 @@ test "releasing a pair frees only the feeds that nothing else needs" {
   var share = Share(Limits { feeds: 3, pairs: 3 })
   share.add(pair(0, 1), 1)
   share.add(pair(1, 2), 4)
-  share.release(Set.of([pair(0, 1)]))
+  if each(false, true) {
+    share.release(Set.of([pair(0, 1)]))
+  } else {
+    share.release_one(pair(0, 1))
+  }
+
   expect share.feeds.keys().sorted() == [1, 2]
   expect share.pairs == Map.of_pairs([(pair(1, 2), 4)])
 }
