@@ -1148,6 +1148,25 @@ test "after two restarts, a broken antenna costs only its own pairs" with scenar
   })
 }
 
+test "a spare worker opens no gap in a plane whose workers differ" with scenarios {
+  (plane, spares, sums) = each(
+    (
+      "antennas 9\nworkers 1 feeds 5\nworkers 4 feeds 4\nworkers 2 feeds 3",
+      "workers 1 feeds 5 pairs 1",
+      36,
+    ),
+    (
+      "antennas 59\nworkers 7 feeds 15\nworkers 8 feeds 14\nworkers 6 feeds 13",
+      "workers 2 feeds 15 pairs 3",
+      1711,
+    ),
+  )
+  with_tool(() => {
+    printed = run_command("--brief", input: "{plane}\n{each("", spares)}\n").stdout
+    expect printed.lines()[0] == "interval 1: {sums} sums, 0 gaps"
+  })
+}
+
 // The rest of this file is a model of what's printed. It goes by who holds each pair and by which
 // messages arrived, and uses neither the collector nor the sums and reasons in the reports.
 
