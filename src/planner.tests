@@ -1,3 +1,4 @@
+import random
 import ./share { Limits, Share }
 import ./telescope { Antenna, AntennaCount, all_pairs }
 
@@ -141,4 +142,52 @@ test "workers that can fill a plane do as well as it, whatever other workers the
 
   expect follow(edit shares, all_pairs(antennas)) == 0
   expect shares.all(share => share.feeds.size <= needed)
+}
+
+// The least that a worker needs for each line, in README.md's words. A pair is on a line if both
+// of its antennas are, and one within a point counts for a part on each line through that point.
+fn least_limits(plane: Pattern, antennas: AntennaCount) -> List<Limits> {
+  parts = plane.blocks.count(line => line.has(0))
+  plane.blocks.map(line => {
+    on_line = List.filled_by(antennas, id => id).filter(id => line.has(id % plane.groups))
+    var in_parts = 0
+    for at, one in on_line {
+      for other in on_line[..at] {
+        in_parts += if one % plane.groups == other % plane.groups { 1 } else { parts }
+      }
+    }
+
+    Limits { feeds: on_line.size, pairs: in_parts.ceil_div(parts) }
+  })
+}
+
+// Draws workers that fill the plane, many with nothing to spare, and mixes spares in with them.
+fn draw_filling(edit rng: random.Rng, plane: Pattern, antennas: AntennaCount) -> List<Share> {
+  least = least_limits(plane, antennas)
+  (extra_feeds, extra_pairs) = (1 + rng.below(2), if rng.below(2) == 0 { 1 } else { antennas })
+  var workers = least.map(limits => Limits {
+    feeds: limits.feeds + rng.below(extra_feeds),
+    pairs: limits.pairs + rng.below(extra_pairs),
+  })
+
+  for _ in 0..rng.below(5) {
+    like = least[rng.below(least.size)]
+    workers.push(Limits { feeds: like.feeds + rng.below(3), pairs: rng.below(like.pairs + 2) })
+  }
+
+  rng.shuffle(edit workers)
+  workers.map(limits => Share(limits))
+}
+
+test "workers that fill a plane cover every pair, whatever their limits and the spares" (
+  order: Order,
+  is_projective: Bool,
+  seed: Int,
+) {
+  lines = order.q * order.q + order.q + if is_projective { 1 } else { 0 }
+  plane = patterns.known.first_where(each => each.blocks.size == lines) else panic("it's known")
+  var rng = random.new(seed)
+  antennas = 2 + rng.below(2 * plane.groups + 30)
+  var shares = draw_filling(edit rng, plane, antennas)
+  expect follow(edit shares, all_pairs(antennas)) == 0
 }
