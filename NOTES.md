@@ -29,6 +29,8 @@ None.
 15. If nothing is lost, and a first division among all the workers covered every pair, then
     restarting all the crashed workers in one interval covers every pair again. No survivor's pair
     moves.
+16. Workers that fill a plane, as README.md defines that, cover every pair in a first division,
+    whatever spares are added.
 
 ## Other rules that a user would notice
 - Room is a limit on the feeds that a worker can receive, and an optional one on its pairs.

@@ -82,6 +82,30 @@ Extra feeds are chosen to leave out the fewest pairs, then to keep down the most
 worker, and then the total. That's a heuristic, which starts from finite planes, so it can miss the
 best division. With 256 antennas and 57 workers, nobody needs more than 38 feeds.
 
+## Filling a plane
+
+Workers that *fill* a finite plane cover every pair in a first division, whatever spare workers are
+added, and wherever they come in the script. There are two planes of each order q that's a prime or
+a power of one:
+
+| Plane | Points | Lines | Points on each line |
+|-|-|-|-|
+| affine | q² | q² + q | q |
+| projective | q² + q + 1 | q² + q + 1 | q + 1 |
+
+Antenna A is at point A modulo the number of points. Filling takes a different worker for each line,
+which is heard at the roll call and has:
+- `feeds` of at least the number of antennas on that line.
+- `pairs` of at least the number of pairs among those antennas, rounded up, where a pair of two at
+  the same point counts as 1/(q + 1).
+
+If the points divide the antennas evenly, all lines are alike, and that's an even share of the
+pairs. So `workers 7 feeds 6 pairs 13` fills the projective plane of order 2 for 14 antennas.
+Otherwise the lines differ, and src/patterns.stet says which points each has. Limits that would do
+for the next multiple of the points are always enough.
+
+Workers that fill no plane may still cover every pair, but then adding a spare can open gaps.
+
 ## Bad links
 
 Without `patience`, a worker keeps its pairs even if a failed link keeps them from being summed.
@@ -239,9 +263,8 @@ workers:
 - In one division with no unfit worker, an orphan that needs a new feed goes where there's room
   already, before it goes to a worker that has no room for it until it stops a feed or gives back a
   pair.
-- If the workers can fill a finite plane, a first division covers every pair, whatever spare workers
-  are added. That's tested on planes of up to 57 workers. **It fails on those of more than 133**, as
-  REVIEWS.md shows.
+- Workers that fill a plane cover every pair in a first division, whatever spares are added. That's
+  tested on planes of up to 57 workers. **It fails on those of more than 133**, as REVIEWS.md shows.
 - `no worker had room` is true as far as the worker that said so had heard, and is never said of a
   pair that a worker on the roll came into the interval holding.
 - `the roll call was incomplete` appears only if a worker that reported missed some of the roll.

@@ -26,8 +26,15 @@ const small_patterns: List<Pattern> = [
   },
 ]
 
+const known_planes: List<Pattern> = list_planes()
+
 // From the fewest blocks to the most.
-pub const known: List<Pattern> = list_patterns()
+pub const known: List<Pattern> = (small_patterns + known_planes).sorted_by(each => each.blocks.size)
+
+// Lists the planes that have a worker for each line, from the fewest lines to the most.
+pub fn planes(workers: Int) -> List<Pattern> {
+  known_planes.filter(plane => plane.blocks.size <= workers)
+}
 
 // Returns the largest pattern that this many workers can fill, and the next larger, whose last
 // blocks they would have to share out.
@@ -36,9 +43,9 @@ pub fn near(workers: Int) -> List<Pattern> {
   copy known[max(fitting - 1, 0)..min(fitting + 1, known.size)]
 }
 
-fn list_patterns() -> List<Pattern> {
-  planes = difference_sets.map(offsets => projective_plane(offsets))
-  all = small_patterns + planes + planes[1..].map(plane => affine_plane(plane))
+fn list_planes() -> List<Pattern> {
+  projective = difference_sets.map(offsets => projective_plane(offsets))
+  all = projective + projective[1..].map(plane => affine_plane(plane))
   all.sorted_by(pattern => pattern.blocks.size)
 }
 

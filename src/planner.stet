@@ -1,6 +1,7 @@
 // Looks for a placement of orphans that needs few feeds. Finding the best one is NP-hard, so this
 // is a heuristic. It only proposes, and the division checks each move against the limits.
 import ./draft { Draft, Move }
+import ./filling { fill, pair_count }
 import ./patterns { Pattern }
 import ./share { Room }
 import ./telescope { Pair, max_antennas }
@@ -18,6 +19,13 @@ pub fn propose(rooms: [Room], orphans: [Pair]) -> List<Move> {
       feeds = start.feeds_to_fill(pattern) else continue
       if best.score().left_out > 0 or feeds < best.score().most_feeds {
         try_pattern(edit best, start, pattern, widest)
+      }
+    }
+
+    // Those trials guess which workers suit a pattern, so they can miss a plane that's just filled.
+    if best.score().left_out > 0 and orphans.size == pair_count(start.antennas.size) {
+      for plane in reverse patterns.planes(rooms.size) {
+        if fill(plane, rooms, start.antennas) is some(moves) { return moves }
       }
     }
   }

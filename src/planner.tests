@@ -185,7 +185,8 @@ test "workers that fill a plane cover every pair, whatever their limits and the 
   seed: Int,
 ) {
   lines = order.q * order.q + order.q + if is_projective { 1 } else { 0 }
-  plane = patterns.known.first_where(each => each.blocks.size == lines) else panic("it's known")
+  plane = patterns.planes(lines).last() else panic("there's a plane")
+  expect plane.blocks.size == lines
   var rng = random.new(seed)
   antennas = 2 + rng.below(2 * plane.groups + 30)
   var shares = draw_filling(edit rng, plane, antennas)
