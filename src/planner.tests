@@ -192,3 +192,13 @@ test "workers that fill a plane cover every pair, whatever their limits and the 
   var shares = draw_filling(edit rng, plane, antennas)
   expect follow(edit shares, all_pairs(antennas)) == 0
 }
+
+test "so do workers that fill a large plane" {
+  lines = each(72, 91, 133, 182, 183, 272, 273, 306)
+  plane = patterns.planes(lines).last() else panic("there's a plane")
+  expect plane.blocks.size == lines
+  var rng = random.new(lines)
+  antennas = plane.groups - 10 + rng.below(50)
+  var shares = draw_filling(edit rng, plane, antennas)
+  expect follow(edit shares, all_pairs(antennas)) == 0
+}
