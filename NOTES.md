@@ -54,6 +54,8 @@ None.
 - An orphan that needs a new feed goes where there's room already, before it goes to a worker that
   would first have to give back a pair or stop a feed, even one that's only kept for a bad link.
   But a fit worker that has to do that comes before an unfit one that doesn't.
+- A plane of order 13 or more is used only if a first division would otherwise leave gaps. So with
+  looser limits, its workers can be given more feeds than the plane needs.
 - Pairs are never moved to even things out. A first division that was made during a partition can
   stay lopsided, and a worker that the first division didn't need stays idle until there are orphans
   or stuck pairs.

@@ -101,8 +101,8 @@ which is heard at the roll call and has:
 
 If the points divide the antennas evenly, all lines are alike, and that's an even share of the
 pairs. So `workers 7 feeds 6 pairs 13` fills the projective plane of order 2 for 14 antennas.
-Otherwise the lines differ, and src/patterns.stet says which points each has. Limits that would do
-for the next multiple of the points are always enough.
+Otherwise the lines differ, and `planes` in src/patterns.stet lists the points on each. Limits that
+would do for the next multiple of the points are always enough.
 
 Workers that fill no plane may still cover every pair, but then adding a spare can open gaps.
 
@@ -264,7 +264,8 @@ workers:
   already, before it goes to a worker that has no room for it until it stops a feed or gives back a
   pair.
 - Workers that fill a plane cover every pair in a first division, whatever spares are added. That's
-  tested on planes of up to 57 workers. **It fails on those of more than 133**, as REVIEWS.md shows.
+  tested on planes of up to 306 workers. The planes themselves are tested up to order 32, and what
+  they're built from up to 256.
 - `no worker had room` is true as far as the worker that said so had heard, and is never said of a
   pair that a worker on the roll came into the interval holding.
 - `the roll call was incomplete` appears only if a worker that reported missed some of the roll.

@@ -1,5 +1,6 @@
 // Known good ways to make a first division. The antennas are dealt into groups, and each worker
 // receives one block of groups. Any two groups meet in some block, so every pair has a worker.
+import ./singer
 
 pub data Pattern { groups: Int, blocks: List<List<Int>> }
 
@@ -17,6 +18,9 @@ const difference_sets: List<List<Int>> = [
   [0, 1, 3, 12, 20, 34, 38, 81, 88, 94, 104, 109],
 ]
 
+// The planner's trials start from those planes. Larger ones are worked out when they're needed.
+const largest_known_order = difference_sets[difference_sets.size - 1].size - 1
+
 // Four and five workers fall between the planes. In these, some groups always go together.
 const small_patterns: List<Pattern> = [
   Pattern { groups: 5, blocks: [[0, 1, 2], [0, 1, 3], [0, 1, 4], [2, 3, 4]] },
@@ -33,7 +37,17 @@ pub const known: List<Pattern> = (small_patterns + known_planes).sorted_by(each 
 
 // Lists the planes that have a worker for each line, from the fewest lines to the most.
 pub fn planes(workers: Int) -> List<Pattern> {
-  known_planes.filter(plane => plane.blocks.size <= workers)
+  var all = known_planes, order = largest_known_order + 1
+  while order * order + order <= workers {
+    if singer.difference_set(order) is some(offsets) {
+      projective = projective_plane(offsets)
+      all.append([affine_plane(projective), projective])
+    }
+
+    order += 1
+  }
+
+  all.filter(plane => plane.blocks.size <= workers)
 }
 
 // Returns the largest pattern that this many workers can fill, and the next larger, whose last
@@ -59,6 +73,7 @@ fn projective_plane(offsets: [Int]) -> Pattern {
 fn affine_plane(plane: Pattern) -> Pattern {
   kept =
     List.filled_by(plane.groups, group => group).filter(group => not plane.blocks[0].has(group))
-  blocks = plane.blocks[1..].map(block => block.filter_map(group => kept.find(group)))
+  numbers = Map.of_pairs(List.filled_by(kept.size, number => (kept[number], number)))
+  blocks = plane.blocks[1..].map(block => block.filter_map(group => numbers.get(group)))
   Pattern { groups: kept.size, blocks }
 }
