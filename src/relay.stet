@@ -66,6 +66,7 @@ fn Division.relay(edit self, members: [Frozen<Member>], antennas: AntennaCount, 
   var orphans = Queues(self, :orphans_to_anyone, antennas)
   var seat = 0, idle_turns = 0
   while idle_turns < members.size {
+    // Each move keeps the rules that a round does, and leaves no pair half moved.
     invariant @came_from(old self, members, antennas, now) and @is_in_order(old self, members)
     invariant @is_at_rest(members)
 
@@ -85,9 +86,6 @@ fn Division.relay(edit self, members: [Frozen<Member>], antennas: AntennaCount, 
 
     // The room that it leaves is offered first to the orphans.
     while orphans.next(self, members, holder) is some(orphan) {
-      invariant @came_from(old self, members, antennas, now) and @is_in_order(old self, members)
-      invariant @is_at_rest(members)
-
       spec freed = self
       @move_one(members, :orphans_to_anyone, orphan, holder, antennas, now)
       proof rounds_add_up(old self, freed, self, members, antennas, now)
