@@ -179,6 +179,7 @@ workers. These were measured on four cores.
 | 1,024 | 64, with 200 feeds | five intervals, `patience 1`, four lasting faults | 55 s | 480 MB |
 | 1,024 | 64, with 16 feeds | one interval, nearly all gaps | 15 s | 1.1 GB |
 | 512 | 13, with 256 feeds and 10,063 pairs | two intervals, `patience 1`, 5% of samples lost | 1 s | 120 MB |
+| 256 | 272, with 16 feeds | one interval, filling a plane | 10 s | 50 MB |
 | 8 | 400, with 4 feeds | one interval | 1.5 s | 20 MB |
 | 8 | 1,000, with 4 feeds | one interval | 25 s | 90 MB |
 
@@ -277,5 +278,6 @@ workers:
 
 The scripts in test/ run the built program. Two check every sum against awk's, on 16 antennas in a
 storm of losses and on 256 with two crashes. Another checks which pairs move and which stay gaps, on
-256 antennas with bad links, and one checks the gaps and feeds on 256 with restarts. The last checks
-that tight pair limits don't make handing on slow.
+256 antennas with bad links, and one checks the gaps and feeds on 256 with restarts. The last two
+check that tight pair limits don't make handing on slow, and that planes of order 13 and 16 are
+covered.

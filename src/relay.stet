@@ -107,6 +107,7 @@ fn Division.move_one(
   proved require @is_waiting(pass, antennas, pair) and @is_open_to(members, pass, seat, pair)
   claim @came_from(old self, members, antennas, now) and @is_in_order(old self, members)
 
+  // Receivers come first, and then fit workers.
   heir = @best_receiver(members, pass, pair)
     else if members[seat].is_fit(pair) {
       seat
