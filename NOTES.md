@@ -4,53 +4,40 @@
 None.
 
 ## Rules that must always hold
-1. No pair is counted twice: it contributes at most one sum to an interval.
+1. In each interval, each pair contributes exactly one sum or is reported as a gap.
 2. Every sum is exactly the integer that one machine would get from that interval's samples.
 3. No worker receives more feeds than its limit, or holds more pairs, whatever is lost. Feeds that
    are left over from before a restart count.
 4. An orphaned pair goes first to a worker with room that already receives both of its feeds. A feed
    over a bad link doesn't count as received, unless its antenna is dead.
-5. No pair goes missing silently: in each interval it has a sum, or is reported as a gap.
-6. Survivors inherit at the next interval. In an interval with no crash and no lost message, each
-   pair has one worker, unless no survivor has room for it.
-7. A gap is put down to lack of room only on the word of a worker that heard of the whole roll.
-8. `the roll call was incomplete` appears only where some worker that reported hadn't heard of the
-   whole roll.
-9. Handing on never drops a pair or shuffles a sound one. In any worker's division, a held pair
-   leaves its holders only if none of them is fit, and only for a fit worker within its limits.
-10. In that division, a pair stays stuck only if no fit worker is left with room for it.
-11. Without `patience`, or if no link turns bad, a run prints what it would if there were no such
-    setting.
-12. In an interval with no crash and no lost message, no pair goes without a worker while a
-    restarted one has room for it.
-13. Until the first restart, a run prints what it would without its `restart` lines.
-14. A link to an antenna is blamed, by `got no samples` or as bad, only if some message over it has
-    been lost.
-15. If nothing is lost, and a first division among all the workers covered every pair, then
-    restarting all the crashed workers in one interval covers every pair again. No survivor's pair
-    moves.
-16. Workers that fill a plane, as README.md defines that, cover every pair in a first division,
+5. Survivors inherit at the next interval. In an interval with no crash and no lost message, each
+   pair has one worker, unless no running worker, restarted or not, has room for it.
+6. A gap's reason goes by who heard of the whole roll. `no worker had room` takes the word of a
+   worker that did, and `the roll call was incomplete` takes a report from one that didn't.
+7. Handing on never drops a pair or shuffles a sound one. In any worker's division, a held pair
+   leaves its holders only if none of them is fit, and only for a fit worker within its limits. It
+   stays stuck only if no fit worker is left with room for it.
+8. A link to an antenna is blamed, by `got no samples` or as bad, only if some message over it has
+   been lost.
+9. If nothing is lost, and a first division among all the workers covered every pair, then
+   restarting all the crashed workers in one interval covers every pair again. No survivor's pair
+   moves.
+10. Workers that fill a plane, as README.md defines that, cover every pair in a first division,
     whatever spares are added.
 
 ## Other rules that a user would notice
 - Room is a limit on the feeds that a worker can receive, and an optional one on its pairs.
 - No antenna is paired with itself. A pair is two different antennas, in either order.
-- Two workers may work out one pair, since one that's cut off can't be told from one that has
-  crashed. One sum counts.
-- A repair doesn't move a survivor's pairs, unless they're stuck. So with tight limits a pair can
-  stay a gap although dividing everything afresh would have found it a place.
 - `no worker had room` doesn't always mean that more hardware is needed. It's also said where the
   room is taken by pairs that never move, and where the only report is from a worker that heard
   nobody, which is then the whole roll.
 - A worker that hears no roll call is judged like any other, by what it tells the others. If it's at
   its limit of pairs and receives both of an orphan's feeds, the orphan can be left to it, and is
   then a gap until it hears again.
-- A worker that misses a whole roll call is taken for dead in that interval only. When it's heard
-  again, a fit holder keeps a pair ahead of an unfit one. Otherwise whoever has held it longer does,
-  and on a tie the lower-numbered worker.
-- A worker "already receives" a feed if its subscription is confirmed, or if that feed's samples
-  reached it in the last interval, as they do after a request to stop them was lost. Among such
-  workers, fit ones come first, and then those that got both feeds' samples in the last interval.
+- A worker that misses a whole roll call is taken for dead in that interval only. One that crashes
+  before an interval's roll call is replaced in that same interval.
+- A worker also "already receives" a feed if that feed's samples reached it in the last interval,
+  as they do after a request to stop them was lost.
 - An orphan that needs a new feed goes where there's room already, before it goes to a worker that
   would first have to give back a pair or stop a feed, even one that's only kept for a bad link.
   But a fit worker that has to do that comes before an unfit one that doesn't.
@@ -59,9 +46,8 @@ None.
 - Pairs are never moved to even things out. A first division that was made during a partition can
   stay lopsided, and a worker that the first division didn't need stays idle until there are orphans
   or stuck pairs.
-- Without `patience`, a worker that answers the roll call keeps its pairs even if it can't reach an
-  antenna or the collector, and can be given more. They're gaps until the link is back, even if a
-  spare is idle. Only a lack of slots then makes it unfit.
+- Without `patience`, a worker that can't reach an antenna or the collector can still be given more
+  pairs. They're gaps until the link is back, even if a spare is idle.
 - Until a link is bad, an interval in which no pair needed its feed starts its count again. So does
   one in which the worker lacked a slot for that feed.
 - A lack of slots makes a worker unfit at the next roll call only, even for a dead antenna's feed.
@@ -73,25 +59,23 @@ None.
 - If a worker's pairs need more slots than are free, it stops every feed that it only keeps for a
   bad link, since it can't tell which stops will be confirmed. It asks for them again in the same
   interval, lowest antenna first, as far as slots are left. A link that gets no slot stays bad.
-- A worker that crashes before an interval's roll call is replaced in that same interval.
-- A reboot doesn't end a worker's old feeds, and rule 3 comes before subscribing to new ones.
-- A restarted worker can't know which feeds it had, so it asks every antenna to stop, in each
-  interval until that one confirms. Each that hasn't takes up a slot, and while there are more of
-  them than slots, it subscribes to nothing. Samples that still come are shown on its line and used.
+- A restarted worker repeats its request to stop in each interval, until that antenna confirms.
+  While more antennas have yet to confirm than it has slots, it subscribes to nothing. Samples that
+  still come are shown on its line and used.
 - Restarted workers get back their pairs of the first division only if that places every orphan, and
   the usual plan doesn't.
 - At its first roll call, a restarted worker has the room of one that was idle. So it can be given
   pairs that it then gets no slots for, which are gaps until its stops are confirmed or they're
   handed on. At later roll calls, the antennas that haven't confirmed count as feeds that it has yet
   to stop.
-- Lost samples aren't sent again, and a report that's lost three times isn't sent later.
+- A report that's lost three times isn't sent later.
 - A worker's line shows the feeds whose samples arrived, and `new` counts the pairs that it took on
   in that interval.
-- A gap names a missing feed if a holder reported one, even if another worker found no room. It's
-  the last such report's, and the lower-numbered antenna if both feeds were missing.
+- If several holders report a missing feed, the gap names the last such report's. It names the
+  lower-numbered antenna if both feeds were missing.
 - The `lose` lines are tried in order, and `at-most` counts over the whole run.
-- A script is refused if it repeats a setting, gives a worker two crashes or an antenna two signals,
-  or names a node or an interval that doesn't exist. So is one that gives a worker two restarts, or
-  a restart with no crash in an earlier interval. Mistakes in other lines are reported first.
+- A script is refused if it repeats a setting, gives an antenna two signals, or names a node or an
+  interval that doesn't exist. A mistake in a `restart` line is reported only if no other line has
+  one.
 - There can be up to 65,536 antennas, 65,536 workers on a line, and 2^32 samples in an interval.
-  No size below those is refused, though memory or time is likely to run out first.
+  Memory or time is likely to run out well before those.
