@@ -69,12 +69,16 @@ test "a gap says why" with scenarios {
   })
 }
 
-// Runs these lines on three antennas whose sums are 6, 10 and 15.
-fn expect_run(script: Str, expected: Str, options: Str = "") {
-  input = "antennas 3\nsamples 1\nsignal 0 2\nsignal 1 3\nsignal 2 5\n{script}"
+fn expect_output(input: Str, expected: Str, options: Str = "") {
   with_tool(() => {
     expect run_command(options, input: input) == CommandResult { stdout: expected }
   })
+}
+
+// Runs these lines on three antennas whose sums are 6, 10 and 15.
+fn expect_run(script: Str, expected: Str, options: Str = "") {
+  input = "antennas 3\nsamples 1\nsignal 0 2\nsignal 1 3\nsignal 2 5\n{script}"
+  expect_output(input, expected, options)
 }
 
 test "a crashed worker's pair is not reported, whatever a worker that heard nobody says"
@@ -110,6 +114,28 @@ test "a crashed worker's pair is not reported, whatever a worker that heard nobo
 
     """
   expect_run(script, expected)
+}
+
+test "`at-most` counts over the whole run, and a lost report isn't sent later" with scenarios {
+  input = """
+    antennas 2
+    samples 1
+    signal 0 5
+    signal 1 6
+    workers 1 feeds 2
+    intervals 2
+    lose report from worker 0 at-most 5
+    """
+  expected = """
+    interval 1: 0 sums, 1 gap
+      worker 0: no report
+      0-1 gap: not reported
+    interval 2: 1 sum, 0 gaps
+      worker 0: 1 pair, 2 feeds (0 1)
+      0-1 = 30 from worker 0
+
+    """
+  expect_output(input, expected, "-")
 }
 
 test "a lost roll call isn't put down to lack of room" with scenarios {
@@ -241,6 +267,70 @@ test "a trace shows each message, and workers that can't hear each other count o
   })
 }
 
+test "a signal carries on from one interval to the next" with scenarios {
+  script = """
+    # A signal carries on from one interval to the next.
+    signal 0 -32768 32767 1
+    signal 1 -32768  # the lowest sample
+
+    samples 2
+    intervals 3
+    workers 1 feeds 2
+    antennas 2
+    """
+  expected = """
+    interval 1: 1 sum, 0 gaps
+      worker 0: 1 pair (1 new), 2 feeds (0 1)
+      0-1 = 32768 from worker 0
+    interval 2: 1 sum, 0 gaps
+      worker 0: 1 pair, 2 feeds (0 1)
+      0-1 = 1073709056 from worker 0
+    interval 3: 1 sum, 0 gaps
+      worker 0: 1 pair, 2 feeds (0 1)
+      0-1 = -1073741824 from worker 0
+
+    """
+  with_tool(() => {
+    scenarios.write_file("loud.txt", script)
+    expect run_command("loud.txt") == CommandResult { stdout: expected }
+  })
+}
+
+test "a trace shows each retry, and each message to a crashed worker" with scenarios {
+  input = """
+    antennas 2
+    samples 1
+    signal 0 5
+    signal 1 6
+    workers 2 feeds 2
+    crash worker 1 in 1 before roll-call
+    lose subscribe to antenna 1 at-most 1
+    lose report from collector at-most 1
+    """
+  expected = """
+    [1 roll-call] worker 0 -> worker 1: present 0 (sent to a crashed worker)
+    [1 roll-call] worker 0 -> worker 1: present 0 (sent to a crashed worker)
+    [1 roll-call] worker 0 -> worker 1: present 0 (sent to a crashed worker)
+    [1 subscribe] worker 0 -> antenna 0: subscribe (delivered)
+    [1 subscribe] antenna 0 -> worker 0: subscribed (delivered)
+    [1 subscribe] worker 0 -> antenna 1: subscribe (lost)
+    [1 subscribe] worker 0 -> antenna 1: subscribe (delivered)
+    [1 subscribe] antenna 1 -> worker 0: subscribed (delivered)
+    [1 samples] antenna 0 -> worker 0: samples 5 (delivered)
+    [1 samples] antenna 1 -> worker 0: samples 6 (delivered)
+    [1 report] worker 0 -> collector: report on 1 pair (delivered)
+    [1 report] collector -> worker 0: receipt (lost)
+    [1 report] worker 0 -> collector: report on 1 pair (delivered)
+    [1 report] collector -> worker 0: receipt (delivered)
+    interval 1: 1 sum, 0 gaps
+      worker 0: 1 pair (1 new), 2 feeds (0 1)
+      worker 1: no report
+      0-1 = 30 from worker 0
+
+    """
+  expect_output(input, expected, "--trace")
+}
+
 test "a wrong script exits with 1, and one that can't be read with 2" with scenarios {
   with_tool(() => {
     expect run_command("", input: "\nantennas 1") == CommandResult {
@@ -250,8 +340,9 @@ test "a wrong script exits with 1, and one that can't be read with 2" with scena
 
     expect run_command("")
       == CommandResult { exit_code: 1, stderr: "pairs: the script has no \"antennas\" line\n" }
-    expect run_command("x")
-      == CommandResult { exit_code: 2, stderr: "pairs: \"x\": no such file or folder\n" }
+    file = each("x", "missing.txt")
+    expect run_command(file)
+      == CommandResult { exit_code: 2, stderr: "pairs: \"{file}\": no such file or folder\n" }
   })
 }
 
@@ -568,6 +659,36 @@ test "only the pairs that need a bad link are handed on" with scenarios {
       0-1 = 6 from worker 1
       0-2 = 10 from worker 1
       1-2 = 15 from worker 0
+
+    """
+  expect_run(script, expected)
+}
+
+test "the room that a stuck pair leaves is used in the same interval" with scenarios {
+  script = """
+    workers 4 feeds 2 pairs 1
+    intervals 2
+    patience 1
+    lose samples from antenna 1 to worker 0
+    lose samples from antenna 2 to worker 1
+    """
+  expected = """
+    interval 1: 1 sum, 2 gaps
+      worker 0: 1 pair (1 new), 1 feed (0)
+      worker 1: 1 pair (1 new), 1 feed (0)
+      worker 2: 1 pair (1 new), 2 feeds (1 2)
+      worker 3: 0 pairs, 0 feeds
+      0-1 gap: worker 0 got no samples from antenna 1
+      0-2 gap: worker 1 got no samples from antenna 2
+      1-2 = 15 from worker 2
+    interval 2: 3 sums, 0 gaps
+      worker 0: 1 pair (1 new), 2 feeds (0 2), bad links: antenna 1
+      worker 1: 0 pairs, 0 feeds, bad links: antenna 2
+      worker 2: 1 pair, 2 feeds (1 2)
+      worker 3: 1 pair (1 new), 2 feeds (0 1)
+      0-1 = 6 from worker 3
+      0-2 = 10 from worker 0
+      1-2 = 15 from worker 2
 
     """
   expect_run(script, expected)
@@ -956,6 +1077,15 @@ test "a wrong restart is a mistake in the script" with scenarios {
   })
 }
 
+test "a mistake in another line is reported ahead of a wrong restart" with scenarios {
+  input = "antennas 3\nworkers 3 feeds 2\nintervals 3\nrestart worker 1 in 2\nlose to antenna 3\n"
+  with_tool(() => {
+    result = run_command("", input: input)
+    expect result.exit_code == 1 and result.stdout == ""
+    expect result.stderr.starts_with("pairs: line 5: ")
+  })
+}
+
 test "a feed that a worker has no slot for isn't blamed on its link" with scenarios {
   script = """
     workers 3 feeds 2
@@ -1125,6 +1255,53 @@ test "a worker whose old feeds still come keeps its pair, though it can't ask fo
   expect_run(script, expected)
 }
 
+test "an old feed costs a restarted worker a slot until the stop is confirmed" with scenarios {
+  script = """
+    workers 4 feeds 2
+    intervals 4
+    crash worker 1 in 1
+    crash worker 0 in 3 before roll-call
+    restart worker 1 in 3
+    lose unsubscribe to antenna 2 in 3
+    """
+  expected = """
+    interval 1: 2 sums, 1 gap
+      worker 0: 1 pair (1 new), 2 feeds (0 1)
+      worker 1: no report
+      worker 2: 1 pair (1 new), 2 feeds (1 2)
+      worker 3: 0 pairs, 0 feeds
+      0-1 = 6 from worker 0
+      0-2 gap: not reported
+      1-2 = 15 from worker 2
+    interval 2: 3 sums, 0 gaps
+      worker 0: 1 pair, 2 feeds (0 1)
+      worker 1: no report
+      worker 2: 1 pair, 2 feeds (1 2)
+      worker 3: 1 pair (1 new), 2 feeds (0 2)
+      0-1 = 6 from worker 0
+      0-2 = 10 from worker 3
+      1-2 = 15 from worker 2
+    interval 3: 2 sums, 1 gap
+      worker 0: no report
+      worker 1: 1 pair (1 new), 2 feeds (0 2)
+      worker 2: 1 pair, 2 feeds (1 2)
+      worker 3: 1 pair, 2 feeds (0 2)
+      0-1 gap: worker 1 had no slot for antenna 1
+      0-2 = 10 from worker 3
+      1-2 = 15 from worker 2
+    interval 4: 3 sums, 0 gaps
+      worker 0: no report
+      worker 1: 1 pair, 2 feeds (0 1)
+      worker 2: 1 pair, 2 feeds (1 2)
+      worker 3: 1 pair, 2 feeds (0 2)
+      0-1 = 6 from worker 1
+      0-2 = 10 from worker 3
+      1-2 = 15 from worker 2
+
+    """
+  expect_run(script, expected)
+}
+
 test "after two restarts, a broken antenna costs only its own pairs" with scenarios {
   input = """
     antennas 64
@@ -1146,6 +1323,25 @@ test "after two restarts, a broken antenna costs only its own pairs" with scenar
       }
     }
   })
+}
+
+test "workers with no feed or pair to spare fill a plane" with scenarios {
+  input = """
+    antennas 14
+    workers 7 feeds 6 pairs 13
+    """
+  expected = """
+    interval 1: 91 sums, 0 gaps
+      worker 0: 13 pairs (13 new), 6 feeds
+      worker 1: 13 pairs (13 new), 6 feeds
+      worker 2: 13 pairs (13 new), 6 feeds
+      worker 3: 13 pairs (13 new), 6 feeds
+      worker 4: 13 pairs (13 new), 6 feeds
+      worker 5: 13 pairs (13 new), 6 feeds
+      worker 6: 13 pairs (13 new), 6 feeds
+
+    """
+  expect_output(input, expected, "--brief")
 }
 
 test "a spare worker opens no gap in a plane whose workers differ" with scenarios {
