@@ -1,6 +1,6 @@
 // Tells a fault at an antenna from faults in its links, since moving pairs only helps with those.
-import ./division { Member }
 import ./links { BadLinks }
+import ./member { Member }
 import ./telescope { Antenna }
 
 // Returns the roll call as the division takes it, without the bad links to dead antennas.

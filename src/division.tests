@@ -1,4 +1,6 @@
+import ./links { BadLinks }
 import ./share { Limits }
+import ./telescope { Antenna }
 
 type Ends = (Antenna, Antenna)
 
@@ -56,87 +58,87 @@ test "of two holders, the earlier keeps a pair, and then the lower-numbered" {
   expect outcome(2, [holder(2, 1, [(0, 1)], 4), holder(2, 1, [(0, 1)], 4)]) == ["0-1", ""]
 }
 
-fn Member.cut_from(self, antennas: [Antenna]) -> Member {
-  Member { ..self, bad_links: BadLinks { antennas: Set.of(antennas) } }
+fn cut_from(member: Member, antennas: [Antenna]) -> Member {
+  Member { ..member, bad_links: BadLinks { antennas: Set.of(antennas) } }
 }
 
-fn Member.cut_from_collector(self) -> Member {
-  Member { ..self, bad_links: BadLinks { collector: true } }
+fn cut_from_collector(member: Member) -> Member {
+  Member { ..member, bad_links: BadLinks { collector: true } }
 }
 
-fn Member.without_slot_for(self, antenna: Antenna) -> Member {
-  Member { ..self, slotless: Set.of([antenna]) }
+fn without_slot_for(member: Member, antenna: Antenna) -> Member {
+  Member { ..member, slotless: Set.of([antenna]) }
 }
 
 test "a worker that lacked a slot is unfit for just the pairs that need that feed" {
-  unfit = holder(3, 3, [(0, 1), (0, 2), (1, 2)]).without_slot_for(0)
+  unfit = without_slot_for(holder(3, 3, [(0, 1), (0, 2), (1, 2)]), 0)
   expect outcome(3, [unfit, holder(3, 3, [])]) == ["1-2", "0-1 0-2"]
-  expect outcome(3, [unfit, holder(3, 3, []).without_slot_for(2)]) == ["0-2 1-2", "0-1"]
-  expect outcome(3, [holder(3, 3, []).without_slot_for(0), holder(3, 2, [])]) == ["1-2", "0-1 0-2"]
+  expect outcome(3, [unfit, without_slot_for(holder(3, 3, []), 2)]) == ["0-2 1-2", "0-1"]
+  expect outcome(3, [without_slot_for(holder(3, 3, []), 0), holder(3, 2, [])]) == ["1-2", "0-1 0-2"]
 }
 
 test "of two holders, a fit one keeps a pair, and if neither is fit, the earlier" {
   (earlier, later) = (holder(2, 1, [(0, 1)], 4), holder(2, 1, [(0, 1)], 5))
-  unfit = each(earlier.cut_from([0]), earlier.cut_from([1]), earlier.cut_from_collector())
+  unfit = each(cut_from(earlier, [0]), cut_from(earlier, [1]), cut_from_collector(earlier))
   expect outcome(2, [unfit, later]) == ["", "0-1"]
-  expect outcome(2, [later.cut_from([0]), unfit]) == ["", "0-1"]
-  expect outcome(2, [earlier.cut_from([2]), later]) == ["0-1", ""]
+  expect outcome(2, [cut_from(later, [0]), unfit]) == ["", "0-1"]
+  expect outcome(2, [cut_from(earlier, [2]), later]) == ["0-1", ""]
 }
 
 test "an orphan goes to a receiver that can't reach the collector, ahead of a fit idle worker" {
   receiver = Member { ..holder(2, 1, []), receiving: Set.of([0, 1]) }
-  expect outcome(2, [holder(2, 1, []), receiver.cut_from_collector()]) == ["", "0-1"]
+  expect outcome(2, [holder(2, 1, []), cut_from_collector(receiver)]) == ["", "0-1"]
 }
 
 test "a feed over a bad link doesn't count as received" {
   receiver = Member { ..holder(2, 1, []), receiving: Set.of([0, 1]) }
-  expect outcome(2, [receiver.cut_from([each(0, 1)]), holder(2, 1, [])]) == ["", "0-1"]
+  expect outcome(2, [cut_from(receiver, [each(0, 1)]), holder(2, 1, [])]) == ["", "0-1"]
 }
 
 test "a fit receiver comes before an unfit one, even if only that one's samples arrived" {
   silent = Member { ..holder(2, 1, []), receiving: Set.of([0, 1]) }
-  unfit = Member { ..silent, arrived: silent.receiving }.cut_from_collector()
+  unfit = cut_from_collector(Member { ..silent, arrived: silent.receiving })
   expect outcome(2, [unfit, silent]) == ["", "0-1"]
 }
 
 test "an orphan goes to a fit worker that has yet to free its room, and last to an unfit one" {
-  unfit = each(holder(2, 1, []).cut_from([1]), holder(2, 1, []).cut_from_collector())
+  unfit = each(cut_from(holder(2, 1, []), [1]), cut_from_collector(holder(2, 1, [])))
   expect outcome(2, [unfit, Member { ..holder(2, 1, []), unneeded: Set.of([5]) }]) == ["", "0-1"]
   expect outcome(2, [unfit, holder(2, 0, [])]) == ["0-1", ""]
 }
 
 test "a worker with a bad link is still fit for the pairs that don't need it" {
-  expect outcome(3, [holder(3, 3, []).cut_from([0]), holder(3, 2, [])]) == ["1-2", "0-1 0-2"]
+  expect outcome(3, [cut_from(holder(3, 3, []), [0]), holder(3, 2, [])]) == ["1-2", "0-1 0-2"]
 }
 
 test "a stuck pair moves to a fit worker, and its holder's other pairs stay" {
-  unfit = holder(3, 3, [(0, 1), (0, 2), (1, 2)]).cut_from([0])
+  unfit = cut_from(holder(3, 3, [(0, 1), (0, 2), (1, 2)]), [0])
   expect outcome(3, [unfit, holder(3, 3, [])]) == ["1-2", "0-1 0-2"]
   expect outcome(3, [unfit, holder(3, 1, [])]) == ["0-2 1-2", "0-1"]
-  expect outcome(3, [unfit, holder(3, 3, []).cut_from_collector()]) == ["0-1 0-2 1-2", ""]
+  expect outcome(3, [unfit, cut_from_collector(holder(3, 3, []))]) == ["0-1 0-2 1-2", ""]
 }
 
 test "a stuck pair goes first to a fit worker that receives both feeds" {
-  unfit = holder(2, 1, [(0, 1)]).cut_from_collector()
+  unfit = cut_from_collector(holder(2, 1, [(0, 1)]))
   expect outcome(3, [unfit, holder(3, 3, []), holder(3, 3, [(0, 2), (1, 2)])])
     == ["", "", "0-1 0-2 1-2"]
 }
 
 test "an orphan gets the last place ahead of a stuck pair" {
-  unfit = holder(3, 2, [(0, 1), (0, 2)]).cut_from_collector()
+  unfit = cut_from_collector(holder(3, 2, [(0, 1), (0, 2)]))
   expect outcome(3, [unfit, holder(3, 1, [])]) == ["0-1 0-2", "1-2"]
 }
 
 test "the room that a stuck pair leaves goes to an orphan that was left out" {
-  unfit = holder(2, 1, [(0, 1)]).cut_from([0])
+  unfit = cut_from(holder(2, 1, [(0, 1)]), [0])
   expect outcome(4, [unfit, holder(3, 3, [(0, 3), (1, 3)]), holder(3, 2, [(0, 2), (2, 3)])])
     == ["1-2", "0-1 0-3 1-3", "0-2 2-3"]
 }
 
 test "the room that a stuck pair leaves goes to another stuck pair" {
-  first = holder(2, 1, [(0, 1)]).cut_from([0])
-  second = holder(2, 1, [(1, 2)]).cut_from([2])
-  expect outcome(3, [second, first, holder(2, 1, []).cut_from([2]), holder(2, 1, [(0, 2)])])
+  first = cut_from(holder(2, 1, [(0, 1)]), [0])
+  second = cut_from(holder(2, 1, [(1, 2)]), [2])
+  expect outcome(3, [second, first, cut_from(holder(2, 1, []), [2]), holder(2, 1, [(0, 2)])])
     == ["", "1-2", "0-1", "0-2"]
 }
 
@@ -144,9 +146,9 @@ test "the room that a stuck pair leaves goes to another stuck pair" {
 test "room that opens far down a chain of moves still goes first to an orphan" {
   chain = [
     holder(3, 3, [(0, 1), (0, 2)]),
-    holder(4, 3, [(1, 2), (1, 3), (2, 4)]).cut_from([2]),
-    holder(2, 1, [(3, 4)]).cut_from([4]),
-    holder(2, 1, [(2, 3)]).cut_from_collector(),
+    cut_from(holder(4, 3, [(1, 2), (1, 3), (2, 4)]), [2]),
+    cut_from(holder(2, 1, [(3, 4)]), [4]),
+    cut_from_collector(holder(2, 1, [(2, 3)])),
   ]
   expect outcome(5, chain + [holder(3, 2, [(0, 4), (1, 4)])])
     == ["0-1 0-2 1-2", "1-3 2-4 3-4", "0-3", "2-3", "0-4 1-4"]
@@ -155,8 +157,8 @@ test "room that opens far down a chain of moves still goes first to an orphan" {
 }
 
 test "a stuck pair that can't move keeps its room, though another would fit there" {
-  first = holder(2, 1, [(0, 1)]).cut_from([0])
-  second = holder(2, 1, [(1, 2)]).cut_from_collector()
+  first = cut_from(holder(2, 1, [(0, 1)]), [0])
+  second = cut_from_collector(holder(2, 1, [(1, 2)]))
   expect outcome(3, [first, second, holder(2, 1, [(0, 2)])]) == ["0-1", "1-2", "0-2"]
 }
 
@@ -238,7 +240,7 @@ fn Faulty.member(self) -> Member {
     bad_links: BadLinks { antennas, collector: @collector == 5 },
   }
 
-  if @slotless is some(antenna) { member.without_slot_for(antenna) } else { member }
+  if @slotless is some(antenna) { without_slot_for(member, antenna) } else { member }
 }
 
 fn is_sound(member: Member, pair: Pair) -> Bool {

@@ -1,6 +1,6 @@
 // The nodes, the steps of an interval, and what the nodes say to each other. All of them share a
 // clock, and a message either arrives in the round in which it was sent or is lost.
-import ./division { Member }
+import ./member { Member }
 import ./report { Report }
 import ./telescope { Antenna, Samples, WorkerId }
 

@@ -3,8 +3,8 @@
 // If nothing is lost, survivors still hold what the first division gave them, so every orphan was a
 // crashed worker's in it. Once all of those are back, each has room for its own again. Nobody has
 // to remember that division, since it follows from the workers' limits alone.
-import ./division { Member }
 import ./draft { Move }
+import ./member { Member }
 import ./planner
 import ./share { Room, Share }
 import ./telescope { AntennaCount, Pair, all_pairs }

@@ -1,8 +1,9 @@
 // The rules that each worker follows. It starts out knowing its own limits and how many workers and
 // antennas there are, and learns the rest from messages.
 import ./dead { ignore_dead_antennas }
-import ./division { Division, Member, divide }
+import ./division { Division, divide }
 import ./links { Links, Patience }
+import ./member { Member }
 import ./protocol { Body, Message, Node, Step }
 import ./report { Report, is_right, read_pairs }
 import ./share { Limits, Share }
