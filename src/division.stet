@@ -1,6 +1,6 @@
 // How the pairs are divided among the workers that answered a roll call. There is no leader: each
 // worker calls `divide` on what it heard, and those that heard the same get the same answer.
-part relay, proofs/division
+part division/terms, division/settling, relay, proofs/division
 
 import ./draft { Move }
 import ./member { Member }
@@ -176,168 +176,6 @@ pub fn divide(members: [Frozen<Member>], antennas: AntennaCount, now: Interval) 
   }
 
   division
-}
-
-// The seat whose share has the pair.
-pub spec fn Division.seat_of(self, pair: Pair) -> Seat? { @owners.get(pair) else @stuck.get(pair) }
-
-pub spec fn has_fit_holder(members: [Frozen<Member>], pair: Pair) -> Bool {
-  any seat in 0..members.size {
-    members[seat].share.pairs.has(pair) and is_fit_for(members[seat], pair)
-  }
-}
-
-pub spec fn is_stuck(members: [Frozen<Member>], seat: Int, pair: Pair) -> Bool {
-  is_keeper(members, seat, pair) and not is_fit_for(members[seat], pair)
-}
-
-pub spec fn is_held(members: [Frozen<Member>], pair: Pair) -> Bool {
-  any seat in 0..members.size { members[seat].share.pairs.has(pair) }
-}
-
-pub spec fn is_fit_for(member: Member, pair: Pair) -> Bool {
-  not member.bad_links.collector
-    and not member.bad_links.antennas.has(pair.low)
-    and not member.bad_links.antennas.has(pair.high)
-    and not member.slotless.has(pair.low)
-    and not member.slotless.has(pair.high)
-}
-
-// This member holds the pair, and is fit if any holder is. Any other that's just as fit took it
-// later, or at the same time from a later seat.
-pub spec fn is_keeper(members: [Frozen<Member>], seat: Int, pair: Pair) -> Bool {
-  0 <= seat < members.size
-    and members[seat].share.pairs.get(pair) is some(since)
-    and every other in 0..members.size {
-      if members[other].share.pairs.get(pair) is some(theirs) {
-        if is_fit_for(members[seat], pair) == is_fit_for(members[other], pair) {
-          since < theirs or since == theirs and seat <= other
-        } else {
-          is_fit_for(members[seat], pair)
-        }
-      }
-    }
-}
-
-// Each member has a share, with that member's own limits.
-pub spec fn Division.is_for(self, members: [Frozen<Member>]) -> Bool {
-  @shares.size == members.size
-    and every seat in 0..members.size { @shares[seat].limits == members[seat].share.limits }
-}
-
-pub spec fn Division.has_no_room(self, pair: Pair) -> Bool {
-  every seat in 0..@shares.size { not @shares[seat].fits(pair) }
-}
-
-// Those that already receive both feeds come first. Among them, and then among the rest, fit ones
-// do. Last, a receiver whose samples of both feeds arrived comes before one whose didn't.
-pub spec fn comes_before(one: Member, other: Member, pair: Pair) -> Bool {
-  if receives(one, pair) != receives(other, pair) { return receives(one, pair) }
-  if is_fit_for(one, pair) != is_fit_for(other, pair) { return is_fit_for(one, pair) }
-  got_samples(one, pair) and not got_samples(other, pair)
-}
-
-pub spec fn Division.is_with_receiver(self, members: [Frozen<Member>], pair: Pair) -> Bool {
-  @owners.get(pair) is some(owner) and owner < members.size and receives(members[owner], pair)
-}
-
-// `part` has the limits of the member's new share, and some of its pairs or of those that were
-// stuck with it. Each cost no new feed, since the member held it already or receives both of its
-// feeds.
-pub spec fn is_free_part(part: Share, share: Share, members: [Frozen<Member>], seat: Int) -> Bool {
-  0 <= seat < members.size and part.limits == share.limits and every pair, _ in part.pairs {
-    is_stuck(members, seat, pair)
-      or share.pairs.has(pair)
-        and (members[seat].share.pairs.has(pair) or receives(members[seat], pair))
-  }
-}
-
-pub spec fn receives(member: Member, pair: Pair) -> Bool {
-  member.receiving.has(pair.low)
-    and member.receiving.has(pair.high)
-    and not member.bad_links.antennas.has(pair.low)
-    and not member.bad_links.antennas.has(pair.high)
-}
-
-pub spec fn got_samples(member: Member, pair: Pair) -> Bool {
-  receives(member, pair) and member.arrived.has(pair.low) and member.arrived.has(pair.high)
-}
-
-// Leaves each pair that's held with one holder. Two can hold it after one was wrongly taken for
-// dead. A fit one keeps it, and otherwise the one who has held it longer, so a false alarm is
-// undone. Both reach that verdict, so they never both let go.
-fn settle(members: [Frozen<Member>]) -> Division {
-  claim result.is_for(members)
-  claim every pair: Pair { result.has(pair) == is_held(members, pair) }
-  claim every pair, seat in result.stuck { is_stuck(members, seat, pair) }
-  claim every pair, owner in result.owners {
-    is_keeper(members, owner, pair) and is_fit_for(members[owner], pair)
-  }
-
-  claim every seat in 0..members.size {
-    every pair, since in result.shares[seat].pairs { members[seat].share.pairs.get(pair) == since }
-  }
-
-  var owners = keepers(members), stuck = Map<Pair, Seat>()
-  var shares = List<Share>()
-  for seat, member in members {
-    var share = member.share
-    share.release(Set.of(share.pairs.keys().filter(pair => owners[pair] != seat)))
-    shares.push(share)
-  }
-
-  prove every seat in 0..members.size {
-    every pair: Pair { shares[seat].pairs.has(pair) == (owners.get(pair) == seat) }
-  }
-
-  for pair, seat in owners {
-    invariant every done: Pair {
-      stuck.get(done)
-        == if not _rest.has(done)
-            and owners.get(done) is some(holder)
-            and not is_fit_for(members[holder], done) {
-              holder
-            } else {
-              none
-            }
-    }
-
-    if not members[seat].is_fit(pair) { stuck[pair] = seat }
-  }
-
-  owners.retain((pair, _) => not stuck.has(pair))
-  Division { shares, owners, stuck }
-}
-
-fn keepers(members: [Frozen<Member>]) -> Map<Pair, Seat> {
-  claim every pair, owner in result { is_keeper(members, owner, pair) }
-  claim every seat in 0..members.size {
-    every pair, _ in members[seat].share.pairs { result.has(pair) }
-  }
-
-  var owners = Map<Pair, Seat>()
-  for seat, member in members {
-    invariant every pair, owner in owners { is_keeper(members[..seat], owner, pair) }
-    invariant every done in 0..seat {
-      every pair, _ in members[done].share.pairs { owners.has(pair) }
-    }
-
-    for pair, _ in member.share.pairs {
-      invariant every done in 0..seat {
-        every held, _ in members[done].share.pairs { owners.has(held) }
-      }
-
-      invariant every held, _ in member.share.pairs { _rest.has(held) or owners.has(held) }
-      invariant every held, owner in owners {
-        is_keeper(members[..if _rest.has(held) { seat } else { seat + 1 }], owner, held)
-      }
-
-      edit owner = owners.get_or_insert(pair, seat)
-      if owner != seat and member.keeps_ahead_of(members[owner], pair) { owner = seat }
-    }
-  }
-
-  owners
 }
 
 // Gives the pair to this seat, if it still has no owner and there's room.
