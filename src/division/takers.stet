@@ -1,0 +1,117 @@
+// Which pairs are waiting for a worker, and which worker may take each.
+part of division
+
+// Which pairs are being placed, and who may take them.
+type Pass = orphans_to_fit | orphans_to_anyone | stuck_to_fit
+
+fn Pass.allows(self, member: Member, pair: Pair) -> Bool {
+  self is :orphans_to_anyone or member.is_fit(pair)
+}
+
+// The part of a member's room that this pass may use. A worker that's fit for nothing shows no
+// feeds either, so that the planner spreads pairs as it would without that worker.
+fn Pass.usable(self, member: Member, take room: Room) -> Room {
+  if self is :orphans_to_anyone { return room }
+  if member.bad_links.collector { return Room { feeds: Set(), feed_limit: 0, more_pairs: 0 } }
+  room.barred = member.bad_links.antennas.union(member.slotless)
+  room
+}
+
+// Lists the pairs that this pass has still to place.
+fn Division.waiting(self, pass: Pass, antennas: AntennaCount) -> List<Pair> {
+  claim every pair: Pair { result.has(pair) == @is_waiting(pass, antennas, pair) }
+
+  if pass is not :stuck_to_fit { return @orphans(antennas) }
+  @stuck.keys().filter(pair => @is_waiting(pass, antennas, pair)).sorted()
+}
+
+fn Division.is_waiting(self, pass: Pass, antennas: AntennaCount, pair: Pair) -> Bool {
+  pair.high < antennas and not @owners.has(pair) and @stuck.has(pair) == (pass is :stuck_to_fit)
+}
+
+// Gives the pair to this seat, if it still has no owner and there's room.
+fn Division.offer(edit self, pair: Pair, seat: Seat, now: Interval) {
+  require seat < @shares.size
+  proved require @stuck.get(pair) != seat
+  claim @grew_from(old self, now)
+  claim every other: Pair {
+    other == pair or @owners.get(other) == (old @owners).get(other)
+  }
+
+  claim (old @owners).has(pair)
+    or @owners.get(pair) == if (old @shares)[seat].fits(pair) { seat } else { none }
+
+  if @owners.has(pair) or not @shares[seat].has_room(pair) { return }
+  @shares[seat].add(pair, now)
+  @owners[pair] = seat
+}
+
+// Lists the seats that may take the pair, have room for it, and already receive both of its feeds.
+fn Division.receivers(self, members: [Frozen<Member>], pass: Pass, pair: Pair) -> List<Seat> {
+  require members.size == @shares.size
+  claim every seat in result { seat < members.size }
+  claim every seat in 0..members.size {
+    result.has(seat) == (receives(members[seat], pair) and @is_open_to(members, pass, seat, pair))
+  }
+
+  var seats = List<Seat>()
+  for seat, member in members {
+    if member.receives_both(pair) and @can_take(members, pass, seat, pair) { seats.push(seat) }
+  }
+
+  seats
+}
+
+fn Division.can_take(self, members: [Frozen<Member>], pass: Pass, seat: Seat, pair: Pair) -> Bool {
+  claim result == @is_open_to(members, pass, seat, pair)
+
+  @shares[seat].has_room(pair) and pass.allows(members[seat], pair)
+}
+
+// Chooses a fit receiver if there is one. Of those, it takes one whose samples arrived, since
+// another's link may be down, and then the one that has the fewest pairs.
+fn Division.best_receiver(self, members: [Frozen<Member>], pass: Pass, pair: Pair) -> Seat? {
+  require members.size == @shares.size
+  claim if result is some(heir) {
+    @is_open_to(members, pass, heir, pair) and receives(members[heir], pair)
+  }
+
+  claim every seat in 0..members.size {
+    if receives(members[seat], pair) and @is_open_to(members, pass, seat, pair) {
+      result is some(heir) and not comes_before(members[seat], members[heir], pair)
+    }
+  }
+
+  seats = @receivers(members, pass, pair)
+  fit = prefer(seats, seat => members[seat].is_fit(pair))
+  live = prefer(fit, seat => members[seat].got_both(pair))
+  live.min_by(seat => @shares[seat].pairs.size)
+}
+
+// Keeps the better seats, unless there are none.
+fn prefer(take seats: List<Seat>, is_better: fn(Seat) -> Bool) -> List<Seat> {
+  claim result.is_empty() == (old seats).is_empty()
+  claim every seat: Seat {
+    result.has(seat)
+      == ((old seats).has(seat)
+        and (is_better(seat) or every other in old seats { not is_better(other) }))
+  }
+
+  if seats.any(is_better) { seats.retain(is_better) }
+  seats
+}
+
+fn Division.first_taker(self, members: [Frozen<Member>], pass: Pass, pair: Pair) -> Seat? {
+  require members.size == @shares.size
+  claim if result is some(seat) {
+    @is_open_to(members, pass, seat, pair)
+  } else {
+    @lacks_taker(members, pass, pair)
+  }
+
+  for seat, share in @shares {
+    if share.has_room(pair) and pass.allows(members[seat], pair) { return seat }
+  }
+
+  none
+}

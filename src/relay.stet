@@ -1,120 +1,0 @@
-// Hands on stuck pairs one at a time. When the workers are at their pair limits, each move makes
-// room for just one more, and planning a whole round for each would take minutes.
-part of division
-
-// The pairs that one worker would take next, best last. Those that don't fit its feeds are dropped,
-// so the queue goes stale when the worker lets go of a feed.
-data Queue { pairs: List<Pair> = [], is_stale: Bool = true }
-
-// Each worker's queue of the pairs that a pass had to place when the relay began.
-type Queues { pass: Pass, antennas: AntennaCount, waiting: List<Pair>, by_seat: List<Queue> }
-  claim every method { @pass == old @pass and @antennas == old @antennas }
-
-fn Queues.new(division: Division, pass: Pass, antennas: AntennaCount) -> Queues {
-  waiting = division.waiting(pass, antennas)
-  Queues { pass, antennas, waiting, by_seat: List.filled(division.shares.size, Queue {}) }
-}
-
-fn Queues.mark_stale(edit self, seat: Seat) { @by_seat[seat].is_stale = true }
-
-// Finds the best pair that this seat can take now.
-fn Queues.next(edit self, division: Division, members: [Frozen<Member>], seat: Seat) -> Pair? {
-  claim if result is some(pair) {
-    division.is_waiting(@pass, @antennas, pair) and division.is_open_to(members, @pass, seat, pair)
-  }
-
-  member = members[seat]
-  share = division.shares[seat]
-  if share.pairs.size == share.limits.pairs { return none }
-  edit queue = @by_seat[seat]
-  loop {
-    while queue.pairs.pop() is some(pair) {
-      if division.can_move(members, @pass, seat, pair, @antennas) { return pair }
-    }
-
-    if not queue.is_stale { return none }
-    open = @waiting.filter(pair => division.can_move(members, @pass, seat, pair, @antennas))
-    pairs = planner.rank(share.room(), open)
-      .sorted_by(pair => (not member.receives_both(pair), not member.is_fit(pair)))
-    queue = Queue { pairs: pairs.reversed(), is_stale: false }
-  }
-}
-
-fn Division.can_move(
-  self,
-  members: [Frozen<Member>],
-  pass: Pass,
-  seat: Seat,
-  pair: Pair,
-  antennas: AntennaCount,
-) -> Bool {
-  @can_take(members, pass, seat, pair) and @is_waiting(pass, antennas, pair)
-}
-
-// Whether some worker's pair limit may hold up the stuck pairs. Where only feeds do, rounds are
-// few, and the planner makes better use of the room.
-fn Division.needs_relay(self) -> Bool {
-  @shares.any(share => share.limits.pairs - share.pairs.size < @stuck.size)
-}
-
-// Has the workers take turns at the stuck pairs, until none of them can take another.
-fn Division.relay(edit self, members: [Frozen<Member>], antennas: AntennaCount, now: Interval) {
-  proved require @is_at_rest(members)
-  claim @came_from(old self, members, antennas, now) and @is_in_order(old self, members)
-
-  var stuck = Queues(self, :stuck_to_fit, antennas)
-  var orphans = Queues(self, :orphans_to_anyone, antennas)
-  var seat = 0, idle_turns = 0
-  while idle_turns < members.size {
-    // Each move keeps the rules that a round does, and leaves no pair half moved.
-    invariant @came_from(old self, members, antennas, now) and @is_in_order(old self, members)
-    invariant @is_at_rest(members)
-
-    seat = (seat + 1) % members.size
-    idle_turns += 1
-    pair = stuck.next(self, members, seat) else continue
-    idle_turns = 0
-    holder = @stuck[pair]
-    feeds = @shares[holder].feeds.size
-    spec before = self
-    @move_one(members, :stuck_to_fit, pair, seat, antennas, now)
-    proof rounds_add_up(old self, before, self, members, antennas, now)
-    if @shares[holder].feeds.size < feeds {
-      stuck.mark_stale(holder)
-      orphans.mark_stale(holder)
-    }
-
-    // The room that it leaves is offered first to the orphans.
-    while orphans.next(self, members, holder) is some(orphan) {
-      spec freed = self
-      @move_one(members, :orphans_to_anyone, orphan, holder, antennas, now)
-      proof rounds_add_up(old self, freed, self, members, antennas, now)
-    }
-  }
-}
-
-// Gives a waiting pair to this seat, or to one that comes before it, and has any holder let go.
-fn Division.move_one(
-  edit self,
-  members: [Frozen<Member>],
-  pass: Pass,
-  pair: Pair,
-  seat: Seat,
-  antennas: AntennaCount,
-  now: Interval,
-) {
-  proved require @is_at_rest(members) and pass is not :orphans_to_fit
-  proved require @is_waiting(pass, antennas, pair) and @is_open_to(members, pass, seat, pair)
-  claim @came_from(old self, members, antennas, now) and @is_in_order(old self, members)
-
-  // Receivers come first, and then fit workers.
-  heir = @best_receiver(members, pass, pair)
-    else if members[seat].is_fit(pair) {
-      seat
-    } else {
-      @first_taker(members, :orphans_to_fit, pair) else seat
-    }
-
-  @offer(pair, heir, now)
-  if @stuck.swap_remove(pair) is some(holder) { @shares[holder].release_one(pair) }
-}
