@@ -13,7 +13,11 @@ import ./telescope { AntennaCount, Interval, Pair, all_pairs }
 // A seat is a position in the list of members.
 type Seat = Size
 
+// All that a division is made from.
+data RollCall { members: List<Frozen<Member>>, antennas: AntennaCount, now: Interval }
+
 pub type Division {
+  roll: RollCall,
   pub readonly shares: List<Share>,
   owners: Map<Pair, Seat>,
 
@@ -21,6 +25,14 @@ pub type Division {
   // and only then does its holder let go, so there's always room for it to stay.
   stuck: Map<Pair, Seat>,
 }
+  claim @is_for(@roll.members)
+  claim every method { identical(@roll, old @roll) }
+
+  // Only an unfit worker has stuck pairs, so a fit one is never offered a pair that it has already.
+  claim every pair, seat in @stuck {
+    seat < @shares.size and not is_fit_for(@roll.members[seat], pair)
+  }
+
   // A pair is in the share of its owner, and of the holder that it's stuck with, and in no other.
   claim every _, seat in @owners { seat < @shares.size }
   claim every pair, seat in @stuck { seat < @shares.size and @owners.get(pair) != seat }
@@ -31,9 +43,9 @@ pub type Division {
   }
 
 // Lists the pairs that nobody holds.
-pub fn Division.orphans(self, antennas: AntennaCount) -> List<Pair> {
+pub fn Division.orphans(self) -> List<Pair> {
   claim every pair: Pair {
-    result.has(pair) == (pair.high < antennas and not @has(pair))
+    result.has(pair) == (pair.high < @roll.antennas and not @has(pair))
   }
 
   claim every pair: Pair {
@@ -42,7 +54,7 @@ pub fn Division.orphans(self, antennas: AntennaCount) -> List<Pair> {
 
   prove every pair, seat in @owners { @shares[seat].pairs.has(pair) }
   prove every pair, seat in @stuck { @shares[seat].pairs.has(pair) }
-  all_pairs(antennas).filter(pair => not @has(pair))
+  all_pairs(@roll.antennas).filter(pair => not @has(pair))
 }
 
 fn Division.has(self, pair: Pair) -> Bool { @owners.has(pair) or @stuck.has(pair) }
@@ -50,7 +62,7 @@ fn Division.has(self, pair: Pair) -> Bool { @owners.has(pair) or @stuck.has(pair
 // The members keep the pairs that they're fit for, take on the orphans that they have room for, and
 // hand on their other pairs to fit workers with room.
 pub fn divide(members: [Frozen<Member>], antennas: AntennaCount, now: Interval) -> Division {
-  claim result.is_for(members)
+  claim result.is_for(members) and result.roll.antennas == antennas
 
   // No pair has two workers.
   claim every one in 0..members.size {
@@ -87,7 +99,9 @@ pub fn divide(members: [Frozen<Member>], antennas: AntennaCount, now: Interval) 
   claim every seat in 0..members.size {
     every pair, _ in result.shares[seat].pairs {
       if pair.high < antennas and is_stuck(members, seat, pair) {
-        result.lacks_taker(members, :stuck_to_fit, pair)
+        every other in 0..members.size {
+          not (is_fit_for(members[other], pair) and result.shares[other].fits(pair))
+        }
       }
     }
   }
@@ -124,12 +138,12 @@ pub fn divide(members: [Frozen<Member>], antennas: AntennaCount, now: Interval) 
     }
   }
 
-  var division = settle(members)
+  var division = settle(members, antennas, now)
   spec settled = division
-  division.place_orphans(members, antennas, now)
+  division.place_orphans()
   spec placed = division
-  division.hand_on(members, antennas, now)
-  proof rounds_add_up(settled, placed, division, members, antennas, now)
+  division.hand_on()
+  proof rounds_add_up(settled, placed, division)
   prove every pair: Pair {
     if settled.stuck.has(pair) { not has_fit_holder(members, pair) }
   }

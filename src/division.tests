@@ -49,8 +49,8 @@ test "a receiver's last place goes to the orphan that needs no new feed" {
 
 test "a pair that nobody has room for stays an orphan" {
   division = divide(seated([holder(2, 9, [(0, 1)])]), 3, 9)
-  expect division.orphans(3).map(pair => pair.name()) == ["0-2", "1-2"]
-  expect divide([], 2, 9).orphans(2).size == 1
+  expect division.orphans().map(pair => pair.name()) == ["0-2", "1-2"]
+  expect divide([], 2, 9).orphans().size == 1
 }
 
 test "of two holders, the earlier keeps a pair, and then the lower-numbered" {

@@ -344,7 +344,7 @@ fn Worker.take_share(edit self, now: Interval) {
   seat = members.find_where(member => member.id == @id) else panic("a worker hears itself")
   division = divide(ignore_dead_antennas(members), @antennas, now)
   @share = division.shares[seat]
-  @unplaced = division.orphans(@antennas)
+  @unplaced = division.orphans()
 }
 
 // The report names those that it heard of, and has the right reading for each pair that it holds,

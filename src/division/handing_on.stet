@@ -5,71 +5,65 @@ part of division
 
 // Moves stuck pairs for as long as fit workers have room. Each round frees room, which is offered
 // first to the orphans that were left out.
-fn Division.hand_on(edit self, members: [Frozen<Member>], antennas: AntennaCount, now: Interval) {
-  proved require @is_at_rest(members) and @has_placed_orphans(antennas)
-  claim @came_from(old self, members, antennas, now) and @is_in_order(old self, members)
-  claim @has_placed_orphans(antennas)
+fn Division.hand_on(edit self) {
+  proved require @is_at_rest() and @has_placed_orphans()
+  claim @came_from(old self) and @is_in_order(old self)
+  claim @has_placed_orphans()
   claim every pair, _ in @stuck {
-    if pair.high < antennas { @lacks_taker(members, :stuck_to_fit, pair) }
+    if pair.high < @roll.antennas { @lacks_taker(:stuck_to_fit, pair) }
   }
 
   loop {
     // Any number of rounds keeps the rules that one does.
-    invariant @came_from(old self, members, antennas, now) and @is_in_order(old self, members)
+    invariant @came_from(old self) and @is_in_order(old self)
 
     // Each round starts with no pair half moved, and no room that an orphan could use.
-    invariant @is_at_rest(members) and @has_placed_orphans(antennas)
+    invariant @is_at_rest() and @has_placed_orphans()
 
     spec before = self
-    has_moved = @move_stuck(members, antennas, now)
-    proof rounds_add_up(old self, before, self, members, antennas, now)
+    has_moved = @move_stuck()
+    proof rounds_add_up(old self, before, self)
     if not has_moved { return }
     spec freed = self
-    @place_orphans(members, antennas, now)
-    proof rounds_add_up(old self, freed, self, members, antennas, now)
+    @place_orphans()
+    proof rounds_add_up(old self, freed, self)
     if not @needs_relay() { continue }
     spec filled = self
-    @relay(members, antennas, now)
-    proof rounds_add_up(old self, filled, self, members, antennas, now)
+    @relay()
+    proof rounds_add_up(old self, filled, self)
 
     // The relay shouldn't leave room for an orphan, but with this the rules don't depend on it.
     spec relayed = self
-    @place_orphans(members, antennas, now)
-    proof rounds_add_up(old self, relayed, self, members, antennas, now)
+    @place_orphans()
+    proof rounds_add_up(old self, relayed, self)
   }
 }
 
 // Moves the stuck pairs that fit workers have room for now, and returns whether there were any.
-fn Division.move_stuck(
-  edit self,
-  members: [Frozen<Member>],
-  antennas: AntennaCount,
-  now: Interval,
-) -> Bool {
-  proved require @is_at_rest(members) and @has_placed_orphans(antennas)
-  claim @came_from(old self, members, antennas, now) and @is_in_order(old self, members)
-  claim result or @has_placed_orphans(antennas)
+fn Division.move_stuck(edit self) -> Bool {
+  proved require @is_at_rest() and @has_placed_orphans()
+  claim @came_from(old self) and @is_in_order(old self)
+  claim result or @has_placed_orphans()
   claim result or every pair, _ in @stuck {
-    if pair.high < antennas { @lacks_taker(members, :stuck_to_fit, pair) }
+    if pair.high < @roll.antennas { @lacks_taker(:stuck_to_fit, pair) }
   }
 
   if @stuck.is_empty() { return false }
-  @give_to_receivers(members, :stuck_to_fit, antennas, now)
-  @give_to_rest(members, :stuck_to_fit, antennas, now)
+  @give_to_receivers(:stuck_to_fit)
+  @give_to_rest(:stuck_to_fit)
   @release_moved()
 }
 
 // Takes the stuck pairs that now have owners from their holders, and returns whether there were
 // any.
 fn Division.release_moved(edit self) -> Bool {
-  claim identical(@owners, old @owners) and @shares.size == (old @shares).size
+  claim identical(@owners, old @owners)
   claim every pair: Pair {
     @stuck.get(pair) == if @owners.has(pair) { none } else { (old @stuck).get(pair) }
   }
 
   claim every seat in 0..@shares.size {
-    @shares[seat].limits == (old @shares)[seat].limits
-      and every pair, since in @shares[seat].pairs { (old @shares)[seat].pairs.get(pair) == since }
+    every pair, since in @shares[seat].pairs { (old @shares)[seat].pairs.get(pair) == since }
   }
 
   claim every seat in 0..@shares.size {
@@ -109,64 +103,56 @@ fn Division.needs_relay(self) -> Bool {
 }
 
 // Has the workers take turns at the stuck pairs, until none of them can take another.
-fn Division.relay(edit self, members: [Frozen<Member>], antennas: AntennaCount, now: Interval) {
-  proved require @is_at_rest(members)
-  claim @came_from(old self, members, antennas, now) and @is_in_order(old self, members)
+fn Division.relay(edit self) {
+  proved require @is_at_rest()
+  claim @came_from(old self) and @is_in_order(old self)
 
-  var stuck = Queues(self, :stuck_to_fit, antennas)
-  var orphans = Queues(self, :orphans_to_anyone, antennas)
+  var stuck = Queues(self, :stuck_to_fit)
+  var orphans = Queues(self, :orphans_to_anyone)
   var seat = 0, idle_turns = 0
-  while idle_turns < members.size {
+  while idle_turns < @shares.size {
     // Each move keeps the rules that a round does, and leaves no pair half moved.
-    invariant @came_from(old self, members, antennas, now) and @is_in_order(old self, members)
-    invariant @is_at_rest(members)
+    invariant @came_from(old self) and @is_in_order(old self)
+    invariant @is_at_rest()
 
-    seat = (seat + 1) % members.size
+    seat = (seat + 1) % @shares.size
     idle_turns += 1
-    pair = stuck.next(self, members, seat) else continue
+    pair = stuck.next(self, seat) else continue
     idle_turns = 0
     holder = @stuck[pair]
     feeds = @shares[holder].feeds.size
     spec before = self
-    @move_one(members, :stuck_to_fit, pair, seat, antennas, now)
-    proof rounds_add_up(old self, before, self, members, antennas, now)
+    @move_one(:stuck_to_fit, pair, seat)
+    proof rounds_add_up(old self, before, self)
     if @shares[holder].feeds.size < feeds {
       stuck.mark_stale(holder)
       orphans.mark_stale(holder)
     }
 
     // The room that it leaves is offered first to the orphans.
-    while orphans.next(self, members, holder) is some(orphan) {
+    while orphans.next(self, holder) is some(orphan) {
       spec freed = self
-      @move_one(members, :orphans_to_anyone, orphan, holder, antennas, now)
-      proof rounds_add_up(old self, freed, self, members, antennas, now)
+      @move_one(:orphans_to_anyone, orphan, holder)
+      proof rounds_add_up(old self, freed, self)
     }
   }
 }
 
 // Gives a waiting pair to this seat, or to one that comes before it, and has any holder let go.
-fn Division.move_one(
-  edit self,
-  members: [Frozen<Member>],
-  pass: Pass,
-  pair: Pair,
-  seat: Seat,
-  antennas: AntennaCount,
-  now: Interval,
-) {
-  proved require @is_at_rest(members) and pass is not :orphans_to_fit
-  proved require @is_waiting(pass, antennas, pair) and @is_open_to(members, pass, seat, pair)
-  claim @came_from(old self, members, antennas, now) and @is_in_order(old self, members)
+fn Division.move_one(edit self, pass: Pass, pair: Pair, seat: Seat) {
+  proved require @is_at_rest() and pass is not :orphans_to_fit
+  proved require @is_waiting(pass, pair) and @is_open_to(pass, seat, pair)
+  claim @came_from(old self) and @is_in_order(old self)
 
   // Receivers come first, and then fit workers.
-  heir = @best_receiver(members, pass, pair)
-    else if members[seat].is_fit(pair) {
+  heir = @best_receiver(pass, pair)
+    else if @roll.members[seat].is_fit(pair) {
       seat
     } else {
-      @first_taker(members, :orphans_to_fit, pair) else seat
+      @first_taker(:orphans_to_fit, pair) else seat
     }
 
-  @offer(pair, heir, now)
+  @offer(pair, heir)
   if @stuck.swap_remove(pair) is some(holder) { @shares[holder].release_one(pair) }
 }
 
@@ -175,46 +161,39 @@ fn Division.move_one(
 data Queue { pairs: List<Pair> = [], is_stale: Bool = true }
 
 // Each worker's queue of the pairs that a pass had to place when the relay began.
-type Queues { pass: Pass, antennas: AntennaCount, waiting: List<Pair>, by_seat: List<Queue> }
-  claim every method { @pass == old @pass and @antennas == old @antennas }
+type Queues { pass: Pass, waiting: List<Pair>, by_seat: List<Queue> }
+  claim every method { @pass == old @pass }
 
-fn Queues.new(division: Division, pass: Pass, antennas: AntennaCount) -> Queues {
-  waiting = division.waiting(pass, antennas)
-  Queues { pass, antennas, waiting, by_seat: List.filled(division.shares.size, Queue {}) }
+fn Queues.new(division: Division, pass: Pass) -> Queues {
+  waiting = division.waiting(pass)
+  Queues { pass, waiting, by_seat: List.filled(division.shares.size, Queue {}) }
 }
 
 fn Queues.mark_stale(edit self, seat: Seat) { @by_seat[seat].is_stale = true }
 
 // Finds the best pair that this seat can take now.
-fn Queues.next(edit self, division: Division, members: [Frozen<Member>], seat: Seat) -> Pair? {
+fn Queues.next(edit self, division: Division, seat: Seat) -> Pair? {
   claim if result is some(pair) {
-    division.is_waiting(@pass, @antennas, pair) and division.is_open_to(members, @pass, seat, pair)
+    division.is_waiting(@pass, pair) and division.is_open_to(@pass, seat, pair)
   }
 
-  member = members[seat]
+  member = division.roll.members[seat]
   share = division.shares[seat]
   if share.pairs.size == share.limits.pairs { return none }
   edit queue = @by_seat[seat]
   loop {
     while queue.pairs.pop() is some(pair) {
-      if division.can_move(members, @pass, seat, pair, @antennas) { return pair }
+      if division.can_move(@pass, seat, pair) { return pair }
     }
 
     if not queue.is_stale { return none }
-    open = @waiting.filter(pair => division.can_move(members, @pass, seat, pair, @antennas))
+    open = @waiting.filter(pair => division.can_move(@pass, seat, pair))
     pairs = planner.rank(share.room(), open)
       .sorted_by(pair => (not member.receives_both(pair), not member.is_fit(pair)))
     queue = Queue { pairs: pairs.reversed(), is_stale: false }
   }
 }
 
-fn Division.can_move(
-  self,
-  members: [Frozen<Member>],
-  pass: Pass,
-  seat: Seat,
-  pair: Pair,
-  antennas: AntennaCount,
-) -> Bool {
-  @can_take(members, pass, seat, pair) and @is_waiting(pass, antennas, pair)
+fn Division.can_move(self, pass: Pass, seat: Seat, pair: Pair) -> Bool {
+  @can_take(pass, seat, pair) and @is_waiting(pass, pair)
 }

@@ -4,8 +4,8 @@ part of division
 // Leaves each pair that's held with one holder. Two can hold it after one was wrongly taken for
 // dead. A fit one keeps it, and otherwise the one who has held it longer, so a false alarm is
 // undone. Both reach that verdict, so they never both let go.
-fn settle(members: [Frozen<Member>]) -> Division {
-  claim result.is_for(members)
+fn settle(members: [Frozen<Member>], antennas: AntennaCount, now: Interval) -> Division {
+  claim identical(result.roll, RollCall { members, antennas, now })
   claim every pair: Pair { result.has(pair) == is_held(members, pair) }
   claim every pair, seat in result.stuck { is_stuck(members, seat, pair) }
   claim every pair, owner in result.owners {
@@ -44,7 +44,7 @@ fn settle(members: [Frozen<Member>]) -> Division {
   }
 
   owners.retain((pair, _) => not stuck.has(pair))
-  Division { shares, owners, stuck }
+  Division { roll: RollCall { members, antennas, now }, shares, owners, stuck }
 }
 
 fn keepers(members: [Frozen<Member>]) -> Map<Pair, Seat> {

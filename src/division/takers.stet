@@ -18,22 +18,24 @@ fn Pass.usable(self, member: Member, take room: Room) -> Room {
 }
 
 // Lists the pairs that this pass has still to place.
-fn Division.waiting(self, pass: Pass, antennas: AntennaCount) -> List<Pair> {
-  claim every pair: Pair { result.has(pair) == @is_waiting(pass, antennas, pair) }
+fn Division.waiting(self, pass: Pass) -> List<Pair> {
+  claim every pair: Pair { result.has(pair) == @is_waiting(pass, pair) }
 
-  if pass is not :stuck_to_fit { return @orphans(antennas) }
-  @stuck.keys().filter(pair => @is_waiting(pass, antennas, pair)).sorted()
+  if pass is not :stuck_to_fit { return @orphans() }
+  @stuck.keys().filter(pair => @is_waiting(pass, pair)).sorted()
 }
 
-fn Division.is_waiting(self, pass: Pass, antennas: AntennaCount, pair: Pair) -> Bool {
-  pair.high < antennas and not @owners.has(pair) and @stuck.has(pair) == (pass is :stuck_to_fit)
+fn Division.is_waiting(self, pass: Pass, pair: Pair) -> Bool {
+  pair.high < @roll.antennas
+    and not @owners.has(pair)
+    and @stuck.has(pair) == (pass is :stuck_to_fit)
 }
 
 // Gives the pair to this seat, if it still has no owner and there's room.
-fn Division.offer(edit self, pair: Pair, seat: Seat, now: Interval) {
+fn Division.offer(edit self, pair: Pair, seat: Seat) {
   require seat < @shares.size
   proved require @stuck.get(pair) != seat
-  claim @grew_from(old self, now)
+  claim @grew_from(old self)
   claim every other: Pair {
     other == pair or @owners.get(other) == (old @owners).get(other)
   }
@@ -42,49 +44,47 @@ fn Division.offer(edit self, pair: Pair, seat: Seat, now: Interval) {
     or @owners.get(pair) == if (old @shares)[seat].fits(pair) { seat } else { none }
 
   if @owners.has(pair) or not @shares[seat].has_room(pair) { return }
-  @shares[seat].add(pair, now)
+  @shares[seat].add(pair, @roll.now)
   @owners[pair] = seat
 }
 
 // Lists the seats that may take the pair, have room for it, and already receive both of its feeds.
-fn Division.receivers(self, members: [Frozen<Member>], pass: Pass, pair: Pair) -> List<Seat> {
-  require members.size == @shares.size
-  claim every seat in result { seat < members.size }
-  claim every seat in 0..members.size {
-    result.has(seat) == (receives(members[seat], pair) and @is_open_to(members, pass, seat, pair))
+fn Division.receivers(self, pass: Pass, pair: Pair) -> List<Seat> {
+  claim every seat in result { seat < @shares.size }
+  claim every seat in 0..@shares.size {
+    result.has(seat) == (receives(@roll.members[seat], pair) and @is_open_to(pass, seat, pair))
   }
 
   var seats = List<Seat>()
-  for seat, member in members {
-    if member.receives_both(pair) and @can_take(members, pass, seat, pair) { seats.push(seat) }
+  for seat, member in @roll.members {
+    if member.receives_both(pair) and @can_take(pass, seat, pair) { seats.push(seat) }
   }
 
   seats
 }
 
-fn Division.can_take(self, members: [Frozen<Member>], pass: Pass, seat: Seat, pair: Pair) -> Bool {
-  claim result == @is_open_to(members, pass, seat, pair)
+fn Division.can_take(self, pass: Pass, seat: Seat, pair: Pair) -> Bool {
+  claim result == @is_open_to(pass, seat, pair)
 
-  @shares[seat].has_room(pair) and pass.allows(members[seat], pair)
+  @shares[seat].has_room(pair) and pass.allows(@roll.members[seat], pair)
 }
 
 // Chooses a fit receiver if there is one. Of those, it takes one whose samples arrived, since
 // another's link may be down, and then the one that has the fewest pairs.
-fn Division.best_receiver(self, members: [Frozen<Member>], pass: Pass, pair: Pair) -> Seat? {
-  require members.size == @shares.size
+fn Division.best_receiver(self, pass: Pass, pair: Pair) -> Seat? {
   claim if result is some(heir) {
-    @is_open_to(members, pass, heir, pair) and receives(members[heir], pair)
+    @is_open_to(pass, heir, pair) and receives(@roll.members[heir], pair)
   }
 
-  claim every seat in 0..members.size {
-    if receives(members[seat], pair) and @is_open_to(members, pass, seat, pair) {
-      result is some(heir) and not comes_before(members[seat], members[heir], pair)
+  claim every seat in 0..@shares.size {
+    if receives(@roll.members[seat], pair) and @is_open_to(pass, seat, pair) {
+      result is some(heir) and not comes_before(@roll.members[seat], @roll.members[heir], pair)
     }
   }
 
-  seats = @receivers(members, pass, pair)
-  fit = prefer(seats, seat => members[seat].is_fit(pair))
-  live = prefer(fit, seat => members[seat].got_both(pair))
+  seats = @receivers(pass, pair)
+  fit = prefer(seats, seat => @roll.members[seat].is_fit(pair))
+  live = prefer(fit, seat => @roll.members[seat].got_both(pair))
   live.min_by(seat => @shares[seat].pairs.size)
 }
 
@@ -101,16 +101,11 @@ fn prefer(take seats: List<Seat>, is_better: fn(Seat) -> Bool) -> List<Seat> {
   seats
 }
 
-fn Division.first_taker(self, members: [Frozen<Member>], pass: Pass, pair: Pair) -> Seat? {
-  require members.size == @shares.size
-  claim if result is some(seat) {
-    @is_open_to(members, pass, seat, pair)
-  } else {
-    @lacks_taker(members, pass, pair)
-  }
+fn Division.first_taker(self, pass: Pass, pair: Pair) -> Seat? {
+  claim if result is some(seat) { @is_open_to(pass, seat, pair) } else { @lacks_taker(pass, pair) }
 
   for seat, share in @shares {
-    if share.has_room(pair) and pass.allows(members[seat], pair) { return seat }
+    if share.has_room(pair) and pass.allows(@roll.members[seat], pair) { return seat }
   }
 
   none

@@ -1,115 +1,86 @@
 // What holds between the passes of a division, from which its claims follow.
 part of division
 
-// Pairs were only added, as of now: none has moved, no limit has changed, and no room has opened
-// up.
-spec fn Division.grew_from(self, before: Division, now: Interval) -> Bool {
-  @shares.size == before.shares.size
+// Pairs were only added, as of now: none has moved, and no room has opened up.
+spec fn Division.grew_from(self, before: Division) -> Bool {
+  identical(@roll, before.roll)
     and identical(@stuck, before.stuck)
     and (every pair: Pair {
       if before.owners.has(pair) { @owners.get(pair) == before.owners.get(pair) }
     })
     and every seat in 0..@shares.size {
-      @shares[seat].limits == before.shares[seat].limits
-        and every pair: Pair {
-          if @shares[seat].fits(pair) { before.shares[seat].fits(pair) }
-        }
+      (every pair: Pair {
+        if @shares[seat].fits(pair) { before.shares[seat].fits(pair) }
+      })
         and every pair, since in @shares[seat].pairs {
-          since == (before.shares[seat].pairs.get(pair) else now)
+          since == (before.shares[seat].pairs.get(pair) else @roll.now)
         }
     }
 }
 
 // Each pair that has gained an owner was one of this pass's, and the pass allows that owner.
-spec fn Division.kept_to(
-  self,
-  before: Division,
-  members: [Frozen<Member>],
-  pass: Pass,
-  antennas: AntennaCount,
-) -> Bool {
-  @shares.size == members.size and every pair, owner in @owners {
+spec fn Division.kept_to(self, before: Division, pass: Pass) -> Bool {
+  every pair, owner in @owners {
     before.owners.has(pair)
-      or before.is_waiting(pass, antennas, pair)
-        and (pass is :orphans_to_anyone or is_fit_for(members[owner], pair))
+      or before.is_waiting(pass, pair)
+        and (pass is :orphans_to_anyone or is_fit_for(@roll.members[owner], pair))
   }
 }
 
 // The pass allows this seat the pair, and there's room.
-spec fn Division.is_open_to(
-  self,
-  members: [Frozen<Member>],
-  pass: Pass,
-  seat: Int,
-  pair: Pair,
-) -> Bool {
-  0 <= seat < min(members.size, @shares.size)
+spec fn Division.is_open_to(self, pass: Pass, seat: Int, pair: Pair) -> Bool {
+  0 <= seat < @shares.size
     and @shares[seat].fits(pair)
-    and (pass is :orphans_to_anyone or is_fit_for(members[seat], pair))
+    and (pass is :orphans_to_anyone or is_fit_for(@roll.members[seat], pair))
 }
 
-spec fn Division.lacks_taker(self, members: [Frozen<Member>], pass: Pass, pair: Pair) -> Bool {
-  every seat in 0..members.size { not @is_open_to(members, pass, seat, pair) }
+spec fn Division.lacks_taker(self, pass: Pass, pair: Pair) -> Bool {
+  every seat in 0..@shares.size { not @is_open_to(pass, seat, pair) }
 }
 
-spec fn Division.lacks_receiver(self, members: [Frozen<Member>], pass: Pass, pair: Pair) -> Bool {
-  every seat in 0..members.size {
-    not (receives(members[seat], pair) and @is_open_to(members, pass, seat, pair))
+spec fn Division.lacks_receiver(self, pass: Pass, pair: Pair) -> Bool {
+  every seat in 0..@shares.size {
+    not (receives(@roll.members[seat], pair) and @is_open_to(pass, seat, pair))
   }
 }
 
 // The pass has no place for the pair with a worker that comes before its owner.
-spec fn Division.is_with_first(self, members: [Frozen<Member>], pass: Pass, pair: Pair) -> Bool {
-  @owners.get(pair) is some(owner) and owner < members.size and every seat in 0..members.size {
-    not (comes_before(members[seat], members[owner], pair)
-      and @is_open_to(members, pass, seat, pair))
+spec fn Division.is_with_first(self, pass: Pass, pair: Pair) -> Bool {
+  @owners.get(pair) is some(owner) and every seat in 0..@shares.size {
+    not (comes_before(@roll.members[seat], @roll.members[owner], pair)
+      and @is_open_to(pass, seat, pair))
   }
 }
 
-// Only an unfit worker has stuck pairs, so a fit one is never offered a pair that it has already.
-spec fn Division.is_stuck_with_unfit(self, members: [Frozen<Member>]) -> Bool {
-  @shares.size == members.size
-    and every pair, seat in @stuck { not is_fit_for(members[seat], pair) }
-}
-
 // No pair is on its way from one worker to another.
-spec fn Division.is_at_rest(self, members: [Frozen<Member>]) -> Bool {
-  @is_for(members)
-    and @is_stuck_with_unfit(members)
-    and every pair, _ in @stuck { not @owners.has(pair) }
+spec fn Division.is_at_rest(self) -> Bool {
+  every pair, _ in @stuck { not @owners.has(pair) }
 }
 
-spec fn Division.has_placed_orphans(self, antennas: AntennaCount) -> Bool {
+spec fn Division.has_placed_orphans(self) -> Bool {
   every pair: Pair {
-    if pair.high < antennas and not @has(pair) { @has_no_room(pair) }
+    if pair.high < @roll.antennas and not @has(pair) { @has_no_room(pair) }
   }
 }
 
 // What has become of the settled division after any number of rounds.
-spec fn Division.came_from(
-  self,
-  settled: Division,
-  members: [Frozen<Member>],
-  antennas: AntennaCount,
-  now: Interval,
-) -> Bool {
-  @is_for(members)
-    and settled.is_for(members)
+spec fn Division.came_from(self, settled: Division) -> Bool {
+  identical(@roll, settled.roll)
     and (every pair, owner in settled.owners { @owners.get(pair) == owner })
     and (every pair: Pair {
       @stuck.get(pair) == if @owners.has(pair) { none } else { settled.stuck.get(pair) }
     })
     and (every pair, owner in @owners {
       settled.owners.has(pair)
-        or pair.high < antennas
-          and (is_fit_for(members[owner], pair) or not settled.stuck.has(pair))
+        or pair.high < @roll.antennas
+          and (is_fit_for(@roll.members[owner], pair) or not settled.stuck.has(pair))
     })
-    and every seat in 0..members.size {
+    and every seat in 0..@shares.size {
       every pair, since in @shares[seat].pairs {
-        since == (settled.shares[seat].pairs.get(pair) else now)
+        since == (settled.shares[seat].pairs.get(pair) else @roll.now)
       }
     }
-    and every seat in 0..members.size {
+    and every seat in 0..@shares.size {
       settled.has_stuck_with(seat) or every pair: Pair {
         if @shares[seat].fits(pair) { settled.shares[seat].fits(pair) }
       }
@@ -117,11 +88,11 @@ spec fn Division.came_from(
 }
 
 // No pair that has been placed has passed over a worker with room, unless it had stuck pairs.
-spec fn Division.is_in_order(self, settled: Division, members: [Frozen<Member>]) -> Bool {
-  @shares.size == members.size and every pair, owner in @owners {
-    settled.owners.has(pair) or every seat in 0..members.size {
-      if comes_before(members[seat], members[owner], pair)
-          and (is_fit_for(members[seat], pair) or not settled.stuck.has(pair)) {
+spec fn Division.is_in_order(self, settled: Division) -> Bool {
+  every pair, owner in @owners {
+    settled.owners.has(pair) or every seat in 0..@shares.size {
+      if comes_before(@roll.members[seat], @roll.members[owner], pair)
+          and (is_fit_for(@roll.members[seat], pair) or not settled.stuck.has(pair)) {
         not @shares[seat].fits(pair) or settled.has_stuck_with(seat)
       }
     }
@@ -139,22 +110,15 @@ spec fn is_early_part(part: Share, before: Share, after: Share, member: Member) 
   }
 }
 
-proof fn rounds_add_up(
-  first: Division,
-  second: Division,
-  third: Division,
-  members: [Frozen<Member>],
-  antennas: AntennaCount,
-  now: Interval,
-) {
-  require first.is_at_rest(members)
-  require second.came_from(first, members, antennas, now) and second.is_in_order(first, members)
-  require third.came_from(second, members, antennas, now) and third.is_in_order(second, members)
-  claim third.came_from(first, members, antennas, now)
-  claim third.is_in_order(first, members)
-  claim second.is_at_rest(members) and third.is_at_rest(members)
+proof fn rounds_add_up(first: Division, second: Division, third: Division) {
+  require first.is_at_rest()
+  require second.came_from(first) and second.is_in_order(first)
+  require third.came_from(second) and third.is_in_order(second)
+  claim third.came_from(first)
+  claim third.is_in_order(first)
+  claim second.is_at_rest() and third.is_at_rest()
 
-  prove every seat in 0..members.size {
+  prove every seat in 0..first.shares.size {
     if second.has_stuck_with(seat) { first.has_stuck_with(seat) }
   }
 }
