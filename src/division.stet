@@ -4,7 +4,7 @@ part division/settling, division/takers, division/placing, division/handing_on
 part division/terms, proofs/division
 
 import ./draft { Move }
-import ./member { Member }
+import ./member { Fitness, Member }
 import ./planner
 import ./restarts
 import ./share { Room, Share }
@@ -13,8 +13,23 @@ import ./telescope { AntennaCount, Interval, Pair, all_pairs }
 // A seat is a position in the list of members.
 type Seat = Size
 
-// All that a division is made from.
-data RollCall { members: List<Frozen<Member>>, antennas: AntennaCount, now: Interval }
+// All that a division is made from. The lists are by seat.
+type RollCall {
+  members: List<Frozen<Member>>,
+  fitness: List<Fitness>,
+  antennas: AntennaCount,
+  now: Interval,
+}
+  claim @fitness.size == @members.size
+  claim every seat, fitness in @fitness {
+    every pair: Pair { fitness.allows(pair) == is_fit_for(@members[seat], pair) }
+  }
+
+fn RollCall.new(members: [Frozen<Member>], antennas: AntennaCount, now: Interval) -> RollCall {
+  RollCall { members, fitness: members.map(member => member.fitness()), antennas, now }
+}
+
+fn RollCall.is_fit(self, seat: Seat, pair: Pair) -> Bool { @fitness[seat].allows(pair) }
 
 pub type Division {
   roll: RollCall,

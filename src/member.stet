@@ -20,21 +20,12 @@ pub data Member {
   has_just_restarted: Bool = false,
 }
 
-pub fn Member.is_fit(self, pair: Pair) -> Bool {
-  not @bad_links.collector
-    and @can_reach_both(pair)
-    and not @slotless.has(pair.low)
-    and not @slotless.has(pair.high)
-}
-
-pub fn Member.is_fit_for_all(self) -> Bool { @bad_links.is_empty() and @slotless.is_empty() }
-
-fn Member.can_reach_both(self, pair: Pair) -> Bool {
-  not @bad_links.antennas.has(pair.low) and not @bad_links.antennas.has(pair.high)
-}
-
 pub fn Member.receives_both(self, pair: Pair) -> Bool {
-  @receiving.has(pair.low) and @receiving.has(pair.high) and @can_reach_both(pair)
+  @receives(pair.low) and @receives(pair.high)
+}
+
+fn Member.receives(self, antenna: Antenna) -> Bool {
+  @receiving.has(antenna) and not @bad_links.antennas.has(antenna)
 }
 
 pub fn Member.got_both(self, pair: Pair) -> Bool {
@@ -51,7 +42,26 @@ pub fn Member.sure_room(self, share: Share) -> Room {
   Room { ..room, feeds, more_pairs }
 }
 
-pub fn Member.keeps_ahead_of(self, other: Member, pair: Pair) -> Bool {
-  if @is_fit(pair) != other.is_fit(pair) { return @is_fit(pair) }
-  @share.pairs[pair] < other.share.pairs[pair]
+// Which pairs a worker is fit for: none at all, or those that need none of these feeds.
+pub type Fitness = for_nothing | barred_from(Set<Antenna>)
+
+// This is the one place that says what makes a worker unfit.
+pub fn Member.fitness(self) -> Fitness {
+  if @bad_links.collector { return :for_nothing }
+  :barred_from(@bad_links.antennas.union(@slotless))
+}
+
+pub fn Fitness.allows(self, pair: Pair) -> Bool {
+  self is :barred_from(feeds) and not feeds.has(pair.low) and not feeds.has(pair.high)
+}
+
+pub fn Fitness.allows_all(self) -> Bool { self is :barred_from(feeds) and feeds.is_empty() }
+
+// Narrows a worker's room to the pairs that it's fit for. One that's fit for nothing shows no feeds
+// either, so that the planner spreads pairs as it would without that worker.
+pub fn Fitness.narrow(self, take room: Room) -> Room {
+  match self {
+    :for_nothing => Room { feeds: Set(), feed_limit: 0, more_pairs: 0 }
+    :barred_from(barred) => Room { ..room, barred }
+  }
 }

@@ -146,11 +146,7 @@ fn Division.move_one(edit self, pass: Pass, pair: Pair, seat: Seat) {
 
   // Receivers come first, and then fit workers.
   heir = @best_receiver(pass, pair)
-    else if @roll.members[seat].is_fit(pair) {
-      seat
-    } else {
-      @first_taker(:orphans_to_fit, pair) else seat
-    }
+    else if @roll.is_fit(seat, pair) { seat } else { @first_taker(:orphans_to_fit, pair) else seat }
 
   @offer(pair, heir)
   if @stuck.swap_remove(pair) is some(holder) { @shares[holder].release_one(pair) }
@@ -189,7 +185,7 @@ fn Queues.next(edit self, division: Division, seat: Seat) -> Pair? {
     if not queue.is_stale { return none }
     open = @waiting.filter(pair => division.can_move(@pass, seat, pair))
     pairs = planner.rank(share.room(), open)
-      .sorted_by(pair => (not member.receives_both(pair), not member.is_fit(pair)))
+      .sorted_by(pair => (not member.receives_both(pair), not division.roll.is_fit(seat, pair)))
     queue = Queue { pairs: pairs.reversed(), is_stale: false }
   }
 }

@@ -45,7 +45,7 @@ fn Division.give_other_orphans(edit self) {
 
   claim @has_placed_orphans()
 
-  if @roll.members.any(member => not member.is_fit_for_all()) { @give_to_rest(:orphans_to_fit) }
+  if not @roll.fitness.all(fitness => fitness.allows_all()) { @give_to_rest(:orphans_to_fit) }
 
   @give_to_rest(:orphans_to_anyone)
 }
@@ -97,7 +97,7 @@ fn Division.give_to_rest(edit self, pass: Pass) {
   }
 
   sure = List.filled_by(@shares.size, seat => {
-    pass.usable(@roll.members[seat], @roll.members[seat].sure_room(@shares[seat]))
+    @usable(pass, seat, @roll.members[seat].sure_room(@shares[seat]))
   })
 
   if sure != @rooms(pass) { @follow_plan(pass, sure) }
@@ -106,7 +106,12 @@ fn Division.give_to_rest(edit self, pass: Pass) {
 }
 
 fn Division.rooms(self, pass: Pass) -> List<Room> {
-  List.filled_by(@shares.size, seat => pass.usable(@roll.members[seat], @shares[seat].room()))
+  List.filled_by(@shares.size, seat => @usable(pass, seat, @shares[seat].room()))
+}
+
+// The part of a seat's room that this pass may use.
+fn Division.usable(self, pass: Pass, seat: Seat, take room: Room) -> Room {
+  if pass is :orphans_to_anyone { room } else { @roll.fitness[seat].narrow(room) }
 }
 
 fn Division.plan(self, pass: Pass, rooms: [Room]) -> List<Move> {

@@ -4,19 +4,6 @@ part of division
 // Which pairs are being placed, and who may take them.
 type Pass = orphans_to_fit | orphans_to_anyone | stuck_to_fit
 
-fn Pass.allows(self, member: Member, pair: Pair) -> Bool {
-  self is :orphans_to_anyone or member.is_fit(pair)
-}
-
-// The part of a member's room that this pass may use. A worker that's fit for nothing shows no
-// feeds either, so that the planner spreads pairs as it would without that worker.
-fn Pass.usable(self, member: Member, take room: Room) -> Room {
-  if self is :orphans_to_anyone { return room }
-  if member.bad_links.collector { return Room { feeds: Set(), feed_limit: 0, more_pairs: 0 } }
-  room.barred = member.bad_links.antennas.union(member.slotless)
-  room
-}
-
 // Lists the pairs that this pass has still to place.
 fn Division.waiting(self, pass: Pass) -> List<Pair> {
   claim every pair: Pair { result.has(pair) == @is_waiting(pass, pair) }
@@ -66,7 +53,7 @@ fn Division.receivers(self, pass: Pass, pair: Pair) -> List<Seat> {
 fn Division.can_take(self, pass: Pass, seat: Seat, pair: Pair) -> Bool {
   claim result == @is_open_to(pass, seat, pair)
 
-  @shares[seat].has_room(pair) and pass.allows(@roll.members[seat], pair)
+  @shares[seat].has_room(pair) and (pass is :orphans_to_anyone or @roll.is_fit(seat, pair))
 }
 
 // Chooses a fit receiver if there is one. Of those, it takes one whose samples arrived, since
@@ -83,7 +70,7 @@ fn Division.best_receiver(self, pass: Pass, pair: Pair) -> Seat? {
   }
 
   seats = @receivers(pass, pair)
-  fit = prefer(seats, seat => @roll.members[seat].is_fit(pair))
+  fit = prefer(seats, seat => @roll.is_fit(seat, pair))
   live = prefer(fit, seat => @roll.members[seat].got_both(pair))
   live.min_by(seat => @shares[seat].pairs.size)
 }
@@ -104,8 +91,8 @@ fn prefer(take seats: List<Seat>, is_better: fn(Seat) -> Bool) -> List<Seat> {
 fn Division.first_taker(self, pass: Pass, pair: Pair) -> Seat? {
   claim if result is some(seat) { @is_open_to(pass, seat, pair) } else { @lacks_taker(pass, pair) }
 
-  for seat, share in @shares {
-    if share.has_room(pair) and pass.allows(@roll.members[seat], pair) { return seat }
+  for seat in 0..@shares.size {
+    if @can_take(pass, seat, pair) { return seat }
   }
 
   none
