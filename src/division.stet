@@ -1,5 +1,8 @@
 // How the pairs are divided among the workers that answered a roll call. There is no leader: each
 // worker calls `divide` on what it heard, and those that heard the same get the same answer.
+//
+// This file has the result and its claims. The three stages are settling, placing and handing on,
+// and the last two share the choice of takers.
 part division/settling, division/takers, division/placing, division/handing_on
 part division/terms, proofs/division
 

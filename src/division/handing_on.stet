@@ -10,7 +10,7 @@ fn Division.hand_on(edit self) {
   claim @came_from(old self) and @is_in_order(old self)
   claim @has_placed_orphans()
   claim every pair, _ in @stuck {
-    if pair.high < @roll.antennas { @lacks_taker(:stuck_to_fit, pair) }
+    if pair.high < @roll.antennas { @lacks_taker(:fit, pair) }
   }
 
   loop {
@@ -45,7 +45,7 @@ fn Division.move_stuck(edit self) -> Bool {
   claim @came_from(old self) and @is_in_order(old self)
   claim result or @has_placed_orphans()
   claim result or every pair, _ in @stuck {
-    if pair.high < @roll.antennas { @lacks_taker(:stuck_to_fit, pair) }
+    if pair.high < @roll.antennas { @lacks_taker(:fit, pair) }
   }
 
   if @stuck.is_empty() { return false }
@@ -141,12 +141,12 @@ fn Division.relay(edit self) {
 // Gives a waiting pair to this seat, or to one that comes before it, and has any holder let go.
 fn Division.move_one(edit self, pass: Pass, pair: Pair, seat: Seat) {
   proved require @is_at_rest() and pass is not :orphans_to_fit
-  proved require @is_waiting(pass, pair) and @is_open_to(pass, seat, pair)
+  proved require @is_waiting(pass, pair) and @is_open_to(pass.takers, seat, pair)
   claim @came_from(old self) and @is_in_order(old self)
 
   // Receivers come first, and then fit workers.
-  heir = @best_receiver(pass, pair)
-    else if @roll.is_fit(seat, pair) { seat } else { @first_taker(:orphans_to_fit, pair) else seat }
+  heir = @best_receiver(pass.takers, pair)
+    else if @roll.is_fit(seat, pair) { seat } else { @first_taker(:fit, pair) else seat }
 
   @offer(pair, heir)
   if @stuck.swap_remove(pair) is some(holder) { @shares[holder].release_one(pair) }
@@ -170,7 +170,7 @@ fn Queues.mark_stale(edit self, seat: Seat) { @by_seat[seat].is_stale = true }
 // Finds the best pair that this seat can take now.
 fn Queues.next(edit self, division: Division, seat: Seat) -> Pair? {
   claim if result is some(pair) {
-    division.is_waiting(@pass, pair) and division.is_open_to(@pass, seat, pair)
+    division.is_waiting(@pass, pair) and division.is_open_to(@pass.takers, seat, pair)
   }
 
   member = division.roll.members[seat]
@@ -191,5 +191,5 @@ fn Queues.next(edit self, division: Division, seat: Seat) -> Pair? {
 }
 
 fn Division.can_move(self, pass: Pass, seat: Seat, pair: Pair) -> Bool {
-  @can_take(pass, seat, pair) and @is_waiting(pass, pair)
+  @can_take(pass.takers, seat, pair) and @is_waiting(pass, pair)
 }

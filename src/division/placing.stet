@@ -2,6 +2,7 @@
 // same passes.
 part of division
 
+// Gives each orphan to a receiver if one has room, and otherwise to a worker that has to add feeds.
 fn Division.place_orphans(edit self) {
   proved require @is_at_rest()
   claim @came_from(old self) and @is_in_order(old self)
@@ -23,9 +24,7 @@ fn Division.place_orphans(edit self) {
   spec early = self
   @give_other_orphans()
   prove @grew_from(old self)
-  prove every pair, _ in @owners {
-    (old @owners).has(pair) or @is_with_first(:orphans_to_anyone, pair)
-  }
+  prove every pair, _ in @owners { (old @owners).has(pair) or @is_with_first(:anyone, pair) }
 
   prove every seat in 0..@shares.size {
     is_early_part(early.shares[seat], (old @shares)[seat], @shares[seat], @roll.members[seat])
@@ -35,13 +34,11 @@ fn Division.place_orphans(edit self) {
 // Places the orphans that need new feeds, with fit workers first.
 fn Division.give_other_orphans(edit self) {
   proved require every pair: Pair {
-    if @is_waiting(:orphans_to_anyone, pair) { @lacks_receiver(:orphans_to_anyone, pair) }
+    if @is_waiting(:orphans_to_anyone, pair) { @lacks_receiver(:anyone, pair) }
   }
 
   claim @grew_from(old self) and @kept_to(old self, :orphans_to_anyone)
-  claim every pair, _ in @owners {
-    (old @owners).has(pair) or @is_with_first(:orphans_to_anyone, pair)
-  }
+  claim every pair, _ in @owners { (old @owners).has(pair) or @is_with_first(:anyone, pair) }
 
   claim @has_placed_orphans()
 
@@ -55,36 +52,38 @@ fn Division.give_other_orphans(edit self) {
 fn Division.give_to_receivers(edit self, pass: Pass) {
   claim @grew_from(old self) and @kept_to(old self, pass)
   claim every pair: Pair {
-    if @is_waiting(pass, pair) { @lacks_receiver(pass, pair) }
+    if @is_waiting(pass, pair) { @lacks_receiver(pass.takers, pair) }
   }
 
   claim every pair, owner in @owners {
-    (old @owners).has(pair) or receives(@roll.members[owner], pair) and @is_with_first(pass, pair)
+    (old @owners).has(pair)
+      or receives(@roll.members[owner], pair) and @is_with_first(pass.takers, pair)
   }
 
   waiting = @waiting(pass)
   order = waiting
-    .filter(pair => not @receivers(pass, pair).is_empty())
-    .sorted_by(pair => @receivers(pass, pair).size)
-  prove every pair in waiting { order.has(pair) or @lacks_receiver(pass, pair) }
+    .filter(pair => not @receivers(pass.takers, pair).is_empty())
+    .sorted_by(pair => @receivers(pass.takers, pair).size)
+  prove every pair in waiting { order.has(pair) or @lacks_receiver(pass.takers, pair) }
   for at, pair in order {
     invariant @grew_from(old self) and @kept_to(old self, pass)
-    invariant every done in order[..at] { @owners.has(done) or @lacks_receiver(pass, done) }
+    invariant every done in order[..at] { @owners.has(done) or @lacks_receiver(pass.takers, done) }
 
     invariant every held, owner in @owners {
-      (old @owners).has(held) or receives(@roll.members[owner], held) and @is_with_first(pass, held)
+      (old @owners).has(held)
+        or receives(@roll.members[owner], held) and @is_with_first(pass.takers, held)
     }
 
     spec before = self
-    if @best_receiver(pass, pair) is some(seat) { @offer(pair, seat) }
+    if @best_receiver(pass.takers, pair) is some(seat) { @offer(pair, seat) }
 
     // Room only shrinks, so the earlier choices stay right.
     prove @grew_from(before)
     prove every done: Pair {
-      if before.is_with_first(pass, done) { @is_with_first(pass, done) }
+      if before.is_with_first(pass.takers, done) { @is_with_first(pass.takers, done) }
     }
 
-    prove before.owners.has(pair) or not @owners.has(pair) or @is_with_first(pass, pair)
+    prove before.owners.has(pair) or not @owners.has(pair) or @is_with_first(pass.takers, pair)
   }
 }
 
@@ -93,25 +92,25 @@ fn Division.give_to_receivers(edit self, pass: Pass) {
 fn Division.give_to_rest(edit self, pass: Pass) {
   claim @grew_from(old self) and @kept_to(old self, pass)
   claim every pair: Pair {
-    if @is_waiting(pass, pair) { @lacks_taker(pass, pair) }
+    if @is_waiting(pass, pair) { @lacks_taker(pass.takers, pair) }
   }
 
   sure = List.filled_by(@shares.size, seat => {
-    @usable(pass, seat, @roll.members[seat].sure_room(@shares[seat]))
+    @usable(pass.takers, seat, @roll.members[seat].sure_room(@shares[seat]))
   })
 
-  if sure != @rooms(pass) { @follow_plan(pass, sure) }
-  @follow_plan(pass, @rooms(pass))
-  @give_to_anyone(pass)
+  if sure != @rooms(pass.takers) { @follow_plan(pass, sure) }
+  @follow_plan(pass, @rooms(pass.takers))
+  @give_to_first_takers(pass)
 }
 
-fn Division.rooms(self, pass: Pass) -> List<Room> {
-  List.filled_by(@shares.size, seat => @usable(pass, seat, @shares[seat].room()))
+fn Division.rooms(self, takers: Takers) -> List<Room> {
+  List.filled_by(@shares.size, seat => @usable(takers, seat, @shares[seat].room()))
 }
 
-// The part of a seat's room that this pass may use.
-fn Division.usable(self, pass: Pass, seat: Seat, take room: Room) -> Room {
-  if pass is :orphans_to_anyone { room } else { @roll.fitness[seat].narrow(room) }
+// The part of a seat's room that counts for these takers.
+fn Division.usable(self, takers: Takers, seat: Seat, take room: Room) -> Room {
+  if takers is :anyone { room } else { @roll.fitness[seat].narrow(room) }
 }
 
 fn Division.plan(self, pass: Pass, rooms: [Room]) -> List<Move> {
@@ -132,23 +131,23 @@ fn Division.follow_plan(edit self, pass: Pass, rooms: [Room]) {
       panic("the planner only places the pairs that it's given, and each once")
     }
 
-    if @can_take(pass, move.seat, move.pair) { @offer(move.pair, move.seat) }
+    if @can_take(pass.takers, move.seat, move.pair) { @offer(move.pair, move.seat) }
   }
 }
 
 // Places each pair with the first worker that can take it. The planner shouldn't leave any such,
 // but with this last pass the rules don't depend on it.
-fn Division.give_to_anyone(edit self, pass: Pass) {
+fn Division.give_to_first_takers(edit self, pass: Pass) {
   claim @grew_from(old self) and @kept_to(old self, pass)
   claim every pair: Pair {
-    if @is_waiting(pass, pair) { @lacks_taker(pass, pair) }
+    if @is_waiting(pass, pair) { @lacks_taker(pass.takers, pair) }
   }
 
   waiting = @waiting(pass)
   for at, pair in waiting {
     invariant @grew_from(old self) and @kept_to(old self, pass)
-    invariant every done in waiting[..at] { @owners.has(done) or @lacks_taker(pass, done) }
+    invariant every done in waiting[..at] { @owners.has(done) or @lacks_taker(pass.takers, done) }
 
-    if @first_taker(pass, pair) is some(seat) { @offer(pair, seat) }
+    if @first_taker(pass.takers, pair) is some(seat) { @offer(pair, seat) }
   }
 }

@@ -23,32 +23,32 @@ spec fn Division.kept_to(self, before: Division, pass: Pass) -> Bool {
   every pair, owner in @owners {
     before.owners.has(pair)
       or before.is_waiting(pass, pair)
-        and (pass is :orphans_to_anyone or is_fit_for(@roll.members[owner], pair))
+        and (pass.takers is :anyone or is_fit_for(@roll.members[owner], pair))
   }
 }
 
-// The pass allows this seat the pair, and there's room.
-spec fn Division.is_open_to(self, pass: Pass, seat: Int, pair: Pair) -> Bool {
+// This seat is one of the takers for the pair, and has room.
+spec fn Division.is_open_to(self, takers: Takers, seat: Int, pair: Pair) -> Bool {
   0 <= seat < @shares.size
     and @shares[seat].fits(pair)
-    and (pass is :orphans_to_anyone or is_fit_for(@roll.members[seat], pair))
+    and (takers is :anyone or is_fit_for(@roll.members[seat], pair))
 }
 
-spec fn Division.lacks_taker(self, pass: Pass, pair: Pair) -> Bool {
-  every seat in 0..@shares.size { not @is_open_to(pass, seat, pair) }
+spec fn Division.lacks_taker(self, takers: Takers, pair: Pair) -> Bool {
+  every seat in 0..@shares.size { not @is_open_to(takers, seat, pair) }
 }
 
-spec fn Division.lacks_receiver(self, pass: Pass, pair: Pair) -> Bool {
+spec fn Division.lacks_receiver(self, takers: Takers, pair: Pair) -> Bool {
   every seat in 0..@shares.size {
-    not (receives(@roll.members[seat], pair) and @is_open_to(pass, seat, pair))
+    not (receives(@roll.members[seat], pair) and @is_open_to(takers, seat, pair))
   }
 }
 
-// The pass has no place for the pair with a worker that comes before its owner.
-spec fn Division.is_with_first(self, pass: Pass, pair: Pair) -> Bool {
+// None of the takers that come before the pair's owner has room for it.
+spec fn Division.is_with_first(self, takers: Takers, pair: Pair) -> Bool {
   @owners.get(pair) is some(owner) and every seat in 0..@shares.size {
     not (comes_before(@roll.members[seat], @roll.members[owner], pair)
-      and @is_open_to(pass, seat, pair))
+      and @is_open_to(takers, seat, pair))
   }
 }
 
