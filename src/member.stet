@@ -17,7 +17,7 @@ pub data Member {
   unneeded: Set<Antenna> = Set(),
   slotless: Set<Antenna> = Set(),  // The feeds that it lacked a slot for in the last interval.
   bad_links: BadLinks = BadLinks {},
-  has_just_restarted: Bool = false,
+  has_just_restarted: Bool = false,  // This is its first roll call since a restart.
 }
 
 pub fn Member.receives_both(self, pair: Pair) -> Bool {

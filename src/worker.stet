@@ -17,6 +17,7 @@ pub type Worker {
   pub readonly share: Share,
   pub readonly subscriptions: Subscriptions,
   pub readonly links: Links,  // As they were at the latest roll call.
+  has_just_restarted: Bool,   // From a restart until it has answered that interval's roll call.
 
   // The rest is about the current interval.
   heard: Map<WorkerId, Frozen<Member>> = Map(),
@@ -55,14 +56,27 @@ pub fn Worker.new(
 ) -> Worker {
   claim result.id == id and result.antennas == antennas and result.share.limits == limits
   claim result.links.patience == patience
-  claim result.is_fresh()
+  claim result.is_fresh() and result.has_just_restarted == (start > 1)
   claim every antenna: Antenna {
     result.subscriptions.leftovers.has(antenna) == (start > 1 and antenna < antennas)
   }
 
-  leftovers: List<Antenna> = if start > 1 { List.filled_by(antennas, at => at) } else { [] }
-  subscriptions = Subscriptions(limits.feeds, Set.of(leftovers))
-  Worker { id, workers, antennas, share: Share(limits), subscriptions, links: Links(patience) }
+  has_just_restarted = start > 1
+  leftovers: List<Antenna> = if has_just_restarted {
+    List.filled_by(antennas, at => at)
+  } else {
+    []
+  }
+
+  Worker {
+    id,
+    workers,
+    antennas,
+    share: Share(limits),
+    subscriptions: Subscriptions(limits.feeds, Set.of(leftovers)),
+    links: Links(patience),
+    has_just_restarted,
+  }
 }
 
 // It has no pairs, no feeds and no bad links, and has heard nothing.
@@ -79,8 +93,9 @@ pub spec fn Worker.is_fresh(self) -> Bool {
 pub fn Worker.begin(edit self, step: Step, now: Interval) {
   claim every antenna, _ in old @subscriptions.slots { @subscriptions.slots.has(antenna) }
   claim every antenna in old @subscriptions.leftovers { @subscriptions.expects(antenna) }
+  claim @has_just_restarted == (old @has_just_restarted and step is not :roll_call)
   claim if step is :roll_call {
-    @has_heard_only_itself((old @heard).is_empty())
+    @has_heard_only_itself(old @has_just_restarted)
   } else {
     identical(@heard, old @heard)
   }
@@ -104,7 +119,10 @@ pub fn Worker.begin(edit self, step: Step, now: Interval) {
   }
 
   match step {
-    :roll_call => @answer_roll_call()
+    :roll_call => {
+      @judge_links()
+      @answer_roll_call()
+    }
     :unsubscribe => {
       @take_share(now)
       @subscriptions.keep_only(@share.feeds, @links.bad().antennas)
@@ -171,6 +189,7 @@ pub spec fn is_sent_in(body: Body, step: Step) -> Bool {
 
 pub fn Worker.receive(edit self, message: Message) {
   claim identical(@share, old @share) and identical(@links, old @links)
+  claim @has_just_restarted == old @has_just_restarted
 
   // It gives up a slot or a leftover only when that antenna says that the feed has stopped.
   claim every antenna, _ in old @subscriptions.slots {
@@ -241,12 +260,12 @@ pub fn Worker.slotless(self) -> Set<Antenna> {
 
 // It has forgotten the last roll call, and says truly what it holds, receives and lacked a slot
 // for, and which of its links are bad.
-pub spec fn Worker.has_heard_only_itself(self, is_first_roll_call: Bool) -> Bool {
+pub spec fn Worker.has_heard_only_itself(self, has_just_restarted: Bool) -> Bool {
   @heard.size == 1
     and @heard.get(@id) is some(own)
     and identical(own.share, @share)
     and own.bad_links == @links.bad()
-    and own.has_just_restarted == (is_first_roll_call and not @subscriptions.leftovers.is_empty())
+    and own.has_just_restarted == has_just_restarted
     and every antenna: Antenna {
       own.receiving.has(antenna)
           == (@subscriptions.slots.get(antenna) == :receiving or @arrived.has(antenna))
@@ -254,7 +273,7 @@ pub spec fn Worker.has_heard_only_itself(self, is_first_roll_call: Bool) -> Bool
         and own.slotless.has(antenna) == @slotless().has(antenna)
         and own.unneeded.has(antenna)
           == (@subscriptions.slots.has(antenna) and not @share.feeds.has(antenna)
-            or @subscriptions.leftovers.has(antenna) and not is_first_roll_call)
+            or @subscriptions.leftovers.has(antenna) and not has_just_restarted)
     }
 }
 
@@ -264,31 +283,41 @@ pub spec fn Worker.has_counted(self, before: Worker) -> Bool {
   @links.follows(before.links, needed, arrived, before.unconfirmed_report is none)
 }
 
-fn Worker.answer_roll_call(edit self) {
-  claim @has_heard_only_itself((old @heard).is_empty()) and @has_counted(old self)
+// Counts the last interval for or against each link. A feed that it had no slot for wasn't tried.
+fn Worker.judge_links(edit self) {
+  claim @has_counted(old self)
 
-  // A feed that it asked to stop is still received, for as long as its samples keep coming.
-  receiving = Set.of(@subscriptions.that_are(:receiving) + @arrived.keys())
-  arrived = Set.of(@arrived.keys())
+  tried = @share.feeds.difference(@slotless())
+  @links.record(tried, Set.of(@arrived.keys()), had_receipt: @unconfirmed_report is none)
+}
+
+// Forgets the last roll call, and begins this one with its own entry.
+fn Worker.answer_roll_call(edit self) {
+  claim @has_heard_only_itself(old @has_just_restarted) and not @has_just_restarted
+
+  entry = @entry()
+  @heard.clear()
+  @heard[@id] = Frozen.of(entry)
+  @has_just_restarted = false
+}
+
+fn Worker.entry(self) -> Member {
   var unneeded = Set.of(@subscriptions.slots.keys()).difference(@share.feeds)
 
-  // At its first roll call it has no feeds. Leftovers count once it has failed to stop them.
-  if not @heard.is_empty() { unneeded.add_all(@subscriptions.leftovers) }
-  slotless = @slotless()
-  @links.record(@share.feeds.difference(slotless), arrived, @unconfirmed_report is none)
-  bad_links = @links.bad()
-  has_just_restarted = @heard.is_empty() and not @subscriptions.leftovers.is_empty()
-  @heard.clear()
-  @heard[@id] = Frozen.of(Member {
+  // Leftovers count against its room only once it has had an interval in which to stop them.
+  if not @has_just_restarted { unneeded.add_all(@subscriptions.leftovers) }
+  Member {
     id: @id,
     share: @share,
-    receiving,
-    arrived,
+
+    // A feed that it asked to stop is still received, for as long as its samples keep coming.
+    receiving: Set.of(@subscriptions.that_are(:receiving) + @arrived.keys()),
+    arrived: Set.of(@arrived.keys()),
     unneeded,
-    slotless,
-    bad_links,
-    has_just_restarted,
-  })
+    slotless: @slotless(),
+    bad_links: @links.bad(),
+    has_just_restarted: @has_just_restarted,
+  }
 }
 
 // Lists just those that it has heard of, by number, whatever order it heard them in.
