@@ -53,8 +53,25 @@ pub fn Subscriptions.keep_only(edit self, needed: Set<Antenna>, watched: Set<Ant
   }
 }
 
-// Starts to join the needed feeds, as far as there are free slots.
+// Gives each leftover a slot, once they all fit. From then on it's like any other feed, which is
+// asked for if it's needed, and left if it isn't.
+pub fn Subscriptions.give_leftovers_slots(edit self, needed: Set<Antenna>) {
+  claim every antenna, _ in old @slots { @slots.has(antenna) }
+  claim every antenna in old @leftovers { @expects(antenna) }
+  claim @leftovers.is_empty() or @leftovers.size > @limit
+
+  if @leftovers.size > @limit { return }
+  for antenna in @leftovers {
+    @slots[antenna] = if needed.has(antenna) { :joining } else { :leaving }
+  }
+
+  @leftovers.clear()
+}
+
+// Starts to join the needed feeds, as far as there are free slots. None is free while there are
+// leftovers, so `give_leftovers_slots` comes first.
 pub fn Subscriptions.join(edit self, needed: Set<Antenna>) {
+  proved require @leftovers.is_empty() or @leftovers.size > @limit
   claim every antenna, _ in old @slots { @slots.has(antenna) }
   claim every antenna in old @leftovers { @expects(antenna) }
 
@@ -63,12 +80,7 @@ pub fn Subscriptions.join(edit self, needed: Set<Antenna>) {
     @slots.has(antenna) or @slots.size == @limit or @leftovers.size > @limit
   }
 
-  if @leftovers.size > @limit { return }
-  for antenna in @leftovers {
-    @slots[antenna] = if needed.has(antenna) { :joining } else { :leaving }
-  }
-
-  @leftovers.clear()
+  if not @leftovers.is_empty() { return }
   for antenna in needed {
     if @slots.size < @limit and not @slots.has(antenna) { @slots[antenna] = :joining }
   }

@@ -28,6 +28,7 @@ test "a feed that was being left is asked for again" {
 fn Subscriptions.follow(edit self, needed: [Antenna], watched: [Antenna], stopped: [Antenna]) {
   @keep_only(Set.of(needed), Set.of(watched))
   for antenna in stopped { @confirm_stopped(antenna) }
+  @give_leftovers_slots(Set.of(needed))
   @join(Set.of(needed))
   @watch(Set.of(needed), Set.of(watched))
 }

@@ -128,6 +128,7 @@ pub fn Worker.begin(edit self, step: Step, now: Interval) {
       @subscriptions.keep_only(@share.feeds, @links.bad().antennas)
     }
     :subscribe => {
+      @subscriptions.give_leftovers_slots(@share.feeds)
       @subscriptions.join(@share.feeds)
 
       // Only samples can show that a bad link is back.
