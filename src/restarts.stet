@@ -17,17 +17,20 @@ pub fn as_at_first(
   orphans: [Pair],
   antennas: AntennaCount,
 ) -> List<Move>? {
-  some_pair = try orphans.first()
   idle = members.map(member => Share(member.share.limits).room())
-  is_back = List.filled_by(members.size, seat => {
-    members[seat].has_just_restarted
-      and members[seat].share.has_room(some_pair)
-      and rooms[seat] == idle[seat]
-  })
+  is_back = List.filled_by(members.size, seat => can_resume(members[seat], rooms[seat], idle[seat]))
 
+  // A first division is costly to work out, and of no use unless someone is back.
   if not is_back.has(true) { return none }
   wanted = Set.of(orphans)
   moves = planner.propose(idle, all_pairs(antennas))
     .filter(move => is_back[move.seat] and wanted.has(move.pair))
   if moves.size == orphans.size { moves } else { none }
+}
+
+// Whether this worker is back, and can take up its pairs of the first division. Those were planned
+// for its `idle` room, so they needn't fit if an earlier pass has given it a pair. One whose limits
+// allow no pair had none to take up.
+fn can_resume(member: Member, room: Room, idle: Room) -> Bool {
+  member.has_just_restarted and room == idle and idle.feed_limit >= 2 and idle.more_pairs >= 1
 }

@@ -113,6 +113,9 @@ fn Division.usable(self, takers: Takers, seat: Seat, take room: Room) -> Room {
   if takers is :anyone { room } else { @roll.fitness[seat].narrow(room) }
 }
 
+// Proposes places for this pass's pairs. The planner is a heuristic, and can leave out orphans that
+// restarted workers once had room for. Then the first division's places are used, if they take
+// every orphan. Stuck pairs have no such fallback, since they can stay where they are.
 fn Division.plan(self, pass: Pass, rooms: [Room]) -> List<Move> {
   waiting = @waiting(pass)
   moves = planner.propose(rooms, waiting)
