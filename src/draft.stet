@@ -1,4 +1,5 @@
 // A trial placement of orphans, which the planner builds several of and compares.
+import ./lists { indexes }
 import ./patterns { Pattern }
 import ./share { Room }
 import ./telescope { Antenna, Pair }
@@ -244,5 +245,3 @@ fn Draft.set_open(edit self, one: End, other: End, is_open: Bool) {
     if load.has[other] { load.gains[one] += change }
   }
 }
-
-fn indexes(count: Size) -> List<Int> { List.filled_by(count, index => index) }

@@ -1,9 +1,10 @@
 // Fills a finite plane exactly, with a worker for each line. README.md says what that takes.
 import graph { Network }
 import ./draft { Move }
+import ./lists { indexes }
 import ./patterns { Pattern }
 import ./share { Limits, Room }
-import ./telescope { Antenna, Pair }
+import ./telescope { Antenna, Pair, pair_count }
 
 // The antennas that were dealt to one point.
 type Group = List<Antenna>
@@ -34,18 +35,15 @@ fn need_of(sizes: [Int], lines_per_point: Int) -> Limits {
   Limits { feeds, pairs: pair_count(feeds) - within + within.ceil_div(lines_per_point) }
 }
 
-pub fn pair_count(antennas: Int) -> Int { antennas * (antennas - 1) / 2 }
-
 // Finds each line its own seat, if there's any way to. The widest line chooses first, so a worker
 // that has the feeds for one line has them for all the later ones. Then only pairs matter, and it
 // does no harm to take the worker with the least room that's enough.
 fn choose_seats(needs: [Limits], rooms: [Room]) -> List<Size>? {
   var seats = List.filled(needs.size, Size(0))
-  var free = List
-    .filled_by(rooms.size, seat => seat)
+  var free = indexes(rooms.size)
     .filter(seat => rooms[seat].barred.is_empty())
     .sorted_by(seat => rooms[seat].more_pairs)
-  for line in List.filled_by(needs.size, line => line).sorted_by(line => -needs[line].feeds) {
+  for line in indexes(needs.size).sorted_by(line => -needs[line].feeds) {
     at = try free.find_where(seat => {
       rooms[seat].feed_limit >= needs[line].feeds and rooms[seat].more_pairs >= needs[line].pairs
     })

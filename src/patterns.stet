@@ -1,5 +1,6 @@
 // Known good ways to make a first division. The antennas are dealt into groups, and each worker
 // receives one block of groups. Any two groups meet in some block, so every pair has a worker.
+import ./lists { indexes }
 import ./singer
 
 pub data Pattern { groups: Int, blocks: List<List<Int>> }
@@ -71,8 +72,7 @@ fn projective_plane(offsets: [Int]) -> Pattern {
 
 // Removes a projective plane's first line and the points on it, and renumbers the rest.
 fn affine_plane(plane: Pattern) -> Pattern {
-  kept =
-    List.filled_by(plane.groups, group => group).filter(group => not plane.blocks[0].has(group))
+  kept = indexes(plane.groups).filter(group => not plane.blocks[0].has(group))
   numbers = Map.of_pairs(List.filled_by(kept.size, number => (kept[number], number)))
   blocks = plane.blocks[1..].map(block => block.filter_map(group => numbers.get(group)))
   Pattern { groups: kept.size, blocks }

@@ -1,10 +1,10 @@
 // Looks for a placement of orphans that needs few feeds. Finding the best one is NP-hard, so this
 // is a heuristic. It only proposes, and the division checks each move against the limits.
 import ./draft { Draft, Move }
-import ./filling { fill, pair_count }
+import ./filling { fill }
 import ./patterns { Pattern }
 import ./share { Room }
-import ./telescope { Pair, max_antennas }
+import ./telescope { Pair, max_antennas, pair_count }
 
 pub fn propose(rooms: [Room], orphans: [Pair]) -> List<Move> {
   widest = rooms.map(room => room.feed_limit).max() else return []

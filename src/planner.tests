@@ -1,4 +1,5 @@
 import random
+import ./lists { indexes }
 import ./share { Limits, Share }
 import ./telescope { Antenna, AntennaCount, all_pairs }
 
@@ -149,7 +150,7 @@ test "workers that can fill a plane do as well as it, whatever other workers the
 fn least_limits(plane: Pattern, antennas: AntennaCount) -> List<Limits> {
   parts = plane.blocks.count(line => line.has(0))
   plane.blocks.map(line => {
-    on_line = List.filled_by(antennas, id => id).filter(id => line.has(id % plane.groups))
+    on_line = indexes(antennas).filter(id => line.has(id % plane.groups))
     var in_parts = 0
     for at, one in on_line {
       for other in on_line[..at] {

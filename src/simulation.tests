@@ -1,3 +1,4 @@
+import ./lists { indexes }
 import ./protocol { Node }
 import ./script { Crash, Loss, Restart }
 import ./share { Limits }
@@ -423,7 +424,7 @@ test "others' lasting faults don't keep an orphan from a sound worker with room"
       continue
     }
 
-    running = List.filled_by(after.size, id => id).filter(id => simulation.workers[id] is not none)
+    running = indexes(after.size).filter(id => simulation.workers[id] is not none)
     held = Set.of(running.flat_map(worker => before[worker]))
     for pair in all_pairs(script.antennas) {
       if held.has(pair) or traffic.summed.has(pair) { continue }

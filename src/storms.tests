@@ -1,5 +1,6 @@
 // Helpers that draw scripts of crashes, restarts and losses from a seed, and watch them run.
 import random
+import ./lists { indexes }
 import ./protocol { Node, Step }
 import ./report { Report }
 import ./script { Crash, Loss, Restart, Script }
@@ -305,7 +306,7 @@ fn lacked_slot(past: [Past], worker: Int, antenna: Int) -> Bool {
 
 // By worker, the feeds that it lacked a slot for in the last of these intervals.
 pub fn slotless(script: Script, past: [Past]) -> List<Set<Int>> {
-  antennas = List.filled_by(script.antennas, id => id)
+  antennas = indexes(script.antennas)
   List.filled_by(script.workers.size, worker => {
     Set.of(antennas.filter(antenna => lacked_slot(past, worker, antenna)))
   })

@@ -20,6 +20,8 @@ Pair is Ordered
 
 pub fn Pair.name(self) -> Text { "{@low}-{@high}" }
 
+pub fn pair_count(antennas: Int) -> Int { antennas * (antennas - 1) / 2 }
+
 // Lists every pair once, in order.
 pub fn all_pairs(antennas: AntennaCount) -> List<Pair> {
   claim every pair: Pair { result.has(pair) == (pair.high < antennas) }

@@ -1,5 +1,6 @@
 expect all_pairs(2).map(pair => pair.name()) == ["0-1"]
 expect all_pairs(4).map(pair => pair.name()) == ["0-1", "0-2", "0-3", "1-2", "1-3", "2-3"]
+expect pair_count(0) == 0 and pair_count(1) == 0 and pair_count(4) == 6
 
 expect correlate([1, 2, 3], [4, -5, 6]) == 12
 

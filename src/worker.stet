@@ -3,6 +3,7 @@
 import ./dead { ignore_dead_antennas }
 import ./division { Division, divide }
 import ./links { Links, Patience }
+import ./lists { indexes }
 import ./member { Member }
 import ./protocol { Body, Message, Node, Step }
 import ./report { Report, is_right, read_pairs }
@@ -62,12 +63,7 @@ pub fn Worker.new(
   }
 
   has_just_restarted = start > 1
-  leftovers: List<Antenna> = if has_just_restarted {
-    List.filled_by(antennas, at => at)
-  } else {
-    []
-  }
-
+  leftovers = indexes(if has_just_restarted { antennas } else { 0 }).map(at => Antenna(at))
   Worker {
     id,
     workers,
@@ -165,7 +161,7 @@ pub fn Worker.outgoing(self, step: Step) -> List<Message> {
     :roll_call => {
       // Passing on what was heard keeps one bad link from making a worker look dead.
       heard = Frozen.of(@heard.values())
-      peers = List.filled_by(@workers, id => id).filter(id => id != @id)
+      peers = indexes(@workers).filter(id => id != @id)
       peers.map(id => @message(:worker(id), :present(heard)))
     }
     :unsubscribe => @subscriptions.to_stop().map(id => @message(:antenna(id), :unsubscribe))
