@@ -1,4 +1,4 @@
-// A trial placement of orphans, which the planner builds several of and compares.
+// A trial placement of pairs, which the planner builds several of and compares.
 import ./lists { indexes }
 import ./patterns { Pattern }
 import ./share { Room }
@@ -15,10 +15,11 @@ Score is Ordered
 // tables small.
 type End = Int
 
+// A worker's Room as the draft fills it, with its feeds in tables by End.
 data Load {
   feeds: Int,
   feed_limit: Int,
-  room: Int,          // How many more pairs the worker can take.
+  more_pairs: Int,
   has: List<Bool>,    // By End, whether the worker has that feed.
   gains: List<Int>,   // By End, the open pairs between that antenna and the worker's feeds.
   gain_bound: Int,    // No gain is higher, so most searches can pass over this worker.
@@ -30,7 +31,7 @@ fn Load.new(room: Room, antennas: [Antenna]) -> Load {
   Load {
     feeds: room.feeds.size,
     feed_limit: room.feed_limit,
-    room: room.more_pairs,
+    more_pairs: room.more_pairs,
     has: antennas.map(antenna => room.feeds.has(antenna) and not room.barred.has(antenna)),
     gains: starting_gains(antennas.size, barred),
     gain_bound: room.feeds.size,
@@ -46,27 +47,27 @@ fn starting_gains(ends: Size, barred: [End]) -> List<Int> {
 }
 
 pub type Draft {
-  pub readonly antennas: List<Antenna>,  // Those that the orphans need, in order.
+  pub readonly antennas: List<Antenna>,  // Those that the pairs need, in order.
   pub readonly moves: List<Move> = [],
-  orphan_count: Int,
+  pair_total: Int,            // How many pairs there were to place.
   is_open: List<List<Bool>>,  // By both Ends, whether that pair is still to be placed.
   open_counts: List<Int>,     // By End.
   loads: List<Load>,          // By seat.
 }
 
-pub fn Draft.new(rooms: [Room], orphans: [Pair]) -> Draft {
+pub fn Draft.new(rooms: [Room], pairs: [Pair]) -> Draft {
   var involved = Set<Antenna>()
-  for pair in orphans { involved.extend([pair.low, pair.high]) }
+  for pair in pairs { involved.extend([pair.low, pair.high]) }
   antennas = involved.keys().sorted()
   var draft = Draft {
     antennas,
-    orphan_count: orphans.size,
+    pair_total: pairs.size,
     is_open: List.filled(antennas.size, List.filled(antennas.size, false)),
     open_counts: List.filled(antennas.size, 0),
     loads: rooms.map(room => Load(room, antennas)),
   }
 
-  for pair in orphans {
+  for pair in pairs {
     draft.set_open(draft.end_of(pair.low), draft.end_of(pair.high), true)
   }
 
@@ -78,42 +79,43 @@ fn Draft.end_of(self, antenna: Antenna) -> End { @antennas.partition_point(each 
 
 pub fn Draft.score(self) -> Score {
   Score {
-    left_out: @orphan_count - @moves.size,
+    left_out: @pair_total - @moves.size,
     most_feeds: @loads.map(load => load.feeds).max() else 0,
     total_feeds: @loads.sum(load => load.feeds),
   }
 }
 
-// Deals out a pattern's blocks, largest first, for as long as there are seats. They go to the
-// highest feed limits, and among those that can receive any block, to the most room for pairs.
+// Deals out the antennas on each line, widest line first, for as long as there are seats. They go
+// to the highest feed limits, and among those that can receive any line, to the most room for
+// pairs.
 fn Draft.deal(self, pattern: Pattern) -> List<(Int, List<End>)> {
   ends = indexes(@antennas.size)
-  blocks = pattern.blocks
-    .map(block => ends.filter(end => block.has(end % pattern.groups)))
-    .sorted_by(block => -block.size)
+  lines = pattern.lines
+    .map(line => ends.filter(end => line.has(end % pattern.point_count)))
+    .sorted_by(line => -line.size)
   seats = indexes(@loads.size)
-    .filter(seat => @loads[seat].room > 0)
-    .sorted_by(seat => (-min(@loads[seat].feed_limit, blocks[0].size), -@loads[seat].room))
-  List.filled_by(min(seats.size, blocks.size), rank => (seats[rank], blocks[rank]))
+    .filter(seat => @loads[seat].more_pairs > 0)
+    .sorted_by(seat => (-min(@loads[seat].feed_limit, lines[0].size), -@loads[seat].more_pairs))
+  List.filled_by(min(seats.size, lines.size), rank => (seats[rank], lines[rank]))
 }
 
-// The most feeds that this pattern asks of an idle worker, if there's one to receive each block,
+// The most feeds that this pattern asks of an idle worker, if there's one to receive each line,
 // and they have room for all the pairs between them.
 pub fn Draft.feeds_to_fill(self, pattern: Pattern) -> Int? {
   hands = @deal(pattern)
-  if hands.size < pattern.blocks.size
-      or hands.any(((seat, block)) => @loads[seat].feed_limit < block.size)
-      or hands.sum(((seat, _)) => min(@loads[seat].room, @orphan_count)) < @orphan_count {
+  if hands.size < pattern.lines.size
+      or hands.any(((seat, line)) => @loads[seat].feed_limit < line.size)
+      or hands.sum(((seat, _)) => min(@loads[seat].more_pairs, @pair_total)) < @pair_total {
     return none
   }
 
-  hands.map(((_, block)) => block.size).max()
+  hands.map(((_, line)) => line.size).max()
 }
 
-// Starts idle workers off with a block each, or as much of it as they can receive.
+// Starts idle workers off with a line each, or as much of it as they can receive.
 pub fn Draft.lay_out(edit self, pattern: Pattern) {
-  for (seat, block) in @deal(pattern) {
-    usable = block.filter(end => not @loads[seat].barred.has(end))
+  for (seat, line) in @deal(pattern) {
+    usable = line.filter(end => not @loads[seat].barred.has(end))
     for end in usable.first_items(@loads[seat].feed_limit) { @add_feed(seat, end) }
   }
 
@@ -121,7 +123,7 @@ pub fn Draft.lay_out(edit self, pattern: Pattern) {
   @drop_unused_feeds()
 }
 
-// A block can bring a worker feeds that it then gets no pair for, and those mustn't fill its limit.
+// A line can bring a worker feeds that it then gets no pair for, and those mustn't fill its limit.
 fn Draft.drop_unused_feeds(edit self) {
   for edit load in @loads {
     load.feeds = 0
@@ -141,11 +143,11 @@ fn Draft.drop_unused_feeds(edit self) {
 // Adds feeds one at a time, always the one that places the most pairs, and takes no worker above
 // `cap` feeds.
 pub fn Draft.grow(edit self, cap: Int) {
-  while @moves.size < @orphan_count {
+  while @moves.size < @pair_total {
     (seat, end) = @best_feed(cap) else @fresh_start(cap) else return
     @add_feed(seat, end)
     for other in 0..@antennas.size {
-      if @loads[seat].room > 0 and @loads[seat].has[other] and @is_open[end][other] {
+      if @loads[seat].more_pairs > 0 and @loads[seat].has[other] and @is_open[end][other] {
         @place(seat, end, other)
       }
     }
@@ -153,7 +155,7 @@ pub fn Draft.grow(edit self, cap: Int) {
 }
 
 fn Load.can_add(self, extra_feeds: Int, cap: Int) -> Bool {
-  @room > 0 and @feeds + extra_feeds <= min(@feed_limit, cap)
+  @more_pairs > 0 and @feeds + extra_feeds <= min(@feed_limit, cap)
 }
 
 // Finds the one feed that would place the most pairs. A tie goes to the worker with fewer feeds.
@@ -161,7 +163,7 @@ fn Draft.best_feed(edit self, cap: Int) -> (Int, End)? {
   var best: (Int, End)? = none, best_rank = (0, 0)
   for seat, edit load in @loads {
     if not load.can_add(1, cap) or load.rank() <= best_rank { continue }
-    load.gain_bound = load.gains.max() else panic("an orphan has antennas")
+    load.gain_bound = load.gains.max() else panic("a pair has antennas")
     if load.rank() <= best_rank { continue }
     best_rank = load.rank()
     best = load.gains.find_where(gain => gain >= best_rank.0).map(end => (seat, end))
@@ -171,12 +173,12 @@ fn Draft.best_feed(edit self, cap: Int) -> (Int, End)? {
 }
 
 // The most pairs that one more feed could place here. Higher is better.
-fn Load.rank(self) -> (Int, Int) { (min(@gain_bound, @room), -@feeds) }
+fn Load.rank(self) -> (Int, Int) { (min(@gain_bound, @more_pairs), -@feeds) }
 
 // When no single feed places a pair, a worker with space for two starts on the busiest antenna.
 fn Draft.fresh_start(self, cap: Int) -> (Int, End)? {
   seat = try @loads.find_max_by(load => {
-    (@can_start(load, cap), min(load.feed_limit, cap) - load.feeds, load.room)
+    (@can_start(load, cap), min(load.feed_limit, cap) - load.feeds, load.more_pairs)
   })
 
   if not @can_start(@loads[seat], cap) { return none }
@@ -208,9 +210,9 @@ fn Draft.place_covered(edit self) {
       seats = indexes(@loads.size).filter(seat => @loads[seat].has[low])
       for high in low + 1..@antennas.size {
         if not @is_open[low][high] { continue }
-        takers = seats.filter(seat => @loads[seat].has[high] and @loads[seat].room > 0)
+        takers = seats.filter(seat => @loads[seat].has[high] and @loads[seat].more_pairs > 0)
         if takers.size > most_takers { continue }
-        if takers.max_by(seat => @loads[seat].room) is some(seat) { @place(seat, low, high) }
+        if takers.max_by(seat => @loads[seat].more_pairs) is some(seat) { @place(seat, low, high) }
       }
     }
   }
@@ -228,7 +230,7 @@ fn Draft.add_feed(edit self, seat: Int, end: End) {
 
 fn Draft.place(edit self, seat: Int, one: End, other: End) {
   @set_open(one, other, false)
-  @loads[seat].room -= 1
+  @loads[seat].more_pairs -= 1
   pair = Pair { low: @antennas[min(one, other)], high: @antennas[max(one, other)] }
   @moves.push(Move { pair, seat })
 }

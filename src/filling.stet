@@ -6,29 +6,26 @@ import ./patterns { Pattern }
 import ./share { Limits, Room }
 import ./telescope { Antenna, Pair, pair_count }
 
-// The antennas that were dealt to one point.
-type Group = List<Antenna>
-
 // Places every pair of these antennas, if any of these idle workers can fill the plane.
 pub fn fill(plane: Pattern, rooms: [Room], antennas: [Antenna]) -> List<Move>? {
-  var groups = List.filled(plane.groups, List<Antenna>())
-  for at, antenna in antennas { groups[at % plane.groups].push(antenna) }
-  lines_per_point = plane.blocks.count(line => line.has(0))
-  needs = plane.blocks.map(line => need_of(line.map(point => groups[point].size), lines_per_point))
+  var by_point = List.filled(plane.point_count, List<Antenna>())
+  for at, antenna in antennas { by_point[at % by_point.size].push(antenna) }
+  lines_per_point = plane.lines.count(line => line.has(0))
+  needs = plane.lines.map(line => need_of(line.map(point => by_point[point].size), lines_per_point))
   seats = try choose_seats(needs, rooms)
 
   var moves = List<Move>(), places_left = List<Int>()
-  for line, points in plane.blocks {
-    pairs = pairs_between(points.map(point => groups[point]))
-    moves.append(pairs.map(pair => Move { pair, seat: seats[line] }))
-    places_left.push(needs[line].pairs - pairs.size)
+  for at, line in plane.lines {
+    pairs = pairs_between(line.map(point => by_point[point]))
+    moves.append(pairs.map(pair => Move { pair, seat: seats[at] }))
+    places_left.push(needs[at].pairs - pairs.size)
   }
 
-  moves + place_within_points(plane, groups, seats, places_left)
+  moves + place_within_points(plane, by_point, seats, places_left)
 }
 
-// What a line with groups of these sizes asks of its worker. A pair within a group could go to any
-// line through that point, so each of them counts an equal part of it.
+// What a line asks of its worker, if its points have these numbers of antennas. A pair within a
+// point could go to any line through it, so each of them counts an equal part of it.
 fn need_of(sizes: [Int], lines_per_point: Int) -> Limits {
   feeds = sizes.sum()
   within = sizes.sum(size => pair_count(size))
@@ -54,23 +51,23 @@ fn choose_seats(needs: [Limits], rooms: [Room]) -> List<Size>? {
   seats
 }
 
-// Shares out the pairs within each group among the lines through its point. Equal parts would fit,
-// and where a flow of fractions fits, so does one of whole numbers.
+// Shares out the pairs within each point among the lines through it. Equal parts would fit, and
+// where a flow of fractions fits, so does one of whole numbers.
 fn place_within_points(
   plane: Pattern,
-  groups: [Group],
+  by_point: [List<Antenna>],
   seats: [Size],
   places: [Int],
 ) -> List<Move> {
-  var waiting = groups.map(group => pairs_within(group))
+  var waiting = by_point.map(antennas => pairs_within(antennas))
 
   // The nodes are the points, the lines, the source and the sink.
-  source = groups.size + seats.size
+  source = by_point.size + seats.size
   sink = source + 1
   var edges = List<(Int, Int)>(), capacities = List<u32>()
-  for line, points in plane.blocks {
-    for point in points {
-      edges.push((point, groups.size + line))
+  for at, line in plane.lines {
+    for point in line {
+      edges.push((point, by_point.size + at))
       capacities.push(u32(waiting[point].size))
     }
   }
@@ -82,7 +79,7 @@ fn place_within_points(
   }
 
   for line, count in places {
-    edges.push((groups.size + line, sink))
+    edges.push((by_point.size + line, sink))
     capacities.push(u32(count))
   }
 
@@ -91,18 +88,18 @@ fn place_within_points(
   var moves = List<Move>()
   for edge, (point, node) in edges[..incidences] {
     taken = waiting[point].split_off(waiting[point].size - Int(flow.edge_flows[edge]))
-    moves.append(taken.map(pair => Move { pair, seat: seats[node - groups.size] }))
+    moves.append(taken.map(pair => Move { pair, seat: seats[node - by_point.size] }))
   }
 
   moves
 }
 
-// Lists the pairs whose antennas are in two different groups.
-fn pairs_between(groups: [Group]) -> List<Pair> {
+// Lists the pairs whose antennas are at two different points.
+fn pairs_between(by_point: [List<Antenna>]) -> List<Pair> {
   var pairs = List<Pair>()
-  for at, group in groups {
-    for one in group {
-      for earlier in groups[..at] {
+  for point, antennas in by_point {
+    for one in antennas {
+      for earlier in by_point[..point] {
         for other in earlier {
           pairs.push(Pair { low: min(one, other), high: max(one, other) })
         }
@@ -113,6 +110,6 @@ fn pairs_between(groups: [Group]) -> List<Pair> {
   pairs
 }
 
-fn pairs_within(group: Group) -> List<Pair> {
-  pairs_between(group.map(antenna => List.filled(1, antenna)))
+fn pairs_within(antennas: [Antenna]) -> List<Pair> {
+  pairs_between(antennas.map(antenna => List.filled(1, antenna)))
 }

@@ -1,8 +1,8 @@
-test "in each pattern, any two groups meet" {
+test "in each pattern, any two points share a line" {
   for pattern in known {
-    for one in 0..pattern.groups {
-      blocks = pattern.blocks.filter(block => block.has(one))
-      for other in 0..one { expect blocks.any(block => block.has(other)) }
+    for one in 0..pattern.point_count {
+      lines = pattern.lines.filter(line => line.has(one))
+      for other in 0..one { expect lines.any(line => line.has(other)) }
     }
   }
 }
@@ -12,11 +12,11 @@ test "there are two planes of each order that's a power of a prime" {
   extra = each(0, 1)
   lines = q * q + q + extra
   plane = planes(lines).last() else panic("there's a plane")
-  expect plane.blocks.size == lines and plane.groups == q * q + extra * (q + 1)
+  expect plane.lines.size == lines and plane.point_count == q * q + extra * (q + 1)
 
   // Any two points are on exactly one line.
-  var meetings = List.filled(plane.groups, List.filled(plane.groups, 0))
-  for line in plane.blocks {
+  var meetings = List.filled(plane.point_count, List.filled(plane.point_count, 0))
+  for line in plane.lines {
     expect line.size == q + extra
     for one in line {
       for other in line { meetings[one][other] += 1 }
@@ -26,6 +26,6 @@ test "there are two planes of each order that's a power of a prime" {
   for one, counts in meetings { expect counts[..one].all(count => count == 1) }
 }
 
-expect near(1).map(pattern => pattern.blocks.size) == [3]
-expect near(7).map(pattern => pattern.blocks.size) == [7, 12]
-expect near(500).map(pattern => pattern.blocks.size) == [133]
+expect near(1).map(pattern => pattern.lines.size) == [3]
+expect near(7).map(pattern => pattern.lines.size) == [7, 12]
+expect near(500).map(pattern => pattern.lines.size) == [133]

@@ -1,15 +1,15 @@
-// Looks for a placement of orphans that needs few feeds. Finding the best one is NP-hard, so this
-// is a heuristic. It only proposes, and the division checks each move against the limits.
+// Looks for places for orphans or stuck pairs that need few feeds. Finding the best is NP-hard, so
+// this is a heuristic. It only proposes, and the division checks each move against the limits.
 import ./draft { Draft, Move }
 import ./filling { fill }
 import ./patterns { Pattern }
 import ./share { Room }
 import ./telescope { Pair, max_antennas, pair_count }
 
-pub fn propose(rooms: [Room], orphans: [Pair]) -> List<Move> {
+pub fn propose(rooms: [Room], pairs: [Pair]) -> List<Move> {
   widest = rooms.map(room => room.feed_limit).max() else return []
-  if orphans.is_empty() { return [] }
-  start = Draft(rooms, orphans)
+  if pairs.is_empty() { return [] }
+  start = Draft(rooms, pairs)
   var best = grow_evenly(start, widest)
   if rooms.all(room => room.feeds.is_empty()) {
     for pattern in patterns.near(rooms.size) { try_pattern(edit best, start, pattern, widest) }
@@ -23,7 +23,7 @@ pub fn propose(rooms: [Room], orphans: [Pair]) -> List<Move> {
     }
 
     // Those trials guess which workers suit a pattern, so they can miss a plane that's just filled.
-    if best.score().left_out > 0 and orphans.size == pair_count(start.antennas.size) {
+    if best.score().left_out > 0 and pairs.size == pair_count(start.antennas.size) {
       for plane in reverse patterns.planes(rooms.size) {
         if fill(plane, rooms, start.antennas) is some(moves) { return moves }
       }

@@ -4,9 +4,9 @@ import ./share { Limits, Share }
 import ./telescope { Antenna, AntennaCount, all_pairs }
 
 // Makes the proposed moves, all of which have to fit, and returns how many pairs are left out.
-fn follow(edit shares: List<Share>, orphans: [Pair]) -> Int {
-  var left = Set.of(orphans)
-  for move in propose(shares.map(share => share.room()), orphans) {
+fn follow(edit shares: List<Share>, pairs: [Pair]) -> Int {
+  var left = Set.of(pairs)
+  for move in propose(shares.map(share => share.room()), pairs) {
     expect left.swap_remove(move.pair)
     if not shares[move.seat].has_room(move.pair) { panic("{move} doesn't fit") }
     shares[move.seat].add(move.pair, 1)
@@ -148,13 +148,13 @@ test "workers that can fill a plane do as well as it, whatever other workers the
 // The least that a worker needs for each line, in README.md's words. A pair is on a line if both
 // of its antennas are, and one within a point counts for a part on each line through that point.
 fn least_limits(plane: Pattern, antennas: AntennaCount) -> List<Limits> {
-  parts = plane.blocks.count(line => line.has(0))
-  plane.blocks.map(line => {
-    on_line = indexes(antennas).filter(id => line.has(id % plane.groups))
+  parts = plane.lines.count(line => line.has(0))
+  plane.lines.map(line => {
+    on_line = indexes(antennas).filter(id => line.has(id % plane.point_count))
     var in_parts = 0
     for at, one in on_line {
       for other in on_line[..at] {
-        in_parts += if one % plane.groups == other % plane.groups { 1 } else { parts }
+        in_parts += if one % plane.point_count == other % plane.point_count { 1 } else { parts }
       }
     }
 
@@ -187,9 +187,9 @@ test "workers that fill a plane cover every pair, whatever their limits and the 
 ) {
   lines = order.q * order.q + order.q + if is_projective { 1 } else { 0 }
   plane = patterns.planes(lines).last() else panic("there's a plane")
-  expect plane.blocks.size == lines
+  expect plane.lines.size == lines
   var rng = random.new(seed)
-  antennas = 2 + rng.below(2 * plane.groups + 30)
+  antennas = 2 + rng.below(2 * plane.point_count + 30)
   var shares = draw_filling(edit rng, plane, antennas)
   expect follow(edit shares, all_pairs(antennas)) == 0
 }
@@ -197,9 +197,9 @@ test "workers that fill a plane cover every pair, whatever their limits and the 
 test "so do workers that fill a large plane" {
   lines = each(72, 91, 133, 182, 183, 272, 273, 306)
   plane = patterns.planes(lines).last() else panic("there's a plane")
-  expect plane.blocks.size == lines
+  expect plane.lines.size == lines
   var rng = random.new(lines)
-  antennas = plane.groups - 10 + rng.below(50)
+  antennas = plane.point_count - 10 + rng.below(50)
   var shares = draw_filling(edit rng, plane, antennas)
   expect follow(edit shares, all_pairs(antennas)) == 0
 }
