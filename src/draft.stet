@@ -1,6 +1,6 @@
 // A trial placement of pairs, which the planner builds several of and compares.
 import ./lists { indexes }
-import ./patterns { Pattern }
+import ./planes { Pattern }
 import ./share { Room }
 import ./telescope { Antenna, Pair }
 

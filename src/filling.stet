@@ -2,12 +2,20 @@
 import graph { Network }
 import ./draft { Move }
 import ./lists { indexes }
-import ./patterns { Pattern }
+import ./planes { Pattern }
 import ./share { Limits, Room }
 import ./telescope { Antenna, Pair, pair_count }
 
-// Places every pair of these antennas, if any of these idle workers can fill the plane.
-pub fn fill(plane: Pattern, rooms: [Room], antennas: [Antenna]) -> List<Move>? {
+// Places every pair of these antennas, by the largest plane that some of these idle workers fill.
+pub fn fill_a_plane(rooms: [Room], antennas: [Antenna]) -> List<Move>? {
+  for plane in reverse planes.up_to(rooms.size) {
+    if fill(plane, rooms, antennas) is some(moves) { return moves }
+  }
+
+  none
+}
+
+fn fill(plane: Pattern, rooms: [Room], antennas: [Antenna]) -> List<Move>? {
   var by_point = List.filled(plane.point_count, List<Antenna>())
   for at, antenna in antennas { by_point[at % by_point.size].push(antenna) }
   lines_per_point = plane.lines.count(line => line.has(0))

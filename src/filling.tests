@@ -1,8 +1,7 @@
-import ./patterns
 import ./share { Share }
 
 fn fills_fano(antennas: Size, workers: [(Size, Size)]) -> Bool {
-  plane = patterns.planes(7).last() else panic("there's a plane")
+  plane = planes.up_to(7).last() else panic("there's a plane")
   rooms = workers.map(((feeds, pairs)) => Share(Limits { feeds, pairs }).room())
   fill(plane, rooms, List.filled_by(antennas, id => Antenna(id))) is not none
 }

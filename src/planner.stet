@@ -1,36 +1,26 @@
 // Looks for places for orphans or stuck pairs that need few feeds. Finding the best is NP-hard, so
 // this is a heuristic. It only proposes, and the division checks each move against the limits.
 import ./draft { Draft, Move }
-import ./filling { fill }
-import ./patterns { Pattern }
+import ./filling
+import ./patterns
+import ./planes { Pattern }
 import ./share { Room }
 import ./telescope { Pair, max_antennas, pair_count }
 
+// A repair grows from the feeds that the workers have. Where they have none, as in a first
+// division, patterns are tried as well, and filling a plane is the last resort.
 pub fn propose(rooms: [Room], pairs: [Pair]) -> List<Move> {
   widest = rooms.map(room => room.feed_limit).max() else return []
   if pairs.is_empty() { return [] }
   start = Draft(rooms, pairs)
   var best = grow_evenly(start, widest)
-  if rooms.all(room => room.feeds.is_empty()) {
-    for pattern in patterns.near(rooms.size) { try_pattern(edit best, start, pattern, widest) }
+  if rooms.any(room => not room.feeds.is_empty()) { return best.moves }
+  try_patterns(edit best, start, rooms.size, widest)
 
-    // A smaller pattern, which leaves some workers spare, can suit the antennas or limits better.
-    for pattern in reverse patterns.known {
-      feeds = start.feeds_to_fill(pattern) else continue
-      if best.score().left_out > 0 or feeds < best.score().most_feeds {
-        try_pattern(edit best, start, pattern, widest)
-      }
-    }
-
-    // Those trials guess which workers suit a pattern, so they can miss a plane that's just filled.
-    if best.score().left_out > 0 and pairs.size == pair_count(start.antennas.size) {
-      for plane in reverse patterns.planes(rooms.size) {
-        if fill(plane, rooms, start.antennas) is some(moves) { return moves }
-      }
-    }
-  }
-
-  best.moves
+  // Those trials guess which workers suit a pattern, so they can miss a plane that's just filled.
+  is_every_pair = pairs.size == pair_count(start.antennas.size)
+  if best.score().left_out == 0 or not is_every_pair { return best.moves }
+  filling.fill_a_plane(rooms, start.antennas) else best.moves
 }
 
 // Puts pairs in the order in which one worker should take them, to need few feeds however many it
@@ -38,6 +28,18 @@ pub fn propose(rooms: [Room], pairs: [Pair]) -> List<Move> {
 pub fn rank(room: Room, pairs: [Pair]) -> List<Pair> {
   boundless = Room { ..room, feed_limit: max_antennas, more_pairs: pairs.size }
   grown(Draft([boundless], pairs), max_antennas).moves.map(move => move.pair)
+}
+
+// Tries the patterns that are nearest to the number of workers. A smaller one, which leaves some
+// spare, can suit the antennas or limits better, so it's tried if it might beat the best so far.
+fn try_patterns(edit best: Draft, start: Draft, workers: Size, widest: Int) {
+  for pattern in patterns.near(workers) { try_pattern(edit best, start, pattern, widest) }
+  for pattern in reverse patterns.smaller(workers) {
+    feeds = start.feeds_to_fill(pattern) else continue
+    if best.score().left_out > 0 or feeds < best.score().most_feeds {
+      try_pattern(edit best, start, pattern, widest)
+    }
+  }
 }
 
 fn try_pattern(edit best: Draft, take start: Draft, pattern: Pattern, widest: Int) {

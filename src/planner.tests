@@ -186,7 +186,7 @@ test "workers that fill a plane cover every pair, whatever their limits and the 
   seed: Int,
 ) {
   lines = order.q * order.q + order.q + if is_projective { 1 } else { 0 }
-  plane = patterns.planes(lines).last() else panic("there's a plane")
+  plane = planes.up_to(lines).last() else panic("there's a plane")
   expect plane.lines.size == lines
   var rng = random.new(seed)
   antennas = 2 + rng.below(2 * plane.point_count + 30)
@@ -196,7 +196,7 @@ test "workers that fill a plane cover every pair, whatever their limits and the 
 
 test "so do workers that fill a large plane" {
   lines = each(72, 91, 133, 182, 183, 272, 273, 306)
-  plane = patterns.planes(lines).last() else panic("there's a plane")
+  plane = planes.up_to(lines).last() else panic("there's a plane")
   expect plane.lines.size == lines
   var rng = random.new(lines)
   antennas = plane.point_count - 10 + rng.below(50)
