@@ -99,8 +99,13 @@ fn Division.give_to_rest(edit self, pass: Pass) {
     @usable(pass.takers, seat, @roll.members[seat].sure_room(@shares[seat]))
   })
 
-  if sure != @rooms(pass.takers) { @follow_plan(pass, sure) }
-  @follow_plan(pass, @rooms(pass.takers))
+  var rooms = @rooms(pass.takers)
+  if sure != rooms {
+    @follow_plan(pass, sure)
+    rooms = @rooms(pass.takers)
+  }
+
+  @follow_plan(pass, rooms)
   @give_to_first_takers(pass)
 }
 
