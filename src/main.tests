@@ -11,6 +11,35 @@ fn with_tool(scene: fn()) {
   scenarios.run(main, autostart: false, files: [("three", three_antennas)], scene)
 }
 
+// Runs the command on this script, and returns what it did.
+pub fn run_script(input: Str, options: Str = "") -> CommandResult {
+  var result = CommandResult {}
+  with_tool(() => { result = run_command(options, input: input) })
+  result
+}
+
+pub fn expect_output(input: Str, expected: Str, options: Str = "") {
+  expect run_script(input, options) == CommandResult { stdout: expected }
+}
+
+// Runs these lines on three antennas whose sums are 6, 10 and 15.
+pub fn expect_run(script: Str, expected: Str, options: Str = "") {
+  input = "antennas 3\nsamples 1\nsignal 0 2\nsignal 1 3\nsignal 2 5\n{script}"
+  expect_output(input, expected, options)
+}
+
+// Runs a script, and lists each interval's first line.
+pub fn totals(input: Str) -> List<Text> {
+  printed = run_script(input, "--brief").stdout
+  printed.lines().filter(line => line.starts_with("interval")).map(line => copy line)
+}
+
+fn expect_refused(input: Str, line: Int) {
+  result = run_script(input)
+  expect result.exit_code == 1 and result.stdout == ""
+  expect result.stderr.starts_with("pairs: line {line}: ")
+}
+
 // The sums are 1*3 + 2*4 = 11, 1*5 - 2*6 = -7 and 3*5 - 4*6 = -9.
 const three_antennas = """
   antennas 3
@@ -63,22 +92,7 @@ test "a gap says why" with scenarios {
       1-2 gap: no worker had room
 
     """
-  with_tool(() => {
-    script = "antennas 3\nworkers 1 feeds 2\nlose samples from antenna 1"
-    expect run_command("", input: script) == CommandResult { stdout: expected }
-  })
-}
-
-fn expect_output(input: Str, expected: Str, options: Str = "") {
-  with_tool(() => {
-    expect run_command(options, input: input) == CommandResult { stdout: expected }
-  })
-}
-
-// Runs these lines on three antennas whose sums are 6, 10 and 15.
-fn expect_run(script: Str, expected: Str, options: Str = "") {
-  input = "antennas 3\nsamples 1\nsignal 0 2\nsignal 1 3\nsignal 2 5\n{script}"
-  expect_output(input, expected, options)
+  expect_output("antennas 3\nworkers 1 feeds 2\nlose samples from antenna 1", expected)
 }
 
 test "a crashed worker's pair is not reported, whatever a worker that heard nobody says"
@@ -253,18 +267,16 @@ test "a trace shows each message, and workers that can't hear each other count o
     lose roll-call
     lose report from collector at-most 1
     """
-  with_tool(() => {
-    lines = run_command("--brief --trace", input: script).stdout.lines().map(line => copy line)
-    expect lines[0] == "[1 roll-call] worker 0 -> worker 1: present 0 (lost)"
-    expect lines.has("[1 samples] antenna 1 -> worker 0: samples 6 (delivered)")
-    expect lines.last_items(5).join("\n") == """
-      [1 report] worker 0 -> collector: report on 1 pair (delivered)
-      [1 report] collector -> worker 0: receipt (delivered)
-      interval 1: 1 sum, 0 gaps, 1 duplicate dropped
-        worker 0: 1 pair (1 new), 2 feeds
-        worker 1: 1 pair (1 new), 2 feeds
-      """
-  })
+  lines = run_script(script, "--brief --trace").stdout.lines().map(line => copy line)
+  expect lines[0] == "[1 roll-call] worker 0 -> worker 1: present 0 (lost)"
+  expect lines.has("[1 samples] antenna 1 -> worker 0: samples 6 (delivered)")
+  expect lines.last_items(5).join("\n") == """
+    [1 report] worker 0 -> collector: report on 1 pair (delivered)
+    [1 report] collector -> worker 0: receipt (delivered)
+    interval 1: 1 sum, 0 gaps, 1 duplicate dropped
+      worker 0: 1 pair (1 new), 2 feeds
+      worker 1: 1 pair (1 new), 2 feeds
+    """
 }
 
 test "a signal carries on from one interval to the next" with scenarios {
@@ -347,16 +359,12 @@ test "a wrong script exits with 1, and one that can't be read with 2" with scena
 }
 
 test "a loss that can't happen is a mistake in the script" with scenarios {
-  (lines, place) = each(
-    ("lose samples from worker 0", "line 3"),
-    ("lose to antenna 1\nlose from worker 1 to worker 1 chance 0", "line 4"),
-    ("lose from antenna 0 to collector", "line 3"),
+  (lines, line) = each(
+    ("lose samples from worker 0", 3),
+    ("lose to antenna 1\nlose from worker 1 to worker 1 chance 0", 4),
+    ("lose from antenna 0 to collector", 3),
   )
-  with_tool(() => {
-    result = run_command("", input: "antennas 3\nworkers 3 feeds 2\n{lines}\n")
-    expect result.exit_code == 1 and result.stdout == ""
-    expect result.stderr.starts_with("pairs: {place}: ")
-  })
+  expect_refused("antennas 3\nworkers 3 feeds 2\n{lines}\n", line)
 }
 
 test "a loss that merely loses nothing in this run is accepted" with scenarios {
@@ -386,18 +394,12 @@ test "a refused loss that names no step is told every step's route" with scenari
     `"samples" goes from an antenna to a worker`,
     `"report" goes between a worker and the collector`,
   ].join("; ")
-  with_tool(() => {
-    expect run_command("", input: "antennas 2\nworkers 1 feeds 2\nlose from collector to antenna 1")
-      == CommandResult { exit_code: 1, stderr: "{stderr}\n" }
-  })
+  expect run_script("antennas 2\nworkers 1 feeds 2\nlose from collector to antenna 1")
+    == CommandResult { exit_code: 1, stderr: "{stderr}\n" }
 }
 
 test "a patience below 1 is a mistake in the script" with scenarios {
-  with_tool(() => {
-    result = run_command("", input: "antennas 3\nworkers 4 feeds 2\npatience 0\n")
-    expect result.exit_code == 1 and result.stdout == ""
-    expect result.stderr.starts_with("pairs: line 3: ")
-  })
+  expect_refused("antennas 3\nworkers 4 feeds 2\npatience 0\n", line: 3)
 }
 
 test "a worker's line ends with the bad links that it named at the roll call" with scenarios {
@@ -759,15 +761,12 @@ test "a worker that's cut off from the collector costs only as many intervals as
     with scenarios {
   input =
     "antennas 64\nworkers 16 feeds 32\nintervals 4\npatience 2\nlose from worker 2 to collector"
-  with_tool(() => {
-    printed = run_command("--brief", input: input).stdout
-    expect printed.lines().filter(line => line.starts_with("interval")).join("\n") == """
-      interval 1: 1860 sums, 156 gaps
-      interval 2: 1860 sums, 156 gaps
-      interval 3: 2016 sums, 0 gaps
-      interval 4: 2016 sums, 0 gaps
-      """
-  })
+  expect totals(input) == [
+    "interval 1: 1860 sums, 156 gaps",
+    "interval 2: 1860 sums, 156 gaps",
+    "interval 3: 2016 sums, 0 gaps",
+    "interval 4: 2016 sums, 0 gaps",
+  ]
 }
 
 test "a restarted worker takes the pair that nobody had room for" with scenarios {
@@ -992,15 +991,12 @@ test "two restarts close the gaps that two crashes left" with scenarios {
     restart worker 1 in 3
     restart worker 5 in 4
     """
-  with_tool(() => {
-    printed = run_command("--brief", input: input).stdout
-    expect printed.lines().filter(line => line.starts_with("interval")).join("\n") == """
-      interval 1: 1705 sums, 311 gaps
-      interval 2: 1899 sums, 117 gaps
-      interval 3: 1975 sums, 41 gaps
-      interval 4: 2016 sums, 0 gaps
-      """
-  })
+  expect totals(input) == [
+    "interval 1: 1705 sums, 311 gaps",
+    "interval 2: 1899 sums, 117 gaps",
+    "interval 3: 1975 sums, 41 gaps",
+    "interval 4: 2016 sums, 0 gaps",
+  ]
 }
 
 test "restarting every crashed worker at once closes the gaps" with scenarios {
@@ -1009,10 +1005,8 @@ test "restarting every crashed worker at once closes the gaps" with scenarios {
     ("antennas 64\nworkers 13 feeds 20", List.filled_by(3, at => 3 * at + 1), 2016),
   )
   reboots = crashed.map(id => "crash worker {id} in 1\nrestart worker {id} in 2\n").join("")
-  with_tool(() => {
-    lines = run_command("--brief", input: "{array}\nintervals 4\n{reboots}").stdout.lines()
-    for interval in 2..=4 { expect lines.has("interval {interval}: {sums} sums, 0 gaps") }
-  })
+  lines = totals("{array}\nintervals 4\n{reboots}")
+  for interval in 2..=4 { expect lines.has("interval {interval}: {sums} sums, 0 gaps") }
 }
 
 test "three restarted workers fill a plane again, and no survivor's pair moves" with scenarios {
@@ -1058,32 +1052,22 @@ test "three restarted workers fill a plane again, and no survivor's pair moves" 
       worker 12: 6 pairs (6 new), 4 feeds
 
     """
-  with_tool(() => {
-    expect run_command("--brief", input: input) == CommandResult { stdout: expected }
-  })
+  expect_output(input, expected, "--brief")
 }
 
 test "a wrong restart is a mistake in the script" with scenarios {
-  (lines, place) = each(
-    ("restart worker 1 in 2\ncrash worker 0 in 1", "line 4"),
-    ("restart worker 1 in 2\ncrash worker 1 in 2 before roll-call", "line 4"),
-    ("crash worker 1 in 1\nrestart worker 1 in 2\nrestart worker 1 in 3", "line 6"),
-    ("crash worker 1 in 1\nrestart worker 1 in 4", "line 5"),
+  (lines, line) = each(
+    ("restart worker 1 in 2\ncrash worker 0 in 1", 4),
+    ("restart worker 1 in 2\ncrash worker 1 in 2 before roll-call", 4),
+    ("crash worker 1 in 1\nrestart worker 1 in 2\nrestart worker 1 in 3", 6),
+    ("crash worker 1 in 1\nrestart worker 1 in 4", 5),
   )
-  with_tool(() => {
-    result = run_command("", input: "antennas 3\nworkers 3 feeds 2\nintervals 3\n{lines}\n")
-    expect result.exit_code == 1 and result.stdout == ""
-    expect result.stderr.starts_with("pairs: {place}: ")
-  })
+  expect_refused("antennas 3\nworkers 3 feeds 2\nintervals 3\n{lines}\n", line)
 }
 
 test "a mistake in another line is reported ahead of a wrong restart" with scenarios {
   input = "antennas 3\nworkers 3 feeds 2\nintervals 3\nrestart worker 1 in 2\nlose to antenna 3\n"
-  with_tool(() => {
-    result = run_command("", input: input)
-    expect result.exit_code == 1 and result.stdout == ""
-    expect result.stderr.starts_with("pairs: line 5: ")
-  })
+  expect_refused(input, line: 5)
 }
 
 test "a feed that a worker has no slot for isn't blamed on its link" with scenarios {
@@ -1314,15 +1298,14 @@ test "after two restarts, a broken antenna costs only its own pairs" with scenar
     lose from antenna 63
     {each("", "patience 1")}
     """
-  with_tool(() => {
-    lines = run_command("", input: input).stdout.lines()
-    for interval in 5..=9 { expect lines.has("interval {interval}: 1953 sums, 63 gaps") }
-    for line in lines {
-      if line.contains("got no samples") or line.contains("bad links") {
-        expect line.ends_with("from antenna 63") or line.ends_with("bad links: antenna 63")
-      }
+  printed = run_script(input).stdout
+  lines = printed.lines()
+  for interval in 5..=9 { expect lines.has("interval {interval}: 1953 sums, 63 gaps") }
+  for line in lines {
+    if line.contains("got no samples") or line.contains("bad links") {
+      expect line.ends_with("from antenna 63") or line.ends_with("bad links: antenna 63")
     }
-  })
+  }
 }
 
 test "workers with no feed or pair to spare fill a plane" with scenarios {
@@ -1357,10 +1340,7 @@ test "a spare worker opens no gap in a plane whose workers differ" with scenario
       1711,
     ),
   )
-  with_tool(() => {
-    printed = run_command("--brief", input: "{plane}\n{each("", spares)}\n").stdout
-    expect printed.lines()[0] == "interval 1: {sums} sums, 0 gaps"
-  })
+  expect totals("{plane}\n{each("", spares)}\n") == ["interval 1: {sums} sums, 0 gaps"]
 }
 
 // The rest of this file is a model of what's printed. It goes by who holds each pair and by which
@@ -1478,11 +1458,9 @@ test "a drawn script prints each total, sum and reason that the model does" (
   }))
 
   input = write_script(Script { ..script, losses })
-  with_tool(() => {
-    result = run_command(if is_brief { "--brief" } else { "" }, input: input)
-    expect result.exit_code == 0 and result.stderr == ""
-    printed = result.stdout.lines()
-    expect printed.size == expected.size
-    for at, line in printed { expect line == expected[at] }
-  })
+  result = run_script(input, if is_brief { "--brief" } else { "" })
+  expect result.exit_code == 0 and result.stderr == ""
+  printed = result.stdout.lines()
+  expect printed.size == expected.size
+  for at, line in printed { expect line == expected[at] }
 }
