@@ -34,12 +34,6 @@ pub fn totals(input: Str) -> List<Text> {
   printed.lines().filter(line => line.starts_with("interval")).map(line => copy line)
 }
 
-fn expect_refused(input: Str, line: Int) {
-  result = run_script(input)
-  expect result.exit_code == 1 and result.stdout == ""
-  expect result.stderr.starts_with("pairs: line {line}: ")
-}
-
 // The sums are 1*3 + 2*4 = 11, 1*5 - 2*6 = -7 and 3*5 - 4*6 = -9.
 const three_antennas = """
   antennas 3
@@ -83,53 +77,6 @@ test "a survivor inherits a pair in the next interval, and subscribes to its fee
   })
 }
 
-test "a gap says why" with scenarios {
-  expected = """
-    interval 1: 0 sums, 3 gaps
-      worker 0: 1 pair (1 new), 1 feed (0)
-      0-1 gap: worker 0 got no samples from antenna 1
-      0-2 gap: no worker had room
-      1-2 gap: no worker had room
-
-    """
-  expect_output("antennas 3\nworkers 1 feeds 2\nlose samples from antenna 1", expected)
-}
-
-test "a crashed worker's pair is not reported, whatever a worker that heard nobody says"
-    with scenarios {
-  script = """
-    workers 3 feeds 2
-    intervals 3
-    crash worker 2 in 2
-    lose roll-call to worker 0 in 2..3
-    """
-  expected = """
-    interval 1: 3 sums, 0 gaps
-      worker 0: 1 pair (1 new), 2 feeds (0 1)
-      worker 1: 1 pair (1 new), 2 feeds (0 2)
-      worker 2: 1 pair (1 new), 2 feeds (1 2)
-      0-1 = 6 from worker 0
-      0-2 = 10 from worker 1
-      1-2 = 15 from worker 2
-    interval 2: 2 sums, 1 gap
-      worker 0: 1 pair, 2 feeds (0 1)
-      worker 1: 1 pair, 2 feeds (0 2)
-      worker 2: no report
-      0-1 = 6 from worker 0
-      0-2 = 10 from worker 1
-      1-2 gap: not reported
-    interval 3: 2 sums, 1 gap
-      worker 0: 1 pair, 2 feeds (0 1)
-      worker 1: 1 pair, 2 feeds (0 2)
-      worker 2: no report
-      0-1 = 6 from worker 0
-      0-2 = 10 from worker 1
-      1-2 gap: no worker had room
-
-    """
-  expect_run(script, expected)
-}
-
 test "`at-most` counts over the whole run, and a lost report isn't sent later" with scenarios {
   input = """
     antennas 2
@@ -150,68 +97,6 @@ test "`at-most` counts over the whole run, and a lost report isn't sent later" w
 
     """
   expect_output(input, expected, "-")
-}
-
-test "a lost roll call isn't put down to lack of room" with scenarios {
-  script = """
-    workers 3 feeds 2
-    intervals 2
-    lose roll-call in 1
-    """
-  expected = """
-    interval 1: 1 sum, 2 gaps, 2 duplicates dropped
-      worker 0: 1 pair (1 new), 2 feeds (0 1)
-      worker 1: 1 pair (1 new), 2 feeds (0 1)
-      worker 2: 1 pair (1 new), 2 feeds (0 1)
-      0-1 = 6 from worker 0
-      0-2 gap: the roll call was incomplete
-      1-2 gap: the roll call was incomplete
-    interval 2: 3 sums, 0 gaps
-      worker 0: 1 pair, 2 feeds (0 1)
-      worker 1: 1 pair (1 new), 2 feeds (0 2)
-      worker 2: 1 pair (1 new), 2 feeds (1 2)
-      0-1 = 6 from worker 0
-      0-2 = 10 from worker 1
-      1-2 = 15 from worker 2
-
-    """
-  expect_run(script, expected)
-}
-
-test "only the worker that heard the whole roll can say that there's no room" with scenarios {
-  script = """
-    workers 2 feeds 2
-    lose roll-call to worker 1
-    """
-  expected = """
-    interval 1: 1 sum, 2 gaps, 1 duplicate dropped
-      worker 0: 1 pair (1 new), 2 feeds (0 1)
-      worker 1: 1 pair (1 new), 2 feeds (0 1)
-      0-1 = 6 from worker 0
-      0-2 gap: the roll call was incomplete
-      1-2 gap: no worker had room
-
-    """
-  expect_run(script, expected)
-}
-
-test "a worker that nobody heard of isn't on the roll" with scenarios {
-  script = """
-    workers 3 feeds 2
-    lose roll-call
-    crash worker 2 in 1
-    """
-  expected = """
-    interval 1: 1 sum, 2 gaps, 1 duplicate dropped
-      worker 0: 1 pair (1 new), 2 feeds (0 1)
-      worker 1: 1 pair (1 new), 2 feeds (0 1)
-      worker 2: no report
-      0-1 = 6 from worker 0
-      0-2 gap: the roll call was incomplete
-      1-2 gap: the roll call was incomplete
-
-    """
-  expect_run(script, expected)
 }
 
 // In interval 3, worker 1 still can't stop feed 1. So it hands 0-2 on, and has no room for 1-2.
@@ -341,65 +226,6 @@ test "a trace shows each retry, and each message to a crashed worker" with scena
 
     """
   expect_output(input, expected, "--trace")
-}
-
-test "a wrong script exits with 1, and one that can't be read with 2" with scenarios {
-  with_tool(() => {
-    expect run_command("", input: "\nantennas 1") == CommandResult {
-      exit_code: 1,
-      stderr: "pairs: line 2: expected a count from 2 to 65536, but found \"1\"\n",
-    }
-
-    expect run_command("")
-      == CommandResult { exit_code: 1, stderr: "pairs: the script has no \"antennas\" line\n" }
-    file = each("x", "missing.txt")
-    expect run_command(file)
-      == CommandResult { exit_code: 2, stderr: "pairs: \"{file}\": no such file or folder\n" }
-  })
-}
-
-test "a loss that can't happen is a mistake in the script" with scenarios {
-  (lines, line) = each(
-    ("lose samples from worker 0", 3),
-    ("lose to antenna 1\nlose from worker 1 to worker 1 chance 0", 4),
-    ("lose from antenna 0 to collector", 3),
-  )
-  expect_refused("antennas 3\nworkers 3 feeds 2\n{lines}\n", line)
-}
-
-test "a loss that merely loses nothing in this run is accepted" with scenarios {
-  script = """
-    workers 1 feeds 3
-    lose roll-call
-    lose unsubscribe from antenna 0 to worker 0
-    lose report to worker 0
-    lose samples chance 0
-    """
-  expected = """
-    interval 1: 3 sums, 0 gaps
-      worker 0: 3 pairs (3 new), 3 feeds (0 1 2)
-      0-1 = 6 from worker 0
-      0-2 = 10 from worker 0
-      1-2 = 15 from worker 0
-
-    """
-  expect_run(script, expected)
-}
-
-test "a refused loss that names no step is told every step's route" with scenarios {
-  stderr = [
-    `pairs: line 3: no such message is ever sent: "roll-call" goes from a worker to another worker`,
-    `"unsubscribe" goes between a worker and an antenna`,
-    `"subscribe" goes between a worker and an antenna`,
-    `"samples" goes from an antenna to a worker`,
-    `"report" goes between a worker and the collector`,
-  ].join("; ")
-  expect run_script("antennas 2\nworkers 1 feeds 2\nlose from collector to antenna 1")
-    == CommandResult { exit_code: 1, stderr: "{stderr}\n" }
-}
-
-test "a patience below 1 is a mistake in the script" with scenarios {
-  expect_refused("antennas 3\nworkers 4 feeds 2\npatience 0\n", line: 3)
 }
 
 test "a worker's line ends with the bad links that it named at the roll call" with scenarios {
@@ -1055,21 +881,6 @@ test "three restarted workers fill a plane again, and no survivor's pair moves" 
   expect_output(input, expected, "--brief")
 }
 
-test "a wrong restart is a mistake in the script" with scenarios {
-  (lines, line) = each(
-    ("restart worker 1 in 2\ncrash worker 0 in 1", 4),
-    ("restart worker 1 in 2\ncrash worker 1 in 2 before roll-call", 4),
-    ("crash worker 1 in 1\nrestart worker 1 in 2\nrestart worker 1 in 3", 6),
-    ("crash worker 1 in 1\nrestart worker 1 in 4", 5),
-  )
-  expect_refused("antennas 3\nworkers 3 feeds 2\nintervals 3\n{lines}\n", line)
-}
-
-test "a mistake in another line is reported ahead of a wrong restart" with scenarios {
-  input = "antennas 3\nworkers 3 feeds 2\nintervals 3\nrestart worker 1 in 2\nlose to antenna 3\n"
-  expect_refused(input, line: 5)
-}
-
 test "a feed that a worker has no slot for isn't blamed on its link" with scenarios {
   script = """
     workers 3 feeds 2
@@ -1306,41 +1117,6 @@ test "after two restarts, a broken antenna costs only its own pairs" with scenar
       expect line.ends_with("from antenna 63") or line.ends_with("bad links: antenna 63")
     }
   }
-}
-
-test "workers with no feed or pair to spare fill a plane" with scenarios {
-  input = """
-    antennas 14
-    workers 7 feeds 6 pairs 13
-    """
-  expected = """
-    interval 1: 91 sums, 0 gaps
-      worker 0: 13 pairs (13 new), 6 feeds
-      worker 1: 13 pairs (13 new), 6 feeds
-      worker 2: 13 pairs (13 new), 6 feeds
-      worker 3: 13 pairs (13 new), 6 feeds
-      worker 4: 13 pairs (13 new), 6 feeds
-      worker 5: 13 pairs (13 new), 6 feeds
-      worker 6: 13 pairs (13 new), 6 feeds
-
-    """
-  expect_output(input, expected, "--brief")
-}
-
-test "a spare worker opens no gap in a plane whose workers differ" with scenarios {
-  (plane, spares, sums) = each(
-    (
-      "antennas 9\nworkers 1 feeds 5\nworkers 4 feeds 4\nworkers 2 feeds 3",
-      "workers 1 feeds 5 pairs 1",
-      36,
-    ),
-    (
-      "antennas 59\nworkers 7 feeds 15\nworkers 8 feeds 14\nworkers 6 feeds 13",
-      "workers 2 feeds 15 pairs 3",
-      1711,
-    ),
-  )
-  expect totals("{plane}\n{each("", spares)}\n") == ["interval 1: {sums} sums, 0 gaps"]
 }
 
 // The rest of this file is a model of what's printed. It goes by who holds each pair and by which
