@@ -1,11 +1,11 @@
 // These tests run the real main on a simulated machine, to try its input and options. The cases on
 // each other subject are in cases/, and share the helpers here.
 import server/scenarios { CommandResult, run_command }
+import ./harness/links { Past, bad_links, slotless }
+import ./harness/pairs { has_both, holdings, one_machine }
+import ./harness/scripts { draw_each_kind, write_script }
+import ./harness/traffic { Traffic, observe }
 import ./protocol { Node, Step }
-import ./storms {
-  Past, Traffic, bad_links, draw_each_kind, has_both, holdings, observe, one_machine, slotless,
-  write_script,
-}
 import ./telescope { Interval, Pair }
 
 fn with_tool(scene: fn()) {

@@ -1,5 +1,5 @@
+import ./harness/scripts { write_script }
 import ./simulation { Simulation }
-import ./storms { write_script }
 
 const everything = """
   lose subscribe from worker 2 to antenna 3 in 2..4 chance 50 at-most 6

@@ -1,14 +1,14 @@
 // Tries the rules for bad links and lack of slots on scripts that are drawn from a seed. It works
 // out which links are bad, and who is fit, from the messages that were sent.
+import ./harness/links { Past, bad_links, slotless }
+import ./harness/pairs { could_take, feeds_for, has_both, has_either, holdings, is_agreed }
+import ./harness/scripts { Scale, draw_each_kind, draw_patient_script, draw_script }
+import ./harness/traffic { Traffic, observe }
 import ./output
 import ./protocol { Node }
 import ./script { Loss, Script }
 import ./share { Limits }
 import ./simulation { Simulation }
-import ./storms {
-  Past, Scale, Traffic, bad_links, could_take, draw_each_kind, draw_patient_script, draw_script,
-  feeds_for, has_both, has_either, holdings, is_agreed, observe, slotless,
-}
 import ./telescope { Interval, Pair, all_pairs }
 
 // An interval after the first. The lists are by worker.

@@ -1,12 +1,14 @@
 // Tries the rules for restarts on scripts that are drawn from a seed. The other drawn tests have
 // restarts in their scripts too.
 import random
+import ./harness/pairs { could_take, feeds_for, holdings }
+import ./harness/scripts { Scale, draw_each_kind, draw_script }
+import ./harness/traffic { observe }
 import ./output
 import ./protocol { Step }
 import ./script { Crash, Restart, Script }
 import ./share { Limits }
 import ./simulation { Simulation }
-import ./storms { Scale, could_take, draw_each_kind, draw_script, feeds_for, holdings, observe }
 import ./telescope { Interval, all_pairs }
 
 // Runs one interval, and returns what `--trace` would print.

@@ -1,12 +1,12 @@
+import ./harness/links { Past, slotless, start_of }
+import ./harness/pairs { could_take, has_both, has_either, holdings, is_agreed, one_machine }
+import ./harness/scripts { Scale, draw_each_kind, draw_faults, draw_script }
+import ./harness/traffic { observe }
 import ./lists { indexes }
-import ./protocol { Node }
-import ./script { Crash, Loss, Restart }
+import ./protocol { Node, Step }
+import ./script { Crash, Loss, Restart, Script }
 import ./share { Limits }
-import ./storms {
-  Past, Scale, could_take, draw_each_kind, draw_faults, draw_script, has_both, has_either, holdings,
-  is_agreed, observe, one_machine, slotless, start_of,
-}
-import ./telescope { Pair, WorkerId, all_pairs }
+import ./telescope { Interval, Pair, WorkerId, all_pairs }
 
 // Seven workers with three feeds each cover seven antennas exactly. Here they have some to spare.
 fn seven(crashes: List<Crash> = [], losses: List<Loss> = [], feeds: Size = 5) -> Script {
