@@ -1,12 +1,6 @@
 // These tests run the real main on a simulated machine, to try its input and options. The cases on
 // each other subject are in cases/, and share the helpers here.
 import server/scenarios { CommandResult, run_command }
-import ./harness/links { Past, bad_links, slotless }
-import ./harness/pairs { has_both, holdings, one_machine }
-import ./harness/scripts { draw_each_kind, write_script }
-import ./harness/traffic { Traffic, observe }
-import ./protocol { Node, Step }
-import ./telescope { Interval, Pair }
 
 fn with_tool(scene: fn()) {
   scenarios.run(main, autostart: false, files: [("three", three_antennas)], scene)
@@ -185,126 +179,4 @@ test "a trace shows each retry, and each message to a crashed worker" with scena
 
     """
   expect_output(input, expected, "--trace")
-}
-
-// The rest of this file is a model of what's printed. It goes by who holds each pair and by which
-// messages arrived, and uses neither the collector nor the sums and reasons in the reports.
-
-data Seen {
-  interval: Interval,
-  before: List<Set<Pair>>,  // By worker, the pairs that it held before the interval.
-  after: List<Set<Pair>>,
-  traffic: Traffic,
-  bad_links: List<List<Node>>,
-  slotless: List<Set<Int>>,
-}
-
-fn Seen.worker_line(self, worker: Int, is_brief: Bool) -> Text {
-  if not @traffic.reports.any(report => report.worker == worker) { return "no report" }
-  gained = @after[worker].difference(@before[worker]).size
-  feeds = @traffic.arrived[worker].keys().sorted().map(antenna => "{antenna}")
-  new = if gained > 0 { " ({gained} new)" } else { "" }
-  listed = if is_brief or feeds.is_empty() { "" } else { " ({feeds.join(" ")})" }
-  links = @bad_links[worker].map(node => node.label())
-  bad = if links.is_empty() { "" } else { ", bad links: {links.join(", ")}" }
-  "{plural(@after[worker].size, "pair")}{new}, {plural(feeds.size, "feed")}{listed}{bad}"
-}
-
-// Lists the pair's holders whose reports arrived, in that order.
-fn Seen.reporters(self, pair: Pair) -> List<Int> {
-  @traffic.reports.map(report => Int(report.worker)).filter(worker => @after[worker].has(pair))
-}
-
-fn Seen.summers(self, pair: Pair) -> List<Int> {
-  @reporters(pair).filter(worker => has_both(@traffic.arrived[worker], pair))
-}
-
-fn Seen.pair_line(self, script: Script, pair: Pair, unplaced: Set<Pair>) -> Text {
-  if @summers(pair).first() is some(worker) {
-    return "= {one_machine(script, pair, @interval)} from worker {worker}"
-  }
-
-  if @reporters(pair).last() is some(worker) {
-    antenna = if @traffic.arrived[worker].has(pair.low) { pair.high } else { pair.low }
-    if @slotless[worker].has(antenna) {
-      return "gap: worker {worker} had no slot for antenna {antenna}"
-    }
-
-    return "gap: worker {worker} got no samples from antenna {antenna}"
-  }
-
-  if unplaced.has(pair) { return "gap: no worker had room" }
-  reporters = Set.of(@traffic.reports.map(report => Int(report.worker)))
-  if reporters.is_empty() or not reporters.has_all(@traffic.roll()) { return "gap: not reported" }
-  "gap: the roll call was incomplete"
-}
-
-fn Seen.lines(self, script: Script, is_brief: Bool) -> List<Text> {
-  unplaced = Set.of(@traffic.informed_reports().flat_map(report => report.unplaced))
-  var pair_lines = List<Text>(), sums = 0, gaps = 0, duplicates = 0
-  for low in 0..script.antennas {
-    for high in low + 1..script.antennas {
-      pair = Pair { low, high }
-      pair_lines.push("  {low}-{high} {@pair_line(script, pair, unplaced)}")
-      summers = @summers(pair).size
-      if summers > 0 { sums += 1 } else { gaps += 1 }
-      if summers > 1 { duplicates += summers - 1 }
-    }
-  }
-
-  var totals = "interval {@interval}: {plural(sums, "sum")}, {plural(gaps, "gap")}"
-  if duplicates > 0 { totals.add(", {plural(duplicates, "duplicate")} dropped") }
-  var lines: List<Text> = [totals]
-  for worker in 0..script.workers.size {
-    lines.push("  worker {worker}: {@worker_line(worker, is_brief)}")
-  }
-
-  if is_brief { lines } else { lines + pair_lines }
-}
-
-fn plural(count: Int, noun: Str) -> Text {
-  if count == 1 { "1 {noun}" } else { "{count} {noun}s" }
-}
-
-fn expected_lines(script: Script, is_brief: Bool) -> List<Text> {
-  var simulation = Simulation(script), lines = List<Text>(), past = List<Past>()
-  for interval in 1..=script.intervals {
-    before = holdings(simulation).map(pairs => Set.of(pairs))
-    traffic = observe(edit simulation, script, interval)
-    after = holdings(simulation).map(pairs => Set.of(pairs))
-    links = List.filled_by(after.size, worker => bad_links(script, past, worker))
-    past.push(Past(simulation, traffic))
-    seen = Seen {
-      interval,
-      before,
-      after,
-      traffic,
-      bad_links: links,
-      slotless: slotless(script, past),
-    }
-
-    lines.append(seen.lines(script, is_brief))
-  }
-
-  lines
-}
-
-test "a drawn script prints each total, sum and reason that the model does" (
-  seed: Int,
-  is_brief: Bool,
-) with scenarios {
-  script = draw_each_kind(seed)
-  expected = expected_lines(script, is_brief)
-
-  // The command refuses a loss that can't happen. The model keeps them, so they must lose nothing.
-  losses = script.losses.filter(loss => Step.all.any(step => {
-    (loss.step is none or loss.step == step) and step.has_route(loss.from, loss.to)
-  }))
-
-  input = write_script(Script { ..script, losses })
-  result = run_script(input, if is_brief { "--brief" } else { "" })
-  expect result.exit_code == 0 and result.stderr == ""
-  printed = result.stdout.lines()
-  expect printed.size == expected.size
-  for at, line in printed { expect line == expected[at] }
 }

@@ -17,6 +17,13 @@ pub data Traffic {
   is_calm: Bool = true,                // Nothing was lost, and nobody crashed after the roll call.
 }
 
+pub fn Traffic.new(workers: Size) -> Traffic {
+  empty = List.filled(workers, Set<Int>())
+  heard = List.filled_by(workers, worker => Set.of([worker]))
+  requests = List.filled(workers, Map<Int, Bool>())
+  Traffic { heard, feeds: empty, arrived: empty, lossy: empty, requests }
+}
+
 fn Traffic.note(edit self, sent: Sent) {
   if sent.fate is :lost {
     @is_calm = false
@@ -73,10 +80,7 @@ pub fn Traffic.remembered(take self, script: Script, now: Interval) -> Traffic {
 
 // Runs one interval.
 pub fn observe(edit simulation: Simulation, script: Script, interval: Interval) -> Traffic {
-  empty = List.filled(script.workers.size, Set<Int>())
-  heard = List.filled_by(script.workers.size, worker => Set.of([worker]))
-  requests = List.filled(script.workers.size, Map<Int, Bool>())
-  var traffic = Traffic { heard, feeds: empty, arrived: empty, lossy: empty, requests }
+  var traffic = Traffic(script.workers.size)
   simulation.run(interval, sent => traffic.note(sent))
   if script.crashes.any(crash => crash.interval == interval and crash.step is not :roll_call) {
     traffic.is_calm = false
