@@ -1,12 +1,8 @@
-import ./harness/links { Past, slotless, start_of }
-import ./harness/pairs { could_take, has_both, has_either, holdings, is_agreed, one_machine }
-import ./harness/scripts { Scale, draw_each_kind, draw_faults, draw_script }
-import ./harness/traffic { observe }
-import ./lists { indexes }
+import ./harness/runs { Run, Seen }
 import ./protocol { Node, Step }
 import ./script { Crash, Loss, Restart, Script }
 import ./share { Limits }
-import ./telescope { Interval, Pair, WorkerId, all_pairs }
+import ./telescope { Interval, Pair, WorkerId }
 
 // Seven workers with three feeds each cover seven antennas exactly. Here they have some to spare.
 fn seven(crashes: List<Crash> = [], losses: List<Loss> = [], feeds: Size = 5) -> Script {
@@ -14,19 +10,10 @@ fn seven(crashes: List<Crash> = [], losses: List<Loss> = [], feeds: Size = 5) ->
   Script { antennas: 7, workers, intervals: 4, samples: 4, crashes, losses }
 }
 
-// The state after each interval.
-fn history(script: Script) -> List<Simulation> {
-  var simulation = Simulation(script), states = List<Simulation>()
-  for interval in 1..=script.intervals {
-    simulation.run(interval, _ => {})
-    states.push(simulation)
-  }
-
-  states
-}
+fn history(script: Script) -> List<Seen> { Run(script).list() }
 
 fn gaps(script: Script) -> List<Int> {
-  history(script).map(state => state.collector.lines(7).count(line => line.outcome is :gap(_)))
+  Run(script).map(seen => seen.lines().count(line => line.outcome is :gap(_)))
 }
 
 fn cut_off(worker: WorkerId, first: Interval, last: Interval) -> List<Loss> {
@@ -48,7 +35,7 @@ test "a crash costs its worker's pairs for the rest of that interval" {
 test "orphans that nobody has room for stay gaps" {
   script = seven([Crash { worker: 0, interval: 2, step: :report }], feeds: 3)
   expect gaps(script) == [0, 3, 3, 3]
-  expect history(script)[2].collector.lines(7).count(line => line.outcome == :gap(:no_room)) == 3
+  expect history(script)[2].lines().count(line => line.outcome == :gap(:no_room)) == 3
 }
 
 test "a lone survivor inherits everything" {
@@ -70,7 +57,7 @@ test "a worker that's cut off is covered for, and then everything goes back as i
   expect gaps(script) == [0, 0, 0, 0]
   expect states[1].collector.duplicates > 0
   expect states[3].collector.duplicates == 0
-  expect holdings(states[3]) == holdings(states[0])
+  expect states[3].after == states[0].after
   expect states[3].collector.reports.all((_, report) => report.feeds.size == 3)
 }
 
@@ -88,7 +75,7 @@ test "a feed that a worker failed to stop counts as one that it receives" {
 
   states = history(script)
   expect states[2].collector.reports[2].feeds == [0, 1, 2]
-  expect holdings(states[3]).map(pairs => pairs.map(pair => pair.name()).join(" "))
+  expect states[3].after.map(pairs => pairs.keys().sorted().map(pair => pair.name()).join(" "))
     == ["0-1", "", "0-2 1-2"]
   expect states[3].collector.outcome(Pair { low: 0, high: 2 }) is :sum(_, 2)
 }
@@ -104,7 +91,7 @@ test "an orphan passes over a subscriber whose samples don't arrive, for one who
 
   states = history(script)
   orphan = Pair { low: 1, high: 2 }
-  expect holdings(states[1])[0].has(orphan)
+  expect states[1].after[0].has(orphan)
   expect states[0].collector.reports[2].feeds == [1, 2, 3]
   expect states[2].collector.reports[2].feeds == [1, 3]
   expect states[2].collector.reports[3].feeds == [1, 2, 4]
@@ -214,227 +201,4 @@ test "an orphan that's left to a restarted worker that hears nobody is a gap for
   states = history(script)
   expect states[2].collector.outcome(orphan) == :gap(:incomplete_roll_call)
   expect states[3].collector.outcome(orphan) is :sum(_, 4)
-}
-
-// The rest of this file tries the rules in NOTES.md on scripts that are drawn from a seed. It
-// judges by what crosses the network, and works out each sum as one machine would.
-
-test "whatever is lost, sums are exact, gaps are reported and limits are kept" (seed: Int) {
-  script = draw_each_kind(seed)
-  var simulation = Simulation(script)
-  for interval in 1..=script.intervals {
-    traffic = observe(edit simulation, script, interval)
-    held = holdings(simulation)
-    for worker, limits in script.workers {
-      expect traffic.feeds[worker].size <= limits.feeds and held[worker].size <= limits.pairs
-    }
-
-    lines = simulation.collector.lines(script.antennas)
-    expect lines.size == script.antennas * (script.antennas - 1) / 2
-    expect Set.of(lines.map(line => line.pair)).size == lines.size
-    for line in lines {
-      expect (line.outcome is :sum(_, _)) == traffic.summed.has(line.pair)
-      if line.outcome is :sum(sum, _) { expect sum == one_machine(script, line.pair, interval) }
-    }
-  }
-}
-
-test "one calm interval repairs everything that there's room for" (seed: Int) {
-  script = draw_each_kind(seed)
-  var simulation = Simulation(script)
-  for interval in 1..=script.intervals {
-    if not observe(edit simulation, script, interval).is_calm { continue }
-    held = holdings(simulation)
-    expect simulation.collector.duplicates == 0
-    for line in simulation.collector.lines(script.antennas) {
-      holders = held.count(pairs => pairs.has(line.pair))
-      expect holders == if line.outcome is :sum(_, _) { 1 } else { 0 }
-      for worker, slot in simulation.workers {
-        if holders > 0 or slot is none { continue }
-        expect not could_take(script.workers[worker], held[worker], line.pair)
-      }
-    }
-  }
-}
-
-test "a worker says that there's no room only if that's so, as far as it has heard" (seed: Int) {
-  script = draw_each_kind(seed)
-  var simulation = Simulation(script)
-  for interval in 1..=script.intervals {
-    before = holdings(simulation)
-    traffic = observe(edit simulation, script, interval)
-    after = holdings(simulation)
-    for report in traffic.reports {
-      heard = traffic.heard[report.worker]
-      held = Set.of(heard.keys().flat_map(worker => before[worker]))
-      for pair in report.unplaced {
-        expect not held.has(pair) and not after[report.worker].has(pair)
-        expect not could_take(script.workers[report.worker], after[report.worker], pair)
-      }
-
-      if is_agreed(simulation, traffic, report.worker) {
-        taken = Set.of(heard.keys().flat_map(worker => after[worker]))
-        expect report.unplaced == all_pairs(script.antennas).filter(pair => not taken.has(pair))
-      }
-    }
-  }
-}
-
-test "lack of room is never blamed for a pair that a worker on the roll was holding" (seed: Int) {
-  script = draw_each_kind(seed)
-  var simulation = Simulation(script)
-  for interval in 1..=script.intervals {
-    before = holdings(simulation)
-    roll = observe(edit simulation, script, interval).roll()
-    for pair in roll.keys().flat_map(worker => before[worker]) {
-      expect simulation.collector.outcome(pair) != :gap(:no_room)
-    }
-  }
-}
-
-test "the roll call is blamed only if a worker that reported missed some of the roll" (seed: Int) {
-  script = draw_each_kind(seed)
-  var simulation = Simulation(script)
-  for interval in 1..=script.intervals {
-    traffic = observe(edit simulation, script, interval)
-    lines = simulation.collector.lines(script.antennas)
-    if lines.any(line => line.outcome == :gap(:incomplete_roll_call)) {
-      expect traffic.informed_reports().size < traffic.reports.size
-    }
-  }
-}
-
-test "a link to an antenna is blamed only if a message over it was lost" (seed: Int) {
-  script = draw_each_kind(seed)
-  var simulation = Simulation(script), ever_lossy = List.filled(script.workers.size, Set<Int>())
-  for interval in 1..=script.intervals {
-    traffic = observe(edit simulation, script, interval)
-    for line in simulation.collector.lines(script.antennas) {
-      if line.outcome is :gap(:no_samples(antenna, worker)) {
-        expect traffic.lossy[worker].has(antenna)
-      }
-    }
-
-    for worker, report in simulation.collector.reports {
-      expect report.bad_links.antennas.all(antenna => ever_lossy[worker].has(antenna))
-    }
-
-    for worker, edit antennas in ever_lossy { antennas.add_all(traffic.lossy[worker]) }
-  }
-}
-
-test "survivors keep their pairs, and orphans go first to those with both feeds" (seed: Int) {
-  script = Script { ..draw_script(seed, each(Scale.all)), losses: [] }
-  var simulation = Simulation(script), last = observe(edit simulation, script, 1)
-  for interval in 2..=script.intervals {
-    feeds = last.remembered(script, interval).feeds
-    before = holdings(simulation)
-    traffic = observe(edit simulation, script, interval)
-    after = holdings(simulation)
-    for worker, slot in simulation.workers {
-      if slot is none or not traffic.is_calm { continue }
-      expect before[worker].all(pair => after[worker].has(pair))
-
-      // This leaves out the pairs that needed a new feed, which mustn't have taken the room first.
-      free = after[worker].filter(pair => has_both(feeds[worker], pair))
-      if free.size == script.workers[worker].pairs { continue }
-      for line in simulation.collector.lines(script.antennas) {
-        if not has_both(feeds[worker], line.pair) { continue }
-        expect line.outcome is :sum(_, heir) and has_both(feeds[heir], line.pair)
-      }
-    }
-
-    last = traffic
-  }
-}
-
-test "whatever is lost, a pair stays with the longest holder of those that hear each other" (
-  seed: Int,
-) {
-  script = draw_script(seed, each(Scale.all))
-  var simulation = Simulation(script), since = List.filled(script.workers.size, Map<Pair, Int>())
-  var past = List<Past>()
-  for interval in 1..=script.intervals {
-    lacked = slotless(script, past)
-    traffic = observe(edit simulation, script, interval)
-    past.push(Past(simulation, traffic))
-    after = holdings(simulation)
-    for worker, slot in simulation.workers {
-      if slot is none { continue }
-      heard = traffic.heard[worker].keys()
-      for pair in all_pairs(script.antennas) {
-        // A holder that lacked a slot is unfit. patience.tests has the rules for those.
-        holders = heard.filter(peer => since[peer].has(pair) and not has_either(lacked[peer], pair))
-        if holders.min_by(peer => (since[peer][pair], peer)) is some(senior) {
-          expect after[worker].has(pair) == (worker == senior)
-        }
-      }
-    }
-
-    since = List.filled_by(after.size, worker => {
-      Map.of(after[worker], pair => (pair, since[worker].get(pair) else interval))
-    })
-  }
-}
-
-test "whatever is lost, orphans go first to those that got both feeds" (seed: Int) {
-  script = draw_script(seed, each(Scale.all))
-  var simulation = Simulation(script), last = observe(edit simulation, script, 1)
-  for interval in 2..=script.intervals {
-    last = last.remembered(script, interval)
-    before = holdings(simulation)
-    traffic = observe(edit simulation, script, interval)
-    after = holdings(simulation)
-    for worker, limits in script.workers {
-      if not is_agreed(simulation, traffic, worker) { continue }
-      heard = traffic.heard[worker].keys()
-      held = Set.of(heard.flat_map(peer => before[peer]))
-
-      // This leaves out the orphans that needed a new feed, which mustn't have taken the room
-      // first.
-      early = after[worker].filter(pair => held.has(pair) or has_both(last.feeds[worker], pair))
-      for pair in all_pairs(script.antennas) {
-        if held.has(pair) or not has_both(last.arrived[worker], pair) { continue }
-        expect heard.any(heir => after[heir].has(pair) and has_both(last.feeds[heir], pair))
-          or not could_take(limits, early, pair)
-        expect heard.any(heir => after[heir].has(pair) and has_both(last.arrived[heir], pair))
-          or not could_take(limits, after[worker], pair)
-      }
-    }
-
-    last = traffic
-  }
-}
-
-test "others' lasting faults don't keep an orphan from a sound worker with room" (seed: Int) {
-  var script = draw_script(seed, each(Scale.all))
-  first = 1 + seed.floor_mod(2)
-  faults = draw_faults(edit script, first)
-  var simulation = Simulation(script), last = observe(edit simulation, script, 1)
-  for interval in 2..=script.intervals {
-    before = holdings(simulation)
-    traffic = observe(edit simulation, script, interval)
-    after = holdings(simulation)
-    arrived = replace(edit last, traffic).remembered(script, interval).arrived
-    crashes = script.crashes.filter(crash => crash.interval == interval)
-    if crashes.any(crash => crash.step is not :roll_call) { continue }
-
-    // A fault doesn't show at the first roll call that it affects, or at the first after a restart.
-    if interval == first or faults.any((id, _) => start_of(script, id, interval) == interval) {
-      continue
-    }
-
-    running = indexes(after.size).filter(id => simulation.workers[id] is not none)
-    held = Set.of(running.flat_map(worker => before[worker]))
-    for pair in all_pairs(script.antennas) {
-      if held.has(pair) or traffic.summed.has(pair) { continue }
-
-      // The spec gives an orphan first to a worker that receives both feeds, even a deaf one.
-      if running.any(id => faults.get(id) == :deaf and has_both(arrived[id], pair)) { continue }
-      for worker in running.filter(id => not faults.has(id)) {
-        either = Set.of(before[worker] + after[worker]).keys()
-        expect not could_take(script.workers[worker], either, pair)
-      }
-    }
-  }
 }

@@ -40,7 +40,7 @@ fn keeper_of(seen: Seen, heard: [Int], pair: Pair) -> Int? {
 
 fn expect_only_stuck_pairs_move(seen: Seen, worker: Int) {
   heard = seen.traffic.heard[worker].keys()
-  held = Set.of(seen.after[worker])
+  held = seen.after[worker]
   for pair in all_pairs(seen.script.antennas) {
     keeper = keeper_of(seen, heard, pair) else continue
     if is_fit(seen, heard, keeper, pair) {
@@ -110,8 +110,7 @@ test "an orphan goes first to a worker that got both feeds, and then to a fit on
         got_both = has_both(seen.last.arrived[peer], pair)
         comes_first = if may_receive { got_both and is_fitter } else { got_both or is_fitter }
         if not comes_first { continue }
-        either = Set.of(seen.before[peer] + seen.after[peer]).keys()
-        expect not could_take(seen.script.workers[peer], either, pair)
+        expect not could_take(seen.script.workers[peer], seen.held_either(peer), pair)
       }
     }
   })

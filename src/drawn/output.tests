@@ -11,7 +11,7 @@ import /src/telescope { Pair }
 
 fn worker_line(seen: Seen, worker: Int, is_brief: Bool) -> Text {
   if not seen.traffic.reports.any(report => report.worker == worker) { return "no report" }
-  gained = Set.of(seen.after[worker]).difference(Set.of(seen.before[worker])).size
+  gained = seen.after[worker].difference(seen.before[worker]).size
   feeds = seen.traffic.arrived[worker].keys().sorted().map(antenna => "{antenna}")
   new = if gained > 0 { " ({gained} new)" } else { "" }
   listed = if is_brief or feeds.is_empty() { "" } else { " ({feeds.join(" ")})" }

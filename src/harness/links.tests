@@ -3,17 +3,11 @@
 import /src/lists { indexes }
 import /src/protocol { Node }
 import /src/script { Script }
-import /src/simulation { Simulation }
 import /src/telescope { Interval }
-import ./pairs { feeds_for, holdings }
 import ./traffic { Traffic }
 
 // An interval that has ended. The lists are by worker.
 pub data Past { needed: List<Set<Int>>, traffic: Traffic }
-
-pub fn Past.new(simulation: Simulation, traffic: Traffic) -> Past {
-  Past { needed: holdings(simulation).map(pairs => feeds_for(pairs)), traffic }
-}
 
 // The interval that the worker last started in, as of `now`.
 pub fn start_of(script: Script, worker: Int, now: Interval) -> Interval {

@@ -1,13 +1,13 @@
 // Runs a script an interval at a time, as in `for seen in Run(script)`, and keeps track of what the
 // tests need to know of each.
-import /src/collector { Collector }
+import /src/collector { Collector, Line }
 import /src/lists { indexes }
 import /src/protocol { Node }
 import /src/script { Script }
 import /src/simulation { Simulation }
 import /src/telescope { Interval, Pair }
 import ./links { Past, bad_links, slotless }
-import ./pairs { feeds_for, holdings }
+import ./pairs { feeds_for }
 import ./traffic { Traffic, observe }
 
 // One interval, once it has ended. The lists are by worker, unless they say otherwise.
@@ -18,9 +18,9 @@ pub data Seen {
   running: List<Int>,  // The workers that are running at its end.
 
   // Who held what. A crashed worker has no pairs.
-  before: List<List<Pair>>,
+  before: List<Set<Pair>>,
   since: List<Map<Pair, Interval>>,  // When it took on each of those that it held before.
-  after: List<List<Pair>>,
+  after: List<Set<Pair>>,
 
   // What crossed the network.
   last: Traffic,  // In the interval before, as far as the workers remember it.
@@ -37,6 +37,17 @@ pub fn Seen.is_agreed(self, worker: Int) -> Bool {
   heard = @traffic.heard[worker]
   heard.all(peer => @traffic.heard[peer] == heard and @running.has(peer))
 }
+
+// The pairs that any of these workers held before the interval.
+pub fn Seen.held_before(self, workers: [Int]) -> Set<Pair> {
+  Set.of(workers.flat_map(worker => @before[worker].keys()))
+}
+
+// The pairs that the worker held before the interval or after it. It had room all along for
+// whatever fits beside those.
+pub fn Seen.held_either(self, worker: Int) -> Set<Pair> { @before[worker].union(@after[worker]) }
+
+pub fn Seen.lines(self) -> List<Line> { @collector.lines(@script.antennas) }
 
 pub type Run {
   script: Script,
@@ -62,7 +73,7 @@ pub Run is Iterator {
     after = holdings(@simulation)
     @past.push(Past { needed: after.map(pairs => feeds_for(pairs)), traffic })
     held_since = workers.map(worker => {
-      Map.of(after[worker], pair => (pair, @since[worker].get(pair) else interval))
+      Map.of(after[worker].keys(), pair => (pair, @since[worker].get(pair) else interval))
     })
 
     Seen {
@@ -80,4 +91,8 @@ pub Run is Iterator {
       slotless: slotless(@script, @past),
     }
   }
+}
+
+fn holdings(simulation: Simulation) -> List<Set<Pair>> {
+  simulation.workers.map(slot => Set.of(slot.map(worker => worker.share.pairs.keys()) else []))
 }

@@ -1,15 +1,16 @@
 // Tries the rules for restarts on scripts that are drawn from a seed. The other drawn tests have
 // restarts in their scripts too.
 import random
-import ./harness/pairs { could_take, feeds_for, holdings }
-import ./harness/scripts { Scale, draw_each_kind, draw_script }
-import ./harness/traffic { observe }
-import ./output
-import ./protocol { Step }
-import ./script { Crash, Restart, Script }
-import ./share { Limits }
-import ./simulation { Simulation }
-import ./telescope { Interval, all_pairs }
+import /src/collector { Collector }
+import /src/harness/pairs { could_take, feeds_for }
+import /src/harness/runs { Run }
+import /src/harness/scripts { Scale, draw_each_kind, draw_script }
+import /src/output
+import /src/protocol { Step }
+import /src/script { Crash, Restart, Script }
+import /src/share { Limits }
+import /src/simulation { Simulation }
+import /src/telescope { Interval, all_pairs }
 
 // Runs one interval, and returns what `--trace` would print.
 fn trace_lines(edit simulation: Simulation, script: Script, interval: Interval) -> List<Text> {
@@ -34,24 +35,24 @@ test "in a calm interval, a restarted worker sums all that's left and that it ha
 ) {
   script = draw_each_kind(seed)
   if script.restarts.is_empty() { return }
-  var simulation = Simulation(script)
-  for interval in 1..=script.intervals {
-    traffic = observe(edit simulation, script, interval)
+  for seen in Run(script) {
+    traffic = seen.traffic
     if not traffic.is_calm { continue }
-    held = holdings(simulation)
     gaps = all_pairs(script.antennas).filter(pair => not traffic.summed.has(pair))
-    for restart in script.restarts.filter(restart => restart.interval <= interval) {
-      pairs = held[restart.worker]
+    for restart in script.restarts.filter(restart => restart.interval <= seen.interval) {
+      pairs = seen.after[restart.worker]
       expect traffic.receipted.has(restart.worker)
       expect pairs.all(pair => traffic.summed.has(pair))
       expect not gaps.any(pair => could_take(script.workers[restart.worker], pairs, pair))
-      if restart.interval == interval { expect traffic.feeds[restart.worker] == feeds_for(pairs) }
+      if restart.interval == seen.interval {
+        expect traffic.feeds[restart.worker] == feeds_for(pairs)
+      }
     }
   }
 }
 
-fn covers_all(simulation: Simulation, script: Script) -> Bool {
-  simulation.collector.lines(script.antennas).all(line => line.outcome is :sum(_, _))
+fn covers_all(collector: Collector, script: Script) -> Bool {
+  collector.lines(script.antennas).all(line => line.outcome is :sum(_, _))
 }
 
 // A script with no faults, whose workers differ and only just cover every pair in a first division.
@@ -62,7 +63,7 @@ fn draw_tight_script(seed: Int) -> Script {
   loop {
     var simulation = Simulation(script)
     simulation.run(1, _ => {})
-    if covers_all(simulation, script) { return script }
+    if covers_all(simulation.collector, script) { return script }
     for edit limits in script.workers {
       limits = Limits { feeds: limits.feeds + 1, pairs: limits.pairs + limits.feeds }
     }
@@ -83,14 +84,9 @@ test "restarting together covers all that the first division did, and moves no p
     script.restarts.push(Restart { worker, interval: 4 })
   }
 
-  var simulation = Simulation(script)
-  for interval in 1..=script.intervals {
-    before = holdings(simulation)
-    simulation.run(interval, _ => {})
-    if interval < 4 { continue }
-    expect covers_all(simulation, script)
-    for worker, pairs in holdings(simulation) {
-      expect Set.of(pairs).has_all(Set.of(before[worker]))
-    }
+  for seen in Run(script) {
+    if seen.interval < 4 { continue }
+    expect covers_all(seen.collector, script)
+    for worker, pairs in seen.after { expect pairs.has_all(seen.before[worker]) }
   }
 }
