@@ -110,7 +110,7 @@ test "an orphan goes to an idle worker, and not to one that's filled up while he
   expect history(script)[4].collector.outcome(Pair { low: 1, high: 2 }) is :sum(_, 4)
 }
 
-test "an orphan goes to an idle worker, and not to one whose slot is stuck on a dead antenna" {
+test "an orphan goes to an idle worker, and not to one whose slot is taken by a dead antenna" {
   script = with_spares([
     Loss { step: :roll_call, to: :worker(3), intervals: (2, 2) },
     Loss { from: :antenna(0), intervals: (3, 5) },
@@ -140,31 +140,35 @@ test "a worker that no longer needs a bad link's feed still learns when it's bac
   expect reports[3].feeds == [1] and reports[4].feeds.is_empty()
 }
 
-// Worker 1 has 0-2 until it crashes, and worker 3 takes that over. Worker 1 is back in interval 3,
-// just as worker 0 leaves 0-1. Any more workers are spares.
-fn with_restart(losses: List<Loss>, workers: Size = 4) -> Script {
+// The worker crashes just before this interval's roll call.
+fn gone(worker: WorkerId, interval: Interval) -> Crash {
+  Crash { worker, interval, step: :roll_call }
+}
+
+// Worker 1 has 0-2 until it crashes, and worker 3 takes that over. Worker 1 is back in interval 3.
+// The other crash leaves an orphan, which is 0-1 if it's worker 0's, and 1-2 if it's worker 2's.
+// Any more workers are spares.
+fn with_restart(other_crash: Crash, losses: List<Loss>, workers: Size = 4) -> Script {
   Script {
     antennas: 3,
     workers: List.filled(workers, Limits { feeds: 2, pairs: 1 }),
     intervals: 5,
-    crashes: [
-      Crash { worker: 1, interval: 1, step: :report },
-      Crash { worker: 0, interval: 3, step: :roll_call },
-    ],
+    crashes: [Crash { worker: 1, interval: 1, step: :report }, other_crash],
     restarts: [Restart { worker: 1, interval: 3 }],
     losses,
   }
 }
 
 test "a restarted worker swaps its old feeds for new ones at once, and comes before a later spare" {
-  state = history(with_restart([], workers: each(4, 5)))[2]
+  state = history(with_restart(gone(0, interval: 3), [], workers: each(4, 5)))[2]
   expect state.collector.reports[1].feeds == [0, 1]
   expect state.collector.outcome(Pair { low: 0, high: 1 }) is :sum(_, 1)
 }
 
 test "a restarted worker that can't stop its old feeds waits, and keeps to its limit" {
   to: Node? = each(none, :antenna(2))
-  states = history(with_restart([Loss { step: :unsubscribe, to, intervals: (3, 4) }]))
+  loss = Loss { step: :unsubscribe, to, intervals: (3, 4) }
+  states = history(with_restart(gone(0, interval: 3), [loss]))
   for state in states[2..4] {
     expect state.collector.reports[1].feeds == [0, 2]
     expect state.collector.outcome(Pair { low: 0, high: 1 }) == :gap(:no_slot(1, 1))
@@ -183,20 +187,19 @@ test "a restarted worker sums from old feeds that it can't stop" {
 }
 
 test "an orphan goes to an idle worker, and not to one that has failed to stop its old feeds" {
-  var script = with_restart([Loss { step: :unsubscribe }], workers: 5)
-  script.crashes[1].interval = 4
+  script = with_restart(gone(0, interval: 4), [Loss { step: :unsubscribe }], workers: 5)
   expect history(script)[3].collector.outcome(Pair { low: 0, high: 1 }) is :sum(_, 4)
 }
 
 test "a restarted worker that can't stop its old feeds hands its pair on" {
-  var script = with_restart([Loss { step: :unsubscribe }], workers: 5)
+  var script = with_restart(gone(0, interval: 3), [Loss { step: :unsubscribe }], workers: 5)
   script.patience = each(none, 1, 3)
   expect history(script)[3].collector.outcome(Pair { low: 0, high: 1 }) is :sum(_, 4)
 }
 
 test "an orphan that's left to a restarted worker that hears nobody is a gap for one interval" {
-  var script = with_restart([Loss { step: :roll_call, to: :worker(1), intervals: (3, 5) }], 5)
-  script.crashes[1].worker = 2
+  deafness = Loss { step: :roll_call, to: :worker(1), intervals: (3, 5) }
+  script = with_restart(gone(2, interval: 3), [deafness], workers: 5)
   orphan = Pair { low: 1, high: 2 }
   states = history(script)
   expect states[2].collector.outcome(orphan) == :gap(:incomplete_roll_call)

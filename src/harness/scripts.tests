@@ -132,9 +132,10 @@ fn draw_false_alarm(edit rng: random.Rng, script: Script) -> List<Loss> {
   ]
 }
 
-// A fault of one worker that never ends. A deaf one hears no roll call. A stuck one misses one roll
-// call, and from then on can't stop a feed.
-pub type Fault = deaf | stuck
+// A fault of one worker that never ends.
+pub type Fault =
+  | deaf                // It hears no roll call.
+  | cannot_unsubscribe  // It misses one roll call, and from then on can't stop a feed.
 
 // Gives some workers a fault from the `first` interval on, in place of the script's other losses.
 pub fn draw_faults(edit script: Script, first: Interval) -> Map<Int, Fault> {
@@ -149,7 +150,7 @@ pub fn draw_faults(edit script: Script, first: Interval) -> Map<Int, Fault> {
         script.losses.push(Loss { step: :roll_call, to: worker, intervals: lasting })
       }
       1 => {
-        faults[id] = :stuck
+        faults[id] = :cannot_unsubscribe
         script.losses.push(Loss { step: :roll_call, to: worker, intervals: (first, first) })
         script.losses.push(Loss { step: :unsubscribe, from: worker, intervals: lasting })
       }

@@ -1,5 +1,6 @@
 #!/bin/sh
-# Runs the built program, $PROGRAM, and checks its sums against awk's, from the samples in its trace.
+# Runs the built program, $PROGRAM, through a storm of losses, and checks its sums against awk's,
+# from the samples in its trace.
 set -eu
 
 cat > storm <<'END'
