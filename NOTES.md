@@ -26,11 +26,8 @@ None.
     whatever spares are added.
 
 ## Other rules that a user would notice
-- Room is a limit on the feeds that a worker can receive, and an optional one on its pairs.
-- No antenna is paired with itself. A pair is two different antennas, in either order.
-- `no worker had room` doesn't always mean that more hardware is needed. It's also said where the
-  room is taken by pairs that never move, and where the only report is from a worker that heard
-  nobody, which is then the whole roll.
+- `no worker had room` is also said where the only report is from a worker that heard nobody, which
+  is then the whole roll.
 - A worker that hears no roll call is judged like any other, by what it tells the others. If it's at
   its limit of pairs and receives both of an orphan's feeds, the orphan can be left to it, and is
   then a gap until it hears again.
@@ -47,7 +44,7 @@ None.
   stay lopsided, and a worker that the first division didn't need stays idle until there are orphans
   or stuck pairs.
 - Without `patience`, a worker that can't reach an antenna or the collector can still be given more
-  pairs. They're gaps until the link is back, even if a spare is idle.
+  pairs.
 - Until a link is bad, an interval in which no pair needed its feed starts its count again. So does
   one in which the worker lacked a slot for that feed.
 - A lack of slots makes a worker unfit at the next roll call only, even for a dead antenna's feed.
@@ -56,6 +53,7 @@ None.
   the same interval, first to orphans that were left out and then to other stuck pairs. An orphan
   that already has a place stays there, and two full workers don't swap their stuck pairs.
 - An orphan that goes to an unfit worker isn't stuck until the next interval.
+- Nothing moves back just because a link is good again.
 - If a worker's pairs need more slots than are free, it stops every feed that it only keeps for a
   bad link, since it can't tell which stops will be confirmed. It asks for them again in the same
   interval, lowest antenna first, as far as slots are left. A link that gets no slot stays bad.
@@ -64,13 +62,9 @@ None.
   still come are shown on its line and used.
 - Restarted workers get back their pairs of the first division only if that places every orphan, and
   the usual plan doesn't.
-- At its first roll call, a restarted worker has the room of one that was idle. So it can be given
-  pairs that it then gets no slots for, which are gaps until its stops are confirmed or they're
-  handed on. At later roll calls, the antennas that haven't confirmed count as feeds that it has yet
-  to stop.
+- At its first roll call, a restarted worker has the room of one that was idle. At later ones, the
+  antennas that haven't confirmed count as feeds that it has yet to stop.
 - A report that's lost three times isn't sent later.
-- A worker's line shows the feeds whose samples arrived, and `new` counts the pairs that it took on
-  in that interval.
 - If several holders report a missing feed, the gap names the last such report's. It names the
   lower-numbered antenna if both feeds were missing.
 - The `lose` lines are tried in order, and `at-most` counts over the whole run.
