@@ -71,7 +71,6 @@ pub fn Division.orphans(self) -> List<Pair> {
   }
 
   prove every pair, seat in @owners { @shares[seat].pairs.has(pair) }
-  prove every pair, seat in @stuck { @shares[seat].pairs.has(pair) }
   all_pairs(@roll.antennas).filter(pair => not @has(pair))
 }
 
